@@ -1,0 +1,52 @@
+// What is swum, and in which length of pool.
+
+// Short course yards (25 yd), short course metres (25 m) and long course metres (50 m).
+pub table Course | code: Str {
+  scy            | "SCY"
+  scm            | "SCM"
+  lcm            | "LCM"
+}
+
+pub Course is Shown {
+  fn text(self) -> Text { @code }
+}
+
+pub Course is FromText {
+  misfit = "must be SCY, SCM or LCM"
+
+  fn read(text: Str) -> Course? { Course.from_name(text.lower_ascii()) }
+}
+
+pub table Stroke | short_name: Str | long_name: Str {
+  free           | "free"          | "freestyle"
+  back           | "back"          | "backstroke"
+  breast         | "breast"        | "breaststroke"
+  fly            | "fly"           | "butterfly"
+  medley         | "IM"            | "medley"
+}
+
+// In yards or metres, whichever the pool is measured in.
+pub type Distance = Int where it >= 1
+
+pub fn read_distance(text: Str) -> Distance? { Distance.of(try text.parse_digits(10)) }
+
+// Written as "100 free".
+pub data Event { distance: Distance, stroke: Stroke }
+
+pub Event is Shown {
+  fn text(self) -> Text { "{@distance} {@stroke.short_name}" }
+}
+
+pub Event is FromText {
+  misfit = "must be a distance and then free, back, breast, fly or IM, such as 100 free"
+
+  fn read(text: Str) -> Event? {
+    (distance, some(name)) = text.cut(' ') else return none
+    stroke = try Stroke.all.first_where(stroke => stroke.is_called(name))
+    Event { distance: try read_distance(distance), stroke }
+  }
+}
+
+fn Stroke.is_called(self, name: Str) -> Bool {
+  name.equals_no_case_ascii(@short_name) or name.equals_no_case_ascii(@long_name)
+}

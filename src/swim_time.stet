@@ -1,0 +1,44 @@
+// Times, which are always whole hundredths of a second.
+
+pub type Hundredths = Int where it >= 1
+
+// Written as on a results sheet: 31.20 or 1:05.32.
+pub data SwimTime { hundredths: Hundredths }
+
+pub fn SwimTime.of(hundredths: Int) -> SwimTime? {
+  SwimTime { hundredths: try Hundredths.of(hundredths) }
+}
+
+pub SwimTime is Shown {
+  fn text(self) -> Text {
+    minutes = @hundredths / 6000
+    seconds = @hundredths / 100 % 60
+    fraction = (@hundredths % 100).zero_pad(2)
+    if minutes == 0 { "{seconds}.{fraction}" } else { "{minutes}:{seconds.zero_pad(2)}.{fraction}" }
+  }
+}
+
+pub SwimTime is FromText {
+  misfit = "must be a time with two decimals, such as 31.20 or 1:05.32"
+
+  // One decimal is refused, since a spreadsheet that shows 1:05.3 may have rounded 1:05.34.
+  fn read(text: Str) -> SwimTime? {
+    (clock, some(fraction)) = text.cut('.') else return none
+    whole = try (try read_seconds(clock)).checked_mul(100)
+    SwimTime.of(try whole.checked_add(try read_two_digits(fraction)))
+  }
+}
+
+// Reads "65" or "1:05".
+fn read_seconds(clock: Str) -> Int? {
+  (minutes, some(rest)) = clock.cut(':') else return read_digits(clock)
+  seconds = try read_two_digits(rest)
+  if seconds >= 60 { return none }
+  (try (try read_digits(minutes)).checked_mul(60)).checked_add(seconds)
+}
+
+fn read_two_digits(text: Str) -> Int? {
+  if text.size == 2 { read_digits(text) } else { none }
+}
+
+fn read_digits(text: Str) -> Int? { Int.of(try text.parse_digits(10)) }
