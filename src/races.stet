@@ -1,0 +1,61 @@
+// A race as it's recorded, and the timed swims that it holds.
+import time { Date }
+import ./events { Course, Distance, Event }
+import ./swim_time { SwimTime }
+
+pub type RelayLeg = Int where it >= 1
+
+// An official time from the start of a race to a distance short of its finish.
+pub data Split { distance: Distance, time: SwimTime }
+
+// One swimmer's race. In a relay, the event and the time are those of their own leg.
+pub data Race {
+  date: Date,
+  meet: Text,
+  course: Course,
+  event: Event,
+  time: SwimTime,
+  relay_leg: RelayLeg? = none,
+  official_splits: List<Split> = [],
+  is_disqualified: Bool = false,
+}
+
+// A time over one distance: a whole race, or the part of it up to a split.
+pub data Swim { race: Race, event: Event, time: SwimTime }
+
+// Whether each split is further and later than the one before, and short of the finish.
+pub fn Race.has_splits_in_order(self) -> Bool {
+  splits = @official_splits + [Split { distance: @event.distance, time: @time }]
+  every at in 1..splits.size { splits[at - 1].is_before(splits[at]) }
+}
+
+fn Split.is_before(self, next: Split) -> Bool {
+  @distance < next.distance and @time.hundredths < next.time.hundredths
+}
+
+// The event that the first `distance` of this one amounts to. A medley is butterfly for its first
+// quarter, and after that it's no event until it's finished.
+fn opening_event(event: Event, distance: Distance) -> Event? {
+  if event.stroke is not :medley { return Event { distance, stroke: event.stroke } }
+  if distance <= event.distance / 4 { Event { distance, stroke: :fly } } else { none }
+}
+
+// Lists the whole race, and then each split that's an event of its own.
+pub fn Race.swims(self) -> List<Swim> {
+  var swims: List<Swim> = [Swim { race: self, event: @event, time: @time }]
+  for split in @official_splits {
+    if opening_event(@event, split.distance) is some(event) {
+      swims.push(Swim { race: self, event, time: split.time })
+    }
+  }
+
+  swims
+}
+
+pub fn Swim.is_split(self) -> Bool { @event != @race.event }
+
+// Every leg but the first begins with a flying takeover, which is quicker than a start.
+pub fn Race.has_flying_start(self) -> Bool { @relay_leg is some(leg) and leg > 1 }
+
+// Whether the race shows what the swimmer can do, whatever a given meet accepts.
+pub fn Race.is_legal(self) -> Bool { not @is_disqualified and not @has_flying_start() }
