@@ -1,5 +1,6 @@
 // Short ways for tests to write values.
 import time { Date }
+import ./conversions { Conversion }
 import ./events { Event }
 import ./races { Race, Split }
 import ./swim_time { SwimTime }
@@ -15,4 +16,16 @@ pub fn split_at(distance: events.Distance, text: Str) -> Split {
 // A legal individual race in a 25 m pool.
 pub fn swum(event: Str, text: Str, on: Str = "2026-11-01") -> Race {
   Race { date: day(on), meet: "Gala", course: :scm, event: named(event), time: clock(text) }
+}
+
+// Takes 2% off a 100 free from a 50 m pool.
+pub fn long_to_short() -> Conversion {
+  event = named("100 free")
+  Conversion {
+    from_course: :lcm,
+    from_event: event,
+    to_course: :scm,
+    to_event: event,
+    factor: 0.98,
+  }
 }

@@ -1,0 +1,65 @@
+// What a swim is worth in a pool of another length.
+import ./events { Course, Event }
+import ./races { Race, Swim }
+import ./swim_time { SwimTime }
+
+pub type Ratio = Decimal(6)
+pub type Factor = Ratio where it > 0
+pub type Seconds = Decimal(2)
+
+// Multiplies a time by `factor`, and then adds `offset`. The two events may differ, as 500 yards
+// and 400 metres do. A conversion goes one way only, and is never chained with another.
+pub data Conversion {
+  from_course: Course,
+  from_event: Event,
+  to_course: Course,
+  to_event: Event,
+  factor: Factor,
+  offset: Seconds = 0,
+}
+
+// A swim as it counts in one length of pool. It has no conversion if it was swum there.
+pub data PoolTime { event: Event, time: SwimTime, swim: Swim, conversion: Conversion? }
+
+// A conversion gave a time of zero or less, or one that's too large to hold.
+pub data OutOfRange { conversion: Conversion, time: SwimTime }
+
+pub OutOfRange is Shown {
+  fn text(self) -> Text {
+    "converting {@time} from {@conversion.route()} doesn't give a possible time"
+  }
+}
+
+pub fn Conversion.route(self) -> Text { "{@from_event} {@from_course} to {@to_event} {@to_course}" }
+
+// Rounds up to the next hundredth, so that rounding alone never makes a qualifying time.
+pub fn Conversion.apply(self, time: SwimTime) -> SwimTime? {
+  scaled = try time.hundredths.mul_div(@factor.units, 1_000_000, :ceiling)
+  SwimTime.of(try scaled.checked_add(@offset.units))
+}
+
+pub fn Conversion.carries(self, swim: Swim, to: Course) -> Bool {
+  @from_course == swim.race.course and @from_event == swim.event and @to_course == to
+}
+
+// Lists what a swim counts as in this length of pool, which may be nothing.
+fn swim_in_pool(swim: Swim, pool: Course, conversions: [Conversion]) -> List<PoolTime> {
+  if swim.race.course == pool {
+    return [PoolTime { event: swim.event, time: swim.time, swim, conversion: none }]
+  }
+
+  var times = List<PoolTime>()
+  for conversion in conversions {
+    if conversion.carries(swim, pool) {
+      time = conversion.apply(swim.time) else fail OutOfRange { conversion, time: swim.time }
+      times.push(PoolTime { event: conversion.to_event, time, swim, conversion })
+    }
+  }
+
+  times
+}
+
+// Lists every time that these races give in one length of pool, whether or not it's usable.
+pub fn times_in_pool(races: [Race], pool: Course, conversions: [Conversion]) -> List<PoolTime> {
+  races.flat_map(race => race.swims()).flat_map(swim => swim_in_pool(swim, pool, conversions))
+}
