@@ -30,7 +30,7 @@ pub fn Race.has_splits_in_order(self) -> Bool {
 }
 
 fn Split.is_before(self, next: Split) -> Bool {
-  @distance < next.distance and @time.hundredths < next.time.hundredths
+  @distance < next.distance and @time.beats(next.time)
 }
 
 // The event that the first `distance` of this one amounts to. A medley is butterfly for its first

@@ -2,6 +2,7 @@
 import time { Date }
 import ./conversions { Conversion }
 import ./events { Event }
+import ./meets { Meet }
 import ./races { Race, Split }
 import ./swim_time { SwimTime }
 
@@ -27,5 +28,17 @@ pub fn long_to_short() -> Conversion {
     to_course: :scm,
     to_event: event,
     factor: 0.98,
+  }
+}
+
+// A meet in a 25 m pool that takes whole, individual races from 2026.
+pub fn county() -> Meet {
+  Meet {
+    name: "County",
+    course: :scm,
+    age_on: day("2027-02-06"),
+    times_from: day("2026-01-01"),
+    times_until: day("2026-12-31"),
+    standards: [],
   }
 }

@@ -9,6 +9,8 @@ pub fn SwimTime.of(hundredths: Int) -> SwimTime? {
   SwimTime { hundredths: try Hundredths.of(hundredths) }
 }
 
+pub fn SwimTime.beats(self, other: SwimTime) -> Bool { @hundredths < other.hundredths }
+
 pub SwimTime is Shown {
   fn text(self) -> Text {
     minutes = @hundredths / 6000

@@ -1,0 +1,68 @@
+// A meet's standards, and which times it accepts.
+import time { Date }
+import ./conversions { PoolTime }
+import ./events { Course, Event }
+import ./swim_time { SwimTime }
+
+pub type Category = female | male
+pub type Age = Int where it >= 0
+
+// One event on a meet's programme. Whatever is left out sets no limit.
+pub data Standard {
+  event: Event,
+  category: Category? = none,
+  min_age: Age = 0,
+  max_age: Age? = none,
+  qualifying: SwimTime? = none,  // An entry time has to be this or faster.
+  upper: SwimTime? = none,       // Anyone who has been faster than this is barred.
+}
+  where max_age is not some(oldest) or min_age <= oldest, "min_age is above max_age",
+    not (upper is some(fastest) and qualifying is some(slowest) and slowest.beats(fastest)),
+    "upper is slower than qualifying"
+
+// Which times a meet takes besides those of whole, individual races in its own length of pool.
+pub data Accepts { opening_legs: Bool = false, splits: Bool = false, conversions: Bool = false }
+
+pub data Meet {
+  name: Text,
+  course: Course,
+  age_on: Date,
+  // The first and last days on which an entry time may have been swum.
+  times_from: Date,
+  times_until: Date,
+  accepts: Accepts = Accepts {},
+  standards: List<Standard>,
+} where times_from <= times_until, "times_from is after times_until"
+
+// Why a meet won't take a time.
+pub type Objection =
+  | disqualified
+  | flying_start
+  | expired
+  | too_late
+  | opening_leg
+  | split
+  | converted
+
+// Age in whole years, or none before birth. Someone who was born on 29 February has their birthday
+// on 1 March in other years.
+pub fn age_on(born: Date, day: Date) -> Age? {
+  if day < born { none } else { born.months_until(day) / 12 }
+}
+
+pub fn Standard.is_for(self, category: Category, age: Age) -> Bool {
+  (@category else category) == category and @min_age <= age <= (@max_age else age)
+}
+
+// Returns none if the time can be entered at this meet.
+pub fn Meet.objection_to(self, time: PoolTime) -> Objection? {
+  race = time.swim.race
+  if race.is_disqualified { return :disqualified }
+  if race.has_flying_start() { return :flying_start }
+  if race.date < @times_from { return :expired }
+  if race.date > @times_until { return :too_late }
+  if race.relay_leg is not none and not @accepts.opening_legs { return :opening_leg }
+  if time.swim.is_split() and not @accepts.splits { return :split }
+  if time.conversion is not none and not @accepts.conversions { return :converted }
+  none
+}

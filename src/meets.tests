@@ -1,0 +1,59 @@
+import ./races { Race }
+import ./samples { county, day, long_to_short, named, split_at, swum }
+
+test "age goes up on the birthday" {
+  expect age_on(day("2015-02-06"), day("2027-02-05")) == 11
+  expect age_on(day("2015-02-06"), day("2027-02-06")) == 12
+  expect age_on(day("2015-02-06"), day("2015-02-06")) == 0
+  expect age_on(day("2015-02-06"), day("2015-02-05")) is none
+}
+
+test "a leap day's birthday is 1 March in other years" {
+  expect age_on(day("2016-02-29"), day("2027-02-28")) == 10
+  expect age_on(day("2016-02-29"), day("2027-03-01")) == 11
+  expect age_on(day("2016-02-29"), day("2028-02-29")) == 12
+}
+
+test "a standard is for its category and both ends of its ages" {
+  standard = Standard { event: named("50 fly"), category: :female, min_age: 11, max_age: 12 }
+  category = each(Category.all)
+  age = each(10..=13)
+  expect standard.is_for(category, age) == (category is :female and age is 11 | 12)
+  expect Standard { event: named("50 fly") }.is_for(category, age)
+}
+
+// The objection to the last of a race's times, which is its split if it has one.
+fn objection(race: Race, accepts: Accepts = Accepts {}) -> Objection? {
+  times = conversions.times_in_pool([race], :scm, [long_to_short()])
+  Meet { ..county(), accepts }.objection_to(times[times.size - 1])
+}
+
+test "the qualifying period includes its first and last days" {
+  expect objection(swum("100 free", "1:10.00", on: "2025-12-31")) == :expired
+  expect objection(swum("100 free", "1:10.00", on: each("2026-01-01", "2026-12-31"))) is none
+  expect objection(swum("100 free", "1:10.00", on: each("2027-01-01", "9999-12-31"))) == :too_late
+}
+
+test "opening legs, splits and conversions each need their own permission" {
+  race = swum("100 free", "1:10.00")
+  opening_leg = Race { ..race, relay_leg: 1 }
+  expect objection(opening_leg, Accepts { splits: true, conversions: true }) == :opening_leg
+  expect objection(opening_leg, Accepts { opening_legs: true }) is none
+
+  split = Race { ..race, official_splits: [split_at(50, "33.00")] }
+  expect objection(split, Accepts { opening_legs: true, conversions: true }) == :split
+  expect objection(split, Accepts { splits: true }) is none
+  expect objection(Race { ..split, relay_leg: 1 }, Accepts { splits: true }) == :opening_leg
+
+  long_course = Race { ..race, course: :lcm }
+  expect objection(long_course, Accepts { opening_legs: true, splits: true }) == :converted
+  expect objection(long_course, Accepts { conversions: true }) is none
+}
+
+test "no meet takes any part of a disqualified race or a later relay leg" {
+  everything = Accepts { opening_legs: true, splits: true, conversions: true }
+  whole = swum("100 free", "1:10.00")
+  race = each(whole, Race { ..whole, official_splits: [split_at(50, "33.00")] })
+  expect objection(Race { ..race, is_disqualified: true }, everything) == :disqualified
+  expect objection(Race { ..race, relay_leg: 2 }, everything) == :flying_start
+}
