@@ -63,3 +63,10 @@ fn swim_in_pool(swim: Swim, pool: Course, conversions: [Conversion]) -> List<Poo
 pub fn times_in_pool(races: [Race], pool: Course, conversions: [Conversion]) -> List<PoolTime> {
   races.flat_map(race => race.swims()).flat_map(swim => swim_in_pool(swim, pool, conversions))
 }
+
+// Lists the swims from other pools that no conversion brings to this one.
+pub fn unconverted_swims(races: [Race], pool: Course, conversions: [Conversion]) -> List<Swim> {
+  races.flat_map(race => race.swims()).filter(swim => {
+    swim.race.course != pool and not conversions.any(conversion => conversion.carries(swim, pool))
+  })
+}

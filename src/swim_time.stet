@@ -11,6 +11,11 @@ pub fn SwimTime.of(hundredths: Int) -> SwimTime? {
 
 pub fn SwimTime.beats(self, other: SwimTime) -> Bool { @hundredths < other.hundredths }
 
+// How much slower this is than the target, or none if it meets it.
+pub fn SwimTime.behind(self, target: SwimTime) -> SwimTime? {
+  SwimTime.of(@hundredths - target.hundredths)
+}
+
 pub SwimTime is Shown {
   fn text(self) -> Text {
     minutes = @hundredths / 6000

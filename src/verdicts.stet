@@ -1,0 +1,49 @@
+// Whether a swimmer's times let them enter an event.
+import ./conversions { PoolTime }
+import ./events { Event }
+import ./meets { Meet, Standard }
+import ./races { Swim }
+import ./swim_time { SwimTime }
+
+pub type Verdict =
+  | open(entry_time: PoolTime?)  // It can only be none if the event has no qualifying time.
+  | too_slow(best: PoolTime, improvement: SwimTime)
+  | no_time  // The event has a qualifying time, and the swimmer has no usable time at all.
+  | barred(fastest: PoolTime)
+  | undecided(unconverted: Swim)  // This swim can't be compared with the upper standard.
+
+// The fastest time for an event that the meet accepts.
+pub fn usable_best(times: [PoolTime], event: Event, meet: Meet) -> PoolTime? {
+  fastest(times.filter(time => time.event == event and meet.objection_to(time) is none))
+}
+
+// The fastest time for an event from a legal race, however old it is and whoever would accept it.
+fn lifetime_best(times: [PoolTime], event: Event) -> PoolTime? {
+  fastest(times.filter(time => time.event == event and time.swim.race.is_legal()))
+}
+
+// Of equal times, one that needed no conversion is preferred, and then the most recent.
+fn fastest(times: [PoolTime]) -> PoolTime? {
+  times.min_by(found => {
+    (found.time.hundredths, found.conversion is not none, -found.swim.race.date.day_number())
+  })
+}
+
+// `times` are all of one swimmer's times in the meet's length of pool, and `unconverted` are the
+// swims of theirs that give no time there.
+pub fn judge(standard: Standard, meet: Meet, times: [PoolTime], unconverted: [Swim]) -> Verdict {
+  event = standard.event
+  if standard.upper is some(upper) {
+    if lifetime_best(times, event) is some(found) and found.time.beats(upper) {
+      return :barred(found)
+    }
+
+    doubtful = unconverted.first_where(swim => swim.event == event and swim.race.is_legal())
+    if doubtful is some(swim) { return :undecided(swim) }
+  }
+
+  usable = usable_best(times, event, meet)
+  qualifying = standard.qualifying else return :open(usable)
+  best = usable else return :no_time
+  if best.time.behind(qualifying) is some(gap) { :too_slow(best, gap) } else { :open(best) }
+}
