@@ -32,6 +32,10 @@ pub OutOfRange is Shown {
 
 pub fn Conversion.route(self) -> Text { "{@from_event} {@from_course} to {@to_event} {@to_course}" }
 
+pub fn Conversion.has_route_of(self, other: Conversion) -> Bool {
+  self == Conversion { ..other, factor: @factor, offset: @offset }
+}
+
 // Rounds up to the next hundredth, so that rounding alone never makes a qualifying time.
 pub fn Conversion.apply(self, time: SwimTime) -> SwimTime? {
   scaled = try time.hundredths.mul_div(@factor.units, 1_000_000, :ceiling)

@@ -1,0 +1,103 @@
+// Where a caller of the library starts: fill a Club, and ask it about a meet.
+import time { Date }
+import ./conversions { Conversion, PoolTime, times_in_pool, unconverted_swims }
+import ./meets { Age, Category, Meet, Standard }
+import ./races { Race }
+import ./verdicts { Verdict }
+
+pub data Swimmer { born: Date, category: Category, races: List<Race> }
+
+// Only races are stored. Best times are worked out for each meet, so none can go stale when a time
+// expires or a disqualification arrives.
+pub type Club {
+  pub readonly swimmers: Map<Text, Swimmer> = Map(),
+  pub readonly conversions: List<Conversion> = [],
+}
+
+// What a Club won't do. A call that's refused changes nothing.
+pub type Refusal =
+  | unknown_swimmer(name: Text)
+  | repeated_swimmer(name: Text)
+  | not_born(name: Text, on: Date)
+  | unknown_race(name: Text, position: Int)
+  | splits_out_of_order
+  | same_course(Conversion)
+  | repeated_conversion(Conversion)
+
+pub Refusal is Shown {
+  fn text(self) -> Text {
+    match self {
+      :unknown_swimmer(name) => "no swimmer is named \"{name}\""
+      :repeated_swimmer(name) => "two swimmers are named \"{name}\""
+      :not_born(name, on) => "{name} wasn't yet born on {on}"
+      :unknown_race(name, position) => "{name} has no race at position {position}"
+      :splits_out_of_order => "splits must rise in distance and time, and stop short of the finish"
+      :same_course(conversion) => "{conversion.route()} doesn't change the length of pool"
+      :repeated_conversion(conversion) => "{conversion.route()} is given twice"
+    }
+  }
+}
+
+pub fn Club.new() -> Club { Club {} }
+
+pub fn Club.add_swimmer(edit self, name: Str, born: Date, category: Category) {
+  if @swimmers.has(name) { fail Refusal.repeated_swimmer(name) }
+  @swimmers[name] = Swimmer { born, category, races: [] }
+}
+
+// Races may come in any order. Returns the race's position among the swimmer's.
+pub fn Club.record(edit self, name: Str, take race: Race) -> Int {
+  edit swimmer = @swimmers.get(name) else fail Refusal.unknown_swimmer(name)
+  if race.date < swimmer.born { fail Refusal.not_born(name, race.date) }
+  if not race.has_splits_in_order() { fail Refusal.splits_out_of_order }
+  swimmer.races.push(race)
+  swimmer.races.size - 1
+}
+
+// For a disqualification that's announced after the result was recorded.
+pub fn Club.disqualify(edit self, name: Str, position: Int) {
+  edit swimmer = @swimmers.get(name) else fail Refusal.unknown_swimmer(name)
+  edit race = swimmer.races.get(position) else fail Refusal.unknown_race(name, position)
+  race.is_disqualified = true
+}
+
+pub fn Club.add_conversion(edit self, conversion: Conversion) {
+  if conversion.from_course == conversion.to_course { fail Refusal.same_course(conversion) }
+  if @conversions.any(known => known.has_route_of(conversion)) {
+    fail Refusal.repeated_conversion(conversion)
+  }
+
+  @conversions.push(conversion)
+}
+
+// Where one swimmer stands for one meet.
+pub data Assessment {
+  name: Text,
+  age: Age,
+  entries: List<Entry>,  // One for each standard that's for them, in the programme's order.
+}
+
+pub data Entry { standard: Standard, verdict: Verdict }
+
+pub fn Club.assess(self, name: Str, meet: Meet) -> Assessment {
+  swimmer = @swimmers.get(name) else fail Refusal.unknown_swimmer(name)
+  age = meets.age_on(swimmer.born, meet.age_on) else fail Refusal.not_born(name, meet.age_on)
+  times = times_in_pool(swimmer.races, meet.course, @conversions)
+  unconverted = unconverted_swims(swimmer.races, meet.course, @conversions)
+  standards = meet.standards.filter(standard => standard.is_for(swimmer.category, age))
+  entries = standards.map(standard => {
+    Entry { standard, verdict: verdicts.judge(standard, meet, times, unconverted) }
+  })
+
+  Assessment { name, age, entries }
+}
+
+// The swimmer's best time that the meet accepts in each event, whether or not it's on the
+// programme, by stroke and then distance.
+pub fn Club.usable_bests(self, name: Str, meet: Meet) -> List<PoolTime> {
+  swimmer = @swimmers.get(name) else fail Refusal.unknown_swimmer(name)
+  times = times_in_pool(swimmer.races, meet.course, @conversions)
+  by_event = times.group_by(found => found.event)
+  bests = by_event.filter_map((event, group) => verdicts.usable_best(group, event, meet))
+  bests.sorted_by(best => (Int(best.event.stroke), best.event.distance))
+}

@@ -1,0 +1,72 @@
+import ./samples { clock, county, day, long_to_short, named, split_at, swum }
+
+fn club_of_ada() -> Club {
+  var club = Club()
+  club.add_swimmer("Ada", day("2015-02-06"), :female)
+  club
+}
+
+fn by_age(on: Str) -> Meet {
+  event = named("100 free")
+  standards = [
+    Standard { event, category: :female, max_age: 11, qualifying: clock("1:15.00") },
+    Standard { event, category: :female, min_age: 12, qualifying: clock("1:10.00") },
+    Standard { event, category: :male },
+  ]
+  Meet { ..county(), age_on: day(on), standards }
+}
+
+test "a birthday moves a swimmer to a harder standard" {
+  var club = club_of_ada()
+  _ = club.record("Ada", swum("100 free", "1:12.00"))
+  expect club.assess("Ada", by_age("2027-02-05")).entries is [Entry { verdict: :open(_), .. }]
+  expect club.assess("Ada", by_age("2027-02-06")).entries
+      is [Entry { verdict: :too_slow(_, gap), .. }]
+    and gap == clock("2.00")
+}
+
+test "a late disqualification takes the entry away" {
+  var club = club_of_ada()
+  position = club.record("Ada", swum("100 free", "1:05.00"))
+  club.disqualify("Ada", position)
+  expect club.assess("Ada", by_age("2027-02-06")).entries is [Entry { verdict: :no_time, .. }]
+  expect club.usable_bests("Ada", county()).is_empty()
+}
+
+test "usable bests are listed by stroke and distance" {
+  var club = club_of_ada()
+  history = [
+    swum("50 fly", "36.00"),
+    swum("100 free", "1:12.00"),
+    swum("100 free", "1:11.00"),
+    swum("50 free", "32.00"),
+    swum("50 back", "38.00", on: "2025-06-01"),
+  ]
+  for race in history { _ = club.record("Ada", race) }
+  expect club.usable_bests("Ada", county()).map(best => "{best.event} {best.time}")
+    == ["50 free 32.00", "100 free 1:11.00", "50 fly 36.00"]
+}
+
+test "what's refused changes nothing" {
+  var club = club_of_ada()
+  club.add_conversion(long_to_short())
+  before = club
+  race = swum("100 free", "1:12.00")
+  backwards = Race { ..race, official_splits: [split_at(50, "1:13.00")] }
+
+  expect club.add_swimmer("Ada", day("2016-01-01"), :female) fails :repeated_swimmer("Ada")
+  expect club.record("Bo", race) fails :unknown_swimmer("Bo")
+  expect club.record("Ada", Race { ..race, date: day("2015-02-05") }) fails :not_born(_, _)
+  expect club.record("Ada", backwards) fails :splits_out_of_order
+  expect club.disqualify("Ada", each(-1, 0)) fails :unknown_race(_, _)
+  expect club.add_conversion(Conversion { ..long_to_short(), to_course: :lcm }) fails :same_course(
+    _
+  )
+  expect club.add_conversion(Conversion {
+    ..long_to_short(),
+    factor: 1,
+  }) fails :repeated_conversion(_)
+
+  expect club.assess("Ada", by_age("2014-01-01")) fails Refusal.not_born(_, _)
+  expect club == before
+}
