@@ -1,4 +1,5 @@
 // What a swim is worth in a pool of another length.
+import csv
 import ./events { Course, Event }
 import ./races { Race, Swim }
 import ./swim_time { SwimTime }
@@ -17,6 +18,8 @@ pub data Conversion {
   factor: Factor,
   offset: Seconds = 0,
 }
+
+pub Conversion is csv.Csv
 
 // A swim as it counts in one length of pool. It has no conversion if it was swum there.
 pub data PoolTime { event: Event, time: SwimTime, swim: Swim, conversion: Conversion? }

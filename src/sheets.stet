@@ -1,0 +1,116 @@
+// Reads a club from the CSV sheets that a coach keeps.
+import csv
+import time { Date }
+import ./club { Club }
+import ./conversions { Conversion }
+import ./events { Course, Event }
+import ./meets { Category }
+import ./races { Race, RelayLeg, Split }
+import ./swim_time { SwimTime }
+
+// The message says which line is at fault. The rows above it have already been added to the club.
+pub data BadSheet { message: Text }
+
+fn BadSheet.new(message: Str) -> BadSheet { BadSheet { message } }
+
+pub BadSheet is Shown {
+  fn text(self) -> Text { @message }
+}
+
+type Name = Text where not it.is_empty(), "can't be blank"
+
+data SwimmerRow { name: Name, born: Date, category: Category }
+SwimmerRow is csv.Csv
+
+data ResultRow {
+  swimmer: Name,
+  date: Date,
+  meet: Name,
+  course: Course,
+  event: Event,
+  time: SwimTime?,
+  relay_leg: RelayLeg?,
+  official_splits: Text,
+  disqualified: Bool?,
+}
+
+ResultRow is csv.Csv
+
+type BadResult = no_time | bad_split(Text)
+
+BadResult is Shown {
+  fn text(self) -> Text {
+    match self {
+      :no_time => "a race needs a time unless it's disqualified"
+      :bad_split(word) => "\"{word}\" isn't a split such as 50=31.20"
+    }
+  }
+}
+
+pub fn add_swimmers(edit club: Club, sheet: Str) {
+  for_each_row<SwimmerRow>(sheet, row => club.add_swimmer(row.name, row.born, row.category))
+}
+
+pub fn add_conversions(edit club: Club, sheet: Str) {
+  for_each_row<Conversion>(sheet, row => club.add_conversion(row))
+}
+
+pub fn add_results(edit club: Club, sheet: Str) {
+  for_each_row<ResultRow>(sheet, row => add_result(edit club, row))
+}
+
+fn add_result(edit club: Club, row: ResultRow) {
+  is_disqualified = row.disqualified == true
+  time = row.time else {
+    if not is_disqualified { fail BadResult.no_time }
+    return  // Meets seldom publish a disqualified time, and without one there's nothing to keep.
+  }
+
+  race = Race {
+    date: row.date,
+    meet: row.meet,
+    course: row.course,
+    event: row.event,
+    time,
+    relay_leg: row.relay_leg,
+    official_splits: row.official_splits.words()
+      .map(word => { read_split(word) else fail BadResult.bad_split(word) }),
+    is_disqualified,
+  }
+
+  _ = club.record(row.swimmer, race)
+}
+
+fn read_split(word: Str) -> Split? {
+  (distance, some(time)) = word.cut('=') else return none
+  Split { distance: try events.read_distance(distance), time: try SwimTime.read(time) }
+}
+
+fn for_each_row<Row: csv.Csv + Owned, E: Shown>(sheet: Str, add: fn(Row) fails E) {
+  var reader = read_header(sheet, csv.column_names<Row>()) catch e { fail BadSheet("{e}") }
+  while (next_row<Row>(edit reader) catch e { fail BadSheet("{e}") }) is some(row) {
+    add(row) catch e { fail BadSheet("{e}, on line {reader.line}") }
+  }
+}
+
+// Every column is needed, so that a misspelled heading can't hide the disqualifications.
+fn read_header(sheet: Str, columns: [Text]) -> csv.Reader {
+  from sheet
+
+  var reader = csv.named_reader(sheet, ',')
+  reader.rename_columns(name => name.trim().lower_ascii())
+  for column in columns {
+    if not reader.names.has(column) { fail BadSheet("there's no column named {column}") }
+  }
+
+  reader
+}
+
+fn next_row<Row: csv.Csv + Owned>(edit reader: csv.Reader) -> Row? {
+  while reader.next() {
+    if reader.row.all(cell => cell.is_blank()) { continue }
+    return reader.decode<Row>(csv.RecordOptions { trim_cells: true })
+  }
+
+  none
+}

@@ -1,0 +1,58 @@
+import ./samples { long_to_short, split_at, swum }
+
+const results_header = "swimmer,date,meet,course,event,time,relay_leg,official_splits,disqualified"
+const conversions_header = "from_course,from_event,to_course,to_event,factor,offset"
+
+fn races_in(sheet: Str) -> List<Race> {
+  var club = Club()
+  add_swimmers(edit club, "Name, Born, Category\r\nAda, 2015-02-06, female\r\n,,\r\n")
+  add_results(edit club, sheet)
+  club.swimmers["Ada"].races
+}
+
+test "a result has its relay leg, splits and disqualification" {
+  row = "Ada,2026-11-01,Gala,SCM,100 free,1:10.00,1,25=15.00 50=33.00,yes"
+  official_splits = [split_at(25, "15.00"), split_at(50, "33.00")]
+  expect races_in("{results_header}\n{row}") == [
+    Race { ..swum("100 free", "1:10.00"), relay_leg: 1, official_splits, is_disqualified: true },
+  ]
+}
+
+test "a disqualified race needs no time" {
+  expect races_in("{results_header}\nAda,2026-11-01,Gala,SCM,100 free,,,,yes").is_empty()
+}
+
+test "a bad result is refused, with its line" {
+  (cells, message) = each(
+    (",,,", "a race needs a time unless it's disqualified, on line 2"),
+    ("1:10.00,,33.00,", `"33.00" isn't a split such as 50=31.20, on line 2`),
+    (
+      "1:10.00,,100=1:09.00,",
+      "splits must rise in distance and time, and stop short of the finish, on line 2",
+    ),
+    ("1:10.0,,,", "time: must be a time with two decimals, such as 31.20 or 1:05.32, on line 2"),
+    ("1:10.00,0,,", "relay_leg: must be at least 1, on line 2"),
+    ("1:10.00,,,maybe", "disqualified: must be true or false, on line 2"),
+    ("1:10.00", "a row has a different number of cells than the header, on line 2"),
+  )
+  sheet = "{results_header}\nAda,2026-11-01,Gala,SCM,100 free,{cells}\n"
+  expect races_in(sheet) fails BadSheet { message: found } and found == message
+}
+
+test "a sheet needs every column, even if it has no rows" {
+  expect races_in(results_header.replace("disqualified", "dq")) fails BadSheet {
+    message: "there's no column named disqualified",
+  }
+
+  expect races_in("") fails BadSheet { message: "there's no column named swimmer" }
+}
+
+test "a conversion is read exactly, and its factor has to be positive" {
+  var club = Club()
+  add_conversions(edit club, "{conversions_header}\nLCM,100 free,SCM,100 free,0.98,-1.6")
+  expect club.conversions == [Conversion { ..long_to_short(), offset: -1.60 }]
+  expect add_conversions(
+    edit club,
+    "{conversions_header}\nLCM,50 fly,SCM,50 fly,0,0",
+  ) fails BadSheet { .. }
+}
