@@ -1,4 +1,5 @@
 // A meet's standards, and which times it accepts.
+import json { Json }
 import time { Date }
 import ./conversions { PoolTime }
 import ./events { Course, Event }
@@ -33,6 +34,11 @@ pub data Meet {
   accepts: Accepts = Accepts {},
   standards: List<Standard>,
 } where times_from <= times_until, "times_from is after times_until"
+
+pub Meet is Json
+
+// An unknown name is refused, so that a misspelled limit can't open an event to everyone.
+pub fn Meet.from_json(text: Str) -> Meet { json.decode_strict<Meet>(text) }
 
 // Why a meet won't take a time.
 pub type Objection =
