@@ -3,7 +3,7 @@ import time { Date }
 import ./conversions { Conversion, PoolTime, times_in_pool, unconverted_swims }
 import ./meets { Age, Category, Meet, Standard }
 import ./races { Race }
-import ./verdicts { Verdict }
+import ./verdicts { Unusable, Verdict }
 
 pub data Swimmer { born: Date, category: Category, races: List<Race> }
 
@@ -77,7 +77,7 @@ pub data Assessment {
   entries: List<Entry>,  // One for each standard that's for them, in the programme's order.
 }
 
-pub data Entry { standard: Standard, verdict: Verdict }
+pub data Entry { standard: Standard, verdict: Verdict, passed_over: Unusable? }
 
 pub fn Club.assess(self, name: Str, meet: Meet) -> Assessment {
   swimmer = @swimmers.get(name) else fail Refusal.unknown_swimmer(name)
@@ -86,7 +86,8 @@ pub fn Club.assess(self, name: Str, meet: Meet) -> Assessment {
   unconverted = unconverted_swims(swimmer.races, meet.course, @conversions)
   standards = meet.standards.filter(standard => standard.is_for(swimmer.category, age))
   entries = standards.map(standard => {
-    Entry { standard, verdict: verdicts.judge(standard, meet, times, unconverted) }
+    verdict = verdicts.judge(standard, meet, times, unconverted)
+    Entry { standard, verdict, passed_over: verdict.passed_over(standard, meet, times) }
   })
 
   Assessment { name, age, entries }

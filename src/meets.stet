@@ -41,14 +41,15 @@ pub Meet is Json
 pub fn Meet.from_json(text: Str) -> Meet { json.decode_strict<Meet>(text) }
 
 // Why a meet won't take a time.
-pub type Objection =
-  | disqualified
-  | flying_start
-  | expired
-  | too_late
-  | opening_leg
-  | split
-  | converted
+pub table Objection | reason: Str {
+  disqualified      | "disqualified"
+  flying_start      | "flying start"
+  expired           | "expired"
+  too_late          | "after the deadline"
+  opening_leg       | "relay legs not accepted"
+  split             | "splits not accepted"
+  converted         | "conversions not accepted"
+}
 
 // Age in whole years, or none before birth. Someone who was born on 29 February has their birthday
 // on 1 March in other years.

@@ -27,7 +27,7 @@ fn title(meet: Meet) -> Text {
 }
 
 fn entries_section(assessment: Assessment) -> Text {
-  rows = assessment.entries.sorted_by(entry => entry.verdict is not :open(_)).map(entry_row)
+  rows = assessment.entries.sorted_by(entry => entry.verdict is not :open(_)).flat_map(entry_rows)
   heading = "{assessment.name}, age {assessment.age}"
   section(heading, rows, if_empty: "no events for this age and category")
 }
@@ -42,7 +42,15 @@ fn safe_line(text: Str) -> Text { "{printf.replace_control_chars(text)}\n" }
 
 fn best_row(best: PoolTime) -> List<Text> { ["{best.event}", describe_time(best)] }
 
-fn entry_row(entry: Entry) -> List<Text> {
+fn entry_rows(entry: Entry) -> List<List<Text>> {
+  unusable = entry.passed_over else return [verdict_row(entry)]
+  [
+    verdict_row(entry),
+    ["", "", "", "({unusable.objection.reason}: {describe_time(unusable.time)})"],
+  ]
+}
+
+fn verdict_row(entry: Entry) -> List<Text> {
   (status, detail): (Text, Text) = match entry.verdict {
     :open(some(proof)) => ("open", describe_time(proof))
     :open(none) => ("open", "enter with no time")

@@ -1,7 +1,7 @@
 // Whether a swimmer's times let them enter an event.
 import ./conversions { PoolTime }
 import ./events { Event }
-import ./meets { Meet, Standard }
+import ./meets { Meet, Objection, Standard }
 import ./races { Swim }
 import ./swim_time { SwimTime }
 
@@ -46,4 +46,16 @@ pub fn judge(standard: Standard, meet: Meet, times: [PoolTime], unconverted: [Sw
   qualifying = standard.qualifying else return :open(usable)
   best = usable else return :no_time
   if best.time.behind(qualifying) is some(gap) { :too_slow(best, gap) } else { :open(best) }
+}
+
+// A time that's fast enough to qualify, but that the meet won't take.
+pub data Unusable { time: PoolTime, objection: Objection }
+
+// Explains a missed entry to a swimmer who remembers making the time. It's none for any other
+// verdict, or if they've never been fast enough.
+pub fn Verdict.passed_over(self, standard: Standard, meet: Meet, times: [PoolTime]) -> Unusable? {
+  if self is not :too_slow(_, _) | :no_time { return none }
+  found = try fastest(times.filter(time => time.event == standard.event))
+  if (try standard.qualifying).beats(found.time) { return none }
+  Unusable { time: found, objection: try meet.objection_to(found) }
 }

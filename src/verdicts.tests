@@ -81,3 +81,17 @@ test "of equal times, the latest that needed no conversion is the proof" {
   meet = Meet { ..county(), accepts: Accepts { conversions: true } }
   expect usable_best(times, named("100 free"), meet)?.swim.race.date == day("2026-06-01")
 }
+
+fn why_not(history: [Race]) -> Objection? {
+  standard = qualifying("1:10.00")
+  times = conversions.times_in_pool(history, :scm, [])
+  judge(standard, county(), times, []).passed_over(standard, county(), times)?.objection
+}
+
+test "an unusable time is pointed out only if it would have made the difference" {
+  expired = free("1:10.00", on: "2025-06-01")
+  expect why_not([expired]) == :expired
+  expect why_not([expired, free("1:11.00")]) == :expired
+  expect why_not([expired, free("1:10.00")]) is none
+  expect why_not([free("1:10.01", on: "2025-06-01")]) is none
+}

@@ -8,8 +8,11 @@ Ada Okafor, age 13
 Bea Lindqvist, age 11
   open          100 free female 12 & under  1:15.00 or faster  1:14.62 at League Round 1 on 2026-10-03, relay leg 1
   needs 2.30    50 fly                      39.00 or faster    41.30 at Autumn Gala on 2026-11-14
+                                                               (expired: 38.45 at Autumn Gala on 2025-11-15)
   needs a time  200 IM 11 & over            3:10.00 or faster  no usable time
+                                                               (disqualified: 3:05.18 at Autumn Gala on 2026-11-14)
 
 Cal Moreno, age 10
   needs 3.75    100 free male 10-11  1:20.00 or faster  1:23.75 at Autumn Gala on 2026-11-14
+                                                        (flying start: 1:19.40 at League Round 1 on 2026-10-03, relay leg 3)
   needs a time  50 fly               39.00 or faster    no usable time
