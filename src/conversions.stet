@@ -41,6 +41,13 @@ pub fn Conversion.has_route_of(self, other: Conversion) -> Bool {
 
 // Rounds up to the next hundredth, so that rounding alone never makes a qualifying time.
 pub fn Conversion.apply(self, time: SwimTime) -> SwimTime? {
+  // In millionths of a hundredth of a second.
+  spec exact = time.hundredths * @factor.units + @offset.units * 1_000_000
+
+  claim if result is some(converted) {
+    exact <= converted.hundredths * 1_000_000 < exact + 1_000_000
+  }
+
   scaled = try time.hundredths.mul_div(@factor.units, 1_000_000, :ceiling)
   SwimTime.of(try scaled.checked_add(@offset.units))
 }

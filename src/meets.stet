@@ -4,6 +4,7 @@ import time { Date }
 import ./conversions { PoolTime }
 import ./events { Course, Event }
 import ./swim_time { SwimTime }
+import ./races
 
 pub type Category = female | male
 pub type Age = Int where it >= 0
@@ -54,6 +55,13 @@ pub table Objection | reason: Str {
 // Age in whole years, or none before birth. Someone who was born on 29 February has their birthday
 // on 1 March in other years.
 pub fn age_on(born: Date, day: Date) -> Age? {
+  spec had_birthday = day.month > born.month or (day.month == born.month and day.day >= born.day)
+
+  claim (result is none) == (day < born)
+  claim if result is some(age) {
+    age == day.year - born.year - if had_birthday { 0 } else { 1 }
+  }
+
   if day < born { none } else { born.months_until(day) / 12 }
 }
 
@@ -61,8 +69,19 @@ pub fn Standard.is_for(self, category: Category, age: Age) -> Bool {
   (@category else category) == category and @min_age <= age <= (@max_age else age)
 }
 
+pub spec fn is_usable(time: PoolTime, meet: Meet) -> Bool {
+  race = time.swim.race
+  races.counts(race)
+    and meet.times_from <= race.date <= meet.times_until
+    and (race.relay_leg is none or meet.accepts.opening_legs)
+    and (time.swim.event == race.event or meet.accepts.splits)
+    and (time.conversion is none or meet.accepts.conversions)
+}
+
 // Returns none if the time can be entered at this meet.
 pub fn Meet.objection_to(self, time: PoolTime) -> Objection? {
+  claim (result is none) == is_usable(time, self)
+
   race = time.swim.race
   if race.is_disqualified { return :disqualified }
   if race.has_flying_start() { return :flying_start }

@@ -58,4 +58,12 @@ pub fn Swim.is_split(self) -> Bool { @event != @race.event }
 pub fn Race.has_flying_start(self) -> Bool { @relay_leg is some(leg) and leg > 1 }
 
 // Whether the race shows what the swimmer can do, whatever a given meet accepts.
-pub fn Race.is_legal(self) -> Bool { not @is_disqualified and not @has_flying_start() }
+pub fn Race.is_legal(self) -> Bool {
+  claim result == counts(self)
+
+  not @is_disqualified and not @has_flying_start()
+}
+
+pub spec fn counts(race: Race) -> Bool {
+  not race.is_disqualified and (race.relay_leg is none or race.relay_leg == 1)
+}

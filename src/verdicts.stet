@@ -1,8 +1,8 @@
 // Whether a swimmer's times let them enter an event.
 import ./conversions { PoolTime }
 import ./events { Event }
-import ./meets { Meet, Objection, Standard }
-import ./races { Swim }
+import ./meets { Meet, Objection, Standard, is_usable }
+import ./races { Swim, counts }
 import ./swim_time { SwimTime }
 
 pub type Verdict =
@@ -12,8 +12,29 @@ pub type Verdict =
   | barred(fastest: PoolTime)
   | undecided(unconverted: Swim)  // This swim can't be compared with the upper standard.
 
+// No time for the event that the meet accepts is faster than `best`, which is one of them. If
+// `best` is none, there aren't any.
+pub spec fn is_usable_best(best: PoolTime?, times: [PoolTime], event: Event, meet: Meet) -> Bool {
+  (best is not some(found)
+      or (times.has(found) and found.event == event and is_usable(found, meet)))
+    and every other in times {
+      if other.event == event and is_usable(other, meet) {
+        best is some(found) and found.time.hundredths <= other.time.hundredths
+      }
+    }
+}
+
+pub spec fn bars(found: PoolTime, standard: Standard) -> Bool {
+  found.event == standard.event
+    and counts(found.swim.race)
+    and standard.upper is some(upper)
+    and found.time.hundredths < upper.hundredths
+}
+
 // The fastest time for an event that the meet accepts.
 pub fn usable_best(times: [PoolTime], event: Event, meet: Meet) -> PoolTime? {
+  claim is_usable_best(result, times, event, meet)
+
   fastest(times.filter(time => time.event == event and meet.objection_to(time) is none))
 }
 
@@ -24,6 +45,11 @@ fn lifetime_best(times: [PoolTime], event: Event) -> PoolTime? {
 
 // Of equal times, one that needed no conversion is preferred, and then the most recent.
 fn fastest(times: [PoolTime]) -> PoolTime? {
+  claim (result is none) == times.is_empty()
+  claim if result is some(found) {
+    times.has(found) and every other in times { found.time.hundredths <= other.time.hundredths }
+  }
+
   times.min_by(found => {
     (found.time.hundredths, found.conversion is not none, -found.swim.race.date.day_number())
   })
@@ -32,6 +58,31 @@ fn fastest(times: [PoolTime]) -> PoolTime? {
 // `times` are all of one swimmer's times in the meet's length of pool, and `unconverted` are the
 // swims of theirs that give no time there.
 pub fn judge(standard: Standard, meet: Meet, times: [PoolTime], unconverted: [Swim]) -> Verdict {
+  claim (result is :barred(_)) == any found in times { bars(found, standard) }
+  claim if result is :barred(found) { times.has(found) and bars(found, standard) }
+  claim if result is not :barred(_) {
+    (result is :undecided(_))
+      == (standard.upper is not none
+        and any swim in unconverted { swim.event == standard.event and counts(swim.race) })
+  }
+
+  claim if result is :open(best) {
+    is_usable_best(best, times, standard.event, meet)
+      and if standard.qualifying is some(limit) {
+        best is some(found) and found.time.hundredths <= limit.hundredths
+      }
+  }
+
+  claim if result is :too_slow(best, improvement) {
+    is_usable_best(best, times, standard.event, meet)
+      and standard.qualifying is some(limit)
+      and best.time.hundredths - improvement.hundredths == limit.hundredths
+  }
+
+  claim if result is :no_time {
+    is_usable_best(none, times, standard.event, meet) and standard.qualifying is not none
+  }
+
   event = standard.event
   if standard.upper is some(upper) {
     if lifetime_best(times, event) is some(found) and found.time.beats(upper) {
