@@ -1,9 +1,9 @@
 // Where a caller of the library starts: fill a Club, and ask it about a meet.
 import time { Date }
-import ./conversions { Conversion, PoolTime, times_in_pool, unconverted_swims }
-import ./meets { Age, Category, Meet, Standard }
+import ./conversions { Conversion, PoolTime, is_earned, times_in_pool, unconverted_swims }
+import ./meets { Age, Category, Meet, Standard, is_usable }
 import ./races { Race }
-import ./verdicts { Unusable, Verdict }
+import ./verdicts { Unusable, Verdict, bars }
 
 pub data Swimmer { born: Date, category: Category, races: List<Race> }
 
@@ -79,7 +79,78 @@ pub data Assessment {
 
 pub data Entry { standard: Standard, verdict: Verdict, passed_over: Unusable? }
 
+// The swimmer's recorded races give this time in the meet's length of pool.
+spec fn Club.has_time(self, name: Str, meet: Meet, found: PoolTime) -> Bool {
+  @swimmers.get(name) is some(swimmer)
+    and is_earned(found, swimmer.races, meet.course, @conversions)
+}
+
 pub fn Club.assess(self, name: Str, meet: Meet) -> Assessment {
+  // The swimmer is judged by every standard for their age and category, and by no other.
+  claim if succeeds {
+    @swimmers.get(name) is some(swimmer)
+      and meets.age_on(swimmer.born, meet.age_on) == result.age
+      and result.entries.map(entry => entry.standard)
+        == meet.standards.filter(standard => standard.is_for(swimmer.category, result.age))
+  }
+
+  // Nobody qualifies without a swim of their own that was fast enough and wasn't disqualified.
+  claim if succeeds {
+    every entry in result.entries {
+      if entry.verdict is :open(entry_time) and entry.standard.qualifying is some(limit) {
+        entry_time is some(found)
+          and @has_time(name, meet, found)
+          and not found.swim.race.is_disqualified
+          and is_usable(found, meet)
+          and found.event == entry.standard.event
+          and found.time.hundredths <= limit.hundredths
+      }
+    }
+  }
+
+  // The improvement is exactly what takes a usable time of theirs to the qualifying time.
+  claim if succeeds {
+    every entry in result.entries {
+      if entry.verdict is :too_slow(best, improvement) {
+        @has_time(name, meet, best)
+          and is_usable(best, meet)
+          and best.event == entry.standard.event
+          and entry.standard.qualifying is some(limit)
+          and best.time.hundredths - improvement.hundredths == limit.hundredths
+      }
+    }
+  }
+
+  // One fast swim bars a novice, whatever else they've swum, and nobody is barred without one.
+  claim if succeeds {
+    every entry in result.entries {
+      if entry.verdict is :barred(found) {
+        @has_time(name, meet, found) and bars(found, entry.standard)
+      } else {
+        every found: PoolTime {
+          not (@has_time(name, meet, found) and bars(found, entry.standard))
+        }
+      }
+    }
+  }
+
+  // No usable time is overlooked: the verdict rests on one that's at least as fast.
+  claim if succeeds {
+    every entry in result.entries {
+      every found: PoolTime {
+        if @has_time(name, meet, found)
+            and is_usable(found, meet)
+            and found.event == entry.standard.event {
+          match entry.verdict {
+            :open(some(best)) | :too_slow(best, _) => best.time.hundredths <= found.time.hundredths
+            :open(none) | :no_time => false
+            :barred(_) | :undecided(_) => entry.standard.upper is not none
+          }
+        }
+      }
+    }
+  }
+
   swimmer = @swimmers.get(name) else fail Refusal.unknown_swimmer(name)
   age = meets.age_on(swimmer.born, meet.age_on) else fail Refusal.not_born(name, meet.age_on)
   times = times_in_pool(swimmer.races, meet.course, @conversions)

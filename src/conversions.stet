@@ -1,7 +1,7 @@
 // What a swim is worth in a pool of another length.
 import csv
 import ./events { Course, Event }
-import ./races { Race, Swim }
+import ./races { Race, Swim, swims_in, was_timed }
 import ./swim_time { SwimTime }
 
 pub type Ratio = Decimal(6)
@@ -39,14 +39,15 @@ pub fn Conversion.has_route_of(self, other: Conversion) -> Bool {
   self == Conversion { ..other, factor: @factor, offset: @offset }
 }
 
+spec fn converts_to(conversion: Conversion, time: SwimTime, converted: SwimTime) -> Bool {
+  // In millionths of a hundredth of a second.
+  exact = time.hundredths * conversion.factor.units + conversion.offset.units * 1_000_000
+  exact <= converted.hundredths * 1_000_000 < exact + 1_000_000
+}
+
 // Rounds up to the next hundredth, so that rounding alone never makes a qualifying time.
 pub fn Conversion.apply(self, time: SwimTime) -> SwimTime? {
-  // In millionths of a hundredth of a second.
-  spec exact = time.hundredths * @factor.units + @offset.units * 1_000_000
-
-  claim if result is some(converted) {
-    exact <= converted.hundredths * 1_000_000 < exact + 1_000_000
-  }
+  claim if result is some(converted) { converts_to(self, time, converted) }
 
   scaled = try time.hundredths.mul_div(@factor.units, 1_000_000, :ceiling)
   SwimTime.of(try scaled.checked_add(@offset.units))
@@ -56,8 +57,37 @@ pub fn Conversion.carries(self, swim: Swim, to: Course) -> Bool {
   @from_course == swim.race.course and @from_event == swim.event and @to_course == to
 }
 
+// The time was swum in this length of pool, or is what one of the conversions makes of its swim.
+spec fn holds_in_pool(found: PoolTime, pool: Course, conversions: [Conversion]) -> Bool {
+  swim = found.swim
+  match found.conversion {
+    none => swim.race.course == pool and found.event == swim.event and found.time == swim.time
+    some(used) => conversions.has(used)
+      and swim.race.course != pool
+      and (used.from_course, used.from_event) == (swim.race.course, swim.event)
+      and (used.to_course, used.to_event) == (pool, found.event)
+      and converts_to(used, swim.time, found.time)
+  }
+}
+
+// These races really do give this time in this length of pool.
+pub spec fn is_earned(
+  found: PoolTime,
+  races: [Race],
+  pool: Course,
+  conversions: [Conversion],
+) -> Bool {
+  races.has(found.swim.race) and was_timed(found.swim) and holds_in_pool(found, pool, conversions)
+}
+
 // Lists what a swim counts as in this length of pool, which may be nothing.
 fn swim_in_pool(swim: Swim, pool: Course, conversions: [Conversion]) -> List<PoolTime> {
+  claim if succeeds {
+    every found: PoolTime {
+      result.has(found) == (found.swim == swim and holds_in_pool(found, pool, conversions))
+    }
+  }
+
   if swim.race.course == pool {
     return [PoolTime { event: swim.event, time: swim.time, swim, conversion: none }]
   }
@@ -75,12 +105,18 @@ fn swim_in_pool(swim: Swim, pool: Course, conversions: [Conversion]) -> List<Poo
 
 // Lists every time that these races give in one length of pool, whether or not it's usable.
 pub fn times_in_pool(races: [Race], pool: Course, conversions: [Conversion]) -> List<PoolTime> {
-  races.flat_map(race => race.swims()).flat_map(swim => swim_in_pool(swim, pool, conversions))
+  claim if succeeds {
+    every found: PoolTime {
+      result.has(found) == is_earned(found, races, pool, conversions)
+    }
+  }
+
+  swims_in(races).flat_map(swim => swim_in_pool(swim, pool, conversions))
 }
 
 // Lists the swims from other pools that no conversion brings to this one.
 pub fn unconverted_swims(races: [Race], pool: Course, conversions: [Conversion]) -> List<Swim> {
-  races.flat_map(race => race.swims()).filter(swim => {
+  swims_in(races).filter(swim => {
     swim.race.course != pool and not conversions.any(conversion => conversion.carries(swim, pool))
   })
 }

@@ -66,6 +66,11 @@ pub fn age_on(born: Date, day: Date) -> Age? {
 }
 
 pub fn Standard.is_for(self, category: Category, age: Age) -> Bool {
+  spec is_too_old = @max_age is some(oldest) and age > oldest
+  spec is_for_others = @category is some(only) and only != category
+
+  claim result == not (age < @min_age or is_too_old or is_for_others)
+
   (@category else category) == category and @min_age <= age <= (@max_age else age)
 }
 

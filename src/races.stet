@@ -40,16 +40,50 @@ fn opening_event(event: Event, distance: Distance) -> Event? {
   if distance <= event.distance / 4 { Event { distance, stroke: :fly } } else { none }
 }
 
+// The swim is its race's result, or one of that race's official splits.
+pub spec fn was_timed(swim: Swim) -> Bool {
+  (swim.event == swim.race.event and swim.time == swim.race.time)
+    or any split in swim.race.official_splits { ends_at(swim, split) }
+}
+
+spec fn ends_at(swim: Swim, split: Split) -> Bool {
+  whole = swim.race.event
+  has_its_stroke = if whole.stroke is :medley {
+    swim.event.stroke is :fly and 4 * split.distance <= whole.distance
+  } else {
+    swim.event.stroke == whole.stroke
+  }
+
+  has_its_stroke and swim.event.distance == split.distance and swim.time == split.time
+}
+
 // Lists the whole race, and then each split that's an event of its own.
 pub fn Race.swims(self) -> List<Swim> {
+  claim every swim: Swim { result.has(swim) == (swim.race == self and was_timed(swim)) }
+
   var swims: List<Swim> = [Swim { race: self, event: @event, time: @time }]
-  for split in @official_splits {
+  spec whole = swims[0]
+  for at, split in @official_splits {
+    invariant every swim: Swim {
+      swims.has(swim)
+        == (swim == whole
+          or (swim.race == self and any done in @official_splits[..at] { ends_at(swim, done) }))
+    }
+
     if opening_event(@event, split.distance) is some(event) {
       swims.push(Swim { race: self, event, time: split.time })
     }
   }
 
   swims
+}
+
+pub fn swims_in(races: [Race]) -> List<Swim> {
+  claim every swim: Swim {
+    result.has(swim) == (races.has(swim.race) and was_timed(swim))
+  }
+
+  races.flat_map(race => race.swims())
 }
 
 pub fn Swim.is_split(self) -> Bool { @event != @race.event }
