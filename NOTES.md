@@ -26,3 +26,17 @@ SPEC.md is silent on these. Each has the answer that the program gives today.
    unless the upper standard stands in the way.
 5. The improvement needed is exact to the hundredth, and rounding a conversion never flatters a time.
 6. A swimmer is held to the standards for their category and their age on the meet's age date.
+
+## Other rules
+
+- Someone born on 29 February has their birthday on 1 March in other years.
+- Of equal best times, one that needed no conversion is the proof, and then the most recent.
+- A split of an opening leg is usable only if the meet accepts both splits and opening legs.
+- A swimmer who fits two standards for one event, such as an age group's and an open one, gets a
+  separate verdict for each.
+- Only a swim of the same distance and stroke leaves an event undecided. A 500 free in yards has no
+  bearing on the 400 free unless a conversion links them.
+- Names have to match exactly, apart from spaces around a cell.
+- These are refused: two swimmers with one name, a time for an unknown swimmer, a race or an age date
+  before the swimmer's birth, a conversion that's given twice or stays in one length of pool, a
+  conversion that leaves a time at zero or less, and an upper standard slower than the qualifying time.
