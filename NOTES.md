@@ -10,7 +10,8 @@ SPEC.md is silent on these. Each has the answer that the program gives today.
 - **Is equalling a standard beating it?** No. A time equal to the upper standard doesn't bar. A time
   equal to the qualifying time qualifies.
 - **What if a novice has swum the event in another pool, and no conversion is given?** Nobody can
-  tell whether they've beaten the upper standard, so the event is undecided, and not open.
+  tell whether they've beaten the upper standard, so the event is undecided, and not open. A
+  conversion to a different event, such as 400 metres to 500 yards, doesn't settle it.
 - **Does any part of a disqualified race stand?** No, not even a split from before the fault. Some
   governing bodies let an opening leg stand when a teammate is disqualified. To follow them, record
   that leg as not disqualified.

@@ -33,6 +33,27 @@ test "a late disqualification takes the entry away" {
   expect club.usable_bests("Ada", county()).is_empty()
 }
 
+test "a swim that converts only to another event leaves its own undecided" {
+  event = named("400 free")
+  to_500_yards = Conversion {
+    from_course: :lcm,
+    from_event: event,
+    to_course: :scy,
+    to_event: named("500 free"),
+    factor: 1.12,
+  }
+
+  standards = [Standard { event, upper: clock("6:00.00") }]
+  meet = Meet { ..county(), course: :scy, standards }
+  var club = club_of_ada()
+  _ = club.record("Ada", Race { ..swum("400 free", "4:30.00"), course: :lcm })
+  club.add_conversion(to_500_yards)
+  expect club.assess("Ada", meet).entries is [Entry { verdict: :undecided(_), .. }]
+
+  club.add_conversion(Conversion { ..to_500_yards, to_event: event, factor: 0.89 })
+  expect club.assess("Ada", meet).entries is [Entry { verdict: :barred(_), .. }]
+}
+
 test "usable bests are listed by stroke and distance" {
   var club = club_of_ada()
   history = [

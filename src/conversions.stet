@@ -114,9 +114,12 @@ pub fn times_in_pool(races: [Race], pool: Course, conversions: [Conversion]) -> 
   swims_in(races).flat_map(swim => swim_in_pool(swim, pool, conversions))
 }
 
-// Lists the swims from other pools that no conversion brings to this one.
+// Lists the swims from other pools that no conversion brings to the same event in this one. Turning
+// 400 metres into 500 yards gives nothing to compare with a standard for 400 yards.
 pub fn unconverted_swims(races: [Race], pool: Course, conversions: [Conversion]) -> List<Swim> {
   swims_in(races).filter(swim => {
-    swim.race.course != pool and not conversions.any(conversion => conversion.carries(swim, pool))
+    swim.race.course != pool and not conversions.any(conversion => {
+      conversion.carries(swim, pool) and conversion.to_event == swim.event
+    })
   })
 }

@@ -56,7 +56,7 @@ fn fastest(times: [PoolTime]) -> PoolTime? {
 }
 
 // `times` are all of one swimmer's times in the meet's length of pool, and `unconverted` are the
-// swims of theirs that give no time there.
+// swims of theirs that give no time there for their own event.
 pub fn judge(standard: Standard, meet: Meet, times: [PoolTime], unconverted: [Swim]) -> Verdict {
   claim (result is :barred(_)) == any found in times { bars(found, standard) }
   claim if result is :barred(found) { times.has(found) and bars(found, standard) }
