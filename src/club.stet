@@ -1,9 +1,9 @@
 // Where a caller of the library starts: fill a Club, and ask it about a meet.
 import time { Date }
-import ./conversions { Conversion, PoolTime, is_earned, times_in_pool, unconverted_swims }
+import ./conversions { Conversion, PoolTime, is_earned, is_unconverted, times_in_pool }
 import ./meets { Age, Category, Meet, Standard, is_usable }
-import ./races { Race }
-import ./verdicts { Unusable, Verdict, bars }
+import ./races { Race, Swim, was_timed }
+import ./verdicts { Unusable, Verdict, bars, could_bar }
 
 pub data Swimmer { born: Date, category: Category, races: List<Race> }
 
@@ -85,6 +85,12 @@ spec fn Club.has_time(self, name: Str, meet: Meet, found: PoolTime) -> Bool {
     and is_earned(found, swimmer.races, meet.course, @conversions)
 }
 
+// The swimmer's recorded races hold this swim, and its event can't be timed in the meet's pool.
+spec fn Club.has_unconverted(self, name: Str, meet: Meet, swim: Swim) -> Bool {
+  @swimmers.get(name) is some(swimmer)
+    and is_unconverted(swim, swimmer.races, meet.course, @conversions)
+}
+
 pub fn Club.assess(self, name: Str, meet: Meet) -> Assessment {
   // The swimmer is judged by every standard for their age and category, and by no other.
   claim if succeeds {
@@ -134,6 +140,39 @@ pub fn Club.assess(self, name: Str, meet: Meet) -> Assessment {
     }
   }
 
+  // Short of a bar, an event is undecided exactly when a swim that could bar has no conversion.
+  claim if succeeds {
+    every entry in result.entries {
+      match entry.verdict {
+        :barred(_) => true
+        :undecided(swim) => @has_unconverted(name, meet, swim) and could_bar(swim, entry.standard)
+        :open(_) | :too_slow(_, _) | :no_time => every swim: Swim {
+          not (@has_unconverted(name, meet, swim) and could_bar(swim, entry.standard))
+        }
+      }
+    }
+  }
+
+  // A fast swimmer never slips into a novice event: before it's open, each of their legal swims of
+  // it, from any length of pool, has been compared with the upper standard.
+  claim if succeeds {
+    every entry in result.entries {
+      every swim: Swim {
+        if entry.verdict is :open(_)
+            and entry.standard.upper is some(upper)
+            and @swimmers[name].races.has(swim.race)
+            and was_timed(swim)
+            and could_bar(swim, entry.standard) {
+          any found: PoolTime {
+            @has_time(name, meet, found)
+              and (found.swim, found.event) == (swim, swim.event)
+              and found.time.hundredths >= upper.hundredths
+          }
+        }
+      }
+    }
+  }
+
   // No usable time is overlooked: the verdict rests on one that's at least as fast.
   claim if succeeds {
     every entry in result.entries {
@@ -154,7 +193,7 @@ pub fn Club.assess(self, name: Str, meet: Meet) -> Assessment {
   swimmer = @swimmers.get(name) else fail Refusal.unknown_swimmer(name)
   age = meets.age_on(swimmer.born, meet.age_on) else fail Refusal.not_born(name, meet.age_on)
   times = times_in_pool(swimmer.races, meet.course, @conversions)
-  unconverted = unconverted_swims(swimmer.races, meet.course, @conversions)
+  unconverted = conversions.unconverted_swims(swimmer.races, meet.course, @conversions)
   standards = meet.standards.filter(standard => standard.is_for(swimmer.category, age))
   entries = standards.map(standard => {
     verdict = verdicts.judge(standard, meet, times, unconverted)

@@ -80,12 +80,34 @@ pub spec fn is_earned(
   races.has(found.swim.race) and was_timed(found.swim) and holds_in_pool(found, pool, conversions)
 }
 
+// The swim is from another length of pool, and no conversion gives it a time for its own event in
+// this one.
+spec fn lacks_conversion(swim: Swim, pool: Course, conversions: [Conversion]) -> Bool {
+  swim.race.course != pool and every given in conversions {
+    (given.from_course, given.from_event, given.to_course, given.to_event)
+      != (swim.race.course, swim.event, pool, swim.event)
+  }
+}
+
+pub spec fn is_unconverted(
+  swim: Swim,
+  races: [Race],
+  pool: Course,
+  conversions: [Conversion],
+) -> Bool {
+  races.has(swim.race) and was_timed(swim) and lacks_conversion(swim, pool, conversions)
+}
+
 // Lists what a swim counts as in this length of pool, which may be nothing.
 fn swim_in_pool(swim: Swim, pool: Course, conversions: [Conversion]) -> List<PoolTime> {
   claim if succeeds {
     every found: PoolTime {
       result.has(found) == (found.swim == swim and holds_in_pool(found, pool, conversions))
     }
+  }
+
+  claim if succeeds and not lacks_conversion(swim, pool, conversions) {
+    any found in result { found.swim == swim and found.event == swim.event }
   }
 
   if swim.race.course == pool {
@@ -111,12 +133,27 @@ pub fn times_in_pool(races: [Race], pool: Course, conversions: [Conversion]) -> 
     }
   }
 
+  // No swim is lost between this list and that of `unconverted_swims`.
+  claim if succeeds {
+    every swim: Swim {
+      if races.has(swim.race)
+          and was_timed(swim)
+          and not lacks_conversion(swim, pool, conversions) {
+        any found in result { found.swim == swim and found.event == swim.event }
+      }
+    }
+  }
+
   swims_in(races).flat_map(swim => swim_in_pool(swim, pool, conversions))
 }
 
 // Lists the swims from other pools that no conversion brings to the same event in this one. Turning
 // 400 metres into 500 yards gives nothing to compare with a standard for 400 yards.
 pub fn unconverted_swims(races: [Race], pool: Course, conversions: [Conversion]) -> List<Swim> {
+  claim every swim: Swim {
+    result.has(swim) == is_unconverted(swim, races, pool, conversions)
+  }
+
   swims_in(races).filter(swim => {
     swim.race.course != pool and not conversions.any(conversion => {
       conversion.carries(swim, pool) and conversion.to_event == swim.event

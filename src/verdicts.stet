@@ -31,6 +31,11 @@ pub spec fn bars(found: PoolTime, standard: Standard) -> Bool {
     and found.time.hundredths < upper.hundredths
 }
 
+// The swim would bar a novice if it were fast enough.
+pub spec fn could_bar(swim: Swim, standard: Standard) -> Bool {
+  swim.event == standard.event and counts(swim.race) and standard.upper is not none
+}
+
 // The fastest time for an event that the meet accepts.
 pub fn usable_best(times: [PoolTime], event: Event, meet: Meet) -> PoolTime? {
   claim is_usable_best(result, times, event, meet)
@@ -61,10 +66,10 @@ pub fn judge(standard: Standard, meet: Meet, times: [PoolTime], unconverted: [Sw
   claim (result is :barred(_)) == any found in times { bars(found, standard) }
   claim if result is :barred(found) { times.has(found) and bars(found, standard) }
   claim if result is not :barred(_) {
-    (result is :undecided(_))
-      == (standard.upper is not none
-        and any swim in unconverted { swim.event == standard.event and counts(swim.race) })
+    (result is :undecided(_)) == any swim in unconverted { could_bar(swim, standard) }
   }
+
+  claim if result is :undecided(swim) { unconverted.has(swim) and could_bar(swim, standard) }
 
   claim if result is :open(best) {
     is_usable_best(best, times, standard.event, meet)
