@@ -100,16 +100,28 @@ pub fn Club.assess(self, name: Str, meet: Meet) -> Assessment {
         == meet.standards.filter(standard => standard.is_for(swimmer.category, result.age))
   }
 
-  // Nobody qualifies without a swim of their own that was fast enough and wasn't disqualified.
+  // Every entry time is from a swim of their own that wasn't disqualified and that the meet
+  // accepts, whether or not the event has a qualifying time.
   claim if succeeds {
     every entry in result.entries {
-      if entry.verdict is :open(entry_time) and entry.standard.qualifying is some(limit) {
-        entry_time is some(found)
-          and @has_time(name, meet, found)
+      if entry.verdict is :open(some(found)) {
+        @has_time(name, meet, found)
           and not found.swim.race.is_disqualified
           and is_usable(found, meet)
           and found.event == entry.standard.event
-          and found.time.hundredths <= limit.hundredths
+      }
+    }
+  }
+
+  // Nobody qualifies without an entry time that's fast enough, and nobody is asked for a time
+  // unless the event has a qualifying time.
+  claim if succeeds {
+    every entry in result.entries {
+      match (entry.verdict, entry.standard.qualifying) {
+        (:open(entry_time), some(limit)) =>
+          entry_time is some(found) and found.time.hundredths <= limit.hundredths
+        (:no_time | :too_slow(_, _), none) => false
+        else => true
       }
     }
   }
@@ -168,6 +180,21 @@ pub fn Club.assess(self, name: Str, meet: Meet) -> Assessment {
               and (found.swim, found.event) == (swim, swim.event)
               and found.time.hundredths >= upper.hundredths
           }
+        }
+      }
+    }
+  }
+
+  // Nobody who has made the time is turned away, unless the upper standard stands in their way.
+  claim if succeeds {
+    every entry in result.entries {
+      every found: PoolTime {
+        if @has_time(name, meet, found)
+            and is_usable(found, meet)
+            and found.event == entry.standard.event
+            and entry.standard.qualifying is some(limit)
+            and found.time.hundredths <= limit.hundredths {
+          entry.verdict is :open(some(_)) | :barred(_) | :undecided(_)
         }
       }
     }
