@@ -91,7 +91,16 @@ spec fn Club.has_unconverted(self, name: Str, meet: Meet, swim: Swim) -> Bool {
     and is_unconverted(swim, swimmer.races, meet.course, @conversions)
 }
 
+// The club has this swimmer, and no conversion makes an impossible time of a swim of theirs.
+spec fn Club.can_list_times(self, name: Str, meet: Meet) -> Bool {
+  @swimmers.get(name) is some(swimmer)
+    and not conversions.has_impossible_time(swimmer.races, meet.course, @conversions)
+}
+
 pub fn Club.assess(self, name: Str, meet: Meet) -> Assessment {
+  claim never panics
+  claim succeeds == (@can_list_times(name, meet) and @swimmers[name].born <= meet.age_on)
+
   // The swimmer is judged by every standard for their age and category, and by no other.
   claim if succeeds {
     @swimmers.get(name) is some(swimmer)

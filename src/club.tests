@@ -68,6 +68,17 @@ test "usable bests are listed by stroke and distance" {
     == ["50 free 32.00", "100 free 1:11.00", "50 fly 36.00"]
 }
 
+test "an impossible conversion stops only that swimmer, in that length of pool" {
+  var club = club_of_ada()
+  club.add_swimmer("Bo", day("2015-02-06"), :male)
+  club.add_conversion(Conversion { ..long_to_short(), offset: -1.60 })
+  _ = club.record("Ada", Race { ..swum("100 free", "1.10"), course: :lcm })
+  expect club.assess("Ada", county()) fails conversions.OutOfRange { .. }
+  expect club.usable_bests("Ada", county()) fails conversions.OutOfRange { .. }
+  expect club.assess("Ada", Meet { ..county(), course: :lcm }) succeeds
+  expect club.assess("Bo", county()) succeeds
+}
+
 test "what's refused changes nothing" {
   var club = club_of_ada()
   club.add_conversion(long_to_short())

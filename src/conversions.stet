@@ -45,8 +45,16 @@ spec fn converts_to(conversion: Conversion, time: SwimTime, converted: SwimTime)
   exact <= converted.hundredths * 1_000_000 < exact + 1_000_000
 }
 
+// The converted time is above zero, and it fits in an Int both with and without the offset.
+spec fn is_in_range(conversion: Conversion, time: SwimTime) -> Bool {
+  scaled = time.hundredths * conversion.factor.units
+  exact = scaled + conversion.offset.units * 1_000_000
+  exact > 0 and max(scaled, exact) <= Int.max_value() * 1_000_000
+}
+
 // Rounds up to the next hundredth, so that rounding alone never makes a qualifying time.
 pub fn Conversion.apply(self, time: SwimTime) -> SwimTime? {
+  claim (result is not none) == is_in_range(self, time)
   claim if result is some(converted) { converts_to(self, time, converted) }
 
   scaled = try time.hundredths.mul_div(@factor.units, 1_000_000, :ceiling)
@@ -98,8 +106,23 @@ pub spec fn is_unconverted(
   races.has(swim.race) and was_timed(swim) and lacks_conversion(swim, pool, conversions)
 }
 
+// One of the conversions to this length of pool applies to the swim, and gives no possible time.
+spec fn converts_badly(swim: Swim, pool: Course, conversions: [Conversion]) -> Bool {
+  swim.race.course != pool and any given in conversions {
+    (given.from_course, given.from_event, given.to_course) == (swim.race.course, swim.event, pool)
+      and not is_in_range(given, swim.time)
+  }
+}
+
+pub spec fn has_impossible_time(races: [Race], pool: Course, conversions: [Conversion]) -> Bool {
+  any swim: Swim {
+    races.has(swim.race) and was_timed(swim) and converts_badly(swim, pool, conversions)
+  }
+}
+
 // Lists what a swim counts as in this length of pool, which may be nothing.
 fn swim_in_pool(swim: Swim, pool: Course, conversions: [Conversion]) -> List<PoolTime> {
+  claim fails == converts_badly(swim, pool, conversions)
   claim if succeeds {
     every found: PoolTime {
       result.has(found) == (found.swim == swim and holds_in_pool(found, pool, conversions))
@@ -127,6 +150,7 @@ fn swim_in_pool(swim: Swim, pool: Course, conversions: [Conversion]) -> List<Poo
 
 // Lists every time that these races give in one length of pool, whether or not it's usable.
 pub fn times_in_pool(races: [Race], pool: Course, conversions: [Conversion]) -> List<PoolTime> {
+  claim fails == has_impossible_time(races, pool, conversions)
   claim if succeeds {
     every found: PoolTime {
       result.has(found) == is_earned(found, races, pool, conversions)

@@ -46,3 +46,8 @@ test "a conversion that leaves no time, or too much, fails" {
   offset = each(Seconds.units(-5880), Seconds.units(Int.max_value()))
   expect in_short_course(race, [Conversion { ..long_to_short(), offset }]) fails OutOfRange { .. }
 }
+
+test "a conversion may leave as little as a hundredth" {
+  conversion = Conversion { ..long_to_short(), offset: -58.79 }
+  expect conversion.apply(clock("1:00.00")) == clock("0.01")
+}
