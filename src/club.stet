@@ -1,6 +1,7 @@
 // Where a caller of the library starts: fill a Club, and ask it about a meet.
 import time { Date }
 import ./conversions { Conversion, PoolTime, is_earned, is_unconverted, times_in_pool }
+import ./events { Event }
 import ./meets { Age, Category, Meet, Standard, is_usable }
 import ./races { Race, Swim, was_timed }
 import ./verdicts { Unusable, Verdict, bars, could_bar }
@@ -239,12 +240,48 @@ pub fn Club.assess(self, name: Str, meet: Meet) -> Assessment {
   Assessment { name, age, entries }
 }
 
+spec fn is_listed_before(one: Event, other: Event) -> Bool {
+  Int(one.stroke) < Int(other.stroke)
+    or (one.stroke == other.stroke and one.distance < other.distance)
+}
+
 // The swimmer's best time that the meet accepts in each event, whether or not it's on the
 // programme, by stroke and then distance.
 pub fn Club.usable_bests(self, name: Str, meet: Meet) -> List<PoolTime> {
+  claim never panics
+  claim succeeds == @can_list_times(name, meet)
+
+  // Each is a time of their own that the meet accepts.
+  claim if succeeds {
+    every best in result { @has_time(name, meet, best) and is_usable(best, meet) }
+  }
+
+  // No event is left out, and no faster time is overlooked.
+  claim if succeeds {
+    every found: PoolTime {
+      if @has_time(name, meet, found) and is_usable(found, meet) {
+        any best in result {
+          best.event == found.event and best.time.hundredths <= found.time.hundredths
+        }
+      }
+    }
+  }
+
+  // They're in order, and no event is listed twice.
+  claim if succeeds {
+    every later in 0..result.size {
+      every earlier in 0..later { is_listed_before(result[earlier].event, result[later].event) }
+    }
+  }
+
   swimmer = @swimmers.get(name) else fail Refusal.unknown_swimmer(name)
   times = times_in_pool(swimmer.races, meet.course, @conversions)
   by_event = times.group_by(found => found.event)
   bests = by_event.filter_map((event, group) => verdicts.usable_best(group, event, meet))
-  bests.sorted_by(best => (Int(best.event.stroke), best.event.distance))
+  prove bests.all_distinct(best => best.event)
+  spec unsorted = bests
+  listed = bests.sorted_by(best => (Int(best.event.stroke), best.event.distance))
+  proof permutation_distinct(listed, unsorted, best => best.event)
+  prove listed.all_distinct(best => best.event)
+  listed
 }
