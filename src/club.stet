@@ -1,9 +1,9 @@
 // Where a caller of the library starts: fill a Club, and ask it about a meet.
 import time { Date }
-import ./conversions { Conversion, PoolTime, is_earned, is_unconverted, times_in_pool }
+import ./conversions { Conversion, PoolTime, is_earned, is_unconverted, share_route, times_in_pool }
 import ./events { Event }
 import ./meets { Age, Category, Meet, Standard, is_usable }
-import ./races { Race, Swim, was_timed }
+import ./races { Race, Swim, are_splits_in_order, was_timed }
 import ./verdicts { Unusable, Verdict, bars, could_bar }
 
 pub data Swimmer { born: Date, category: Category, races: List<Race> }
@@ -39,15 +39,49 @@ pub Refusal is Shown {
   }
 }
 
-pub fn Club.new() -> Club { Club {} }
+pub fn Club.new() -> Club {
+  claim result.swimmers.is_empty() and result.conversions.is_empty()
+
+  Club {}
+}
+
+// The conversions, and every swimmer but this one, are as they were before.
+spec fn Club.differs_only_in(self, name: Str, before: Club) -> Bool {
+  @conversions == before.conversions and every other: Text {
+    other == name or @swimmers.get(other) == before.swimmers.get(other)
+  }
+}
 
 pub fn Club.add_swimmer(edit self, name: Str, born: Date, category: Category) {
+  claim fails == (old @swimmers).has(name)
+  claim if fails { identical(self, old self) }
+  claim if succeeds {
+    @swimmers.get(name) == Swimmer { born, category, races: [] }
+      and @differs_only_in(name, old self)
+  }
+
   if @swimmers.has(name) { fail Refusal.repeated_swimmer(name) }
   @swimmers[name] = Swimmer { born, category, races: [] }
 }
 
 // Races may come in any order. Returns the race's position among the swimmer's.
 pub fn Club.record(edit self, name: Str, take race: Race) -> Int {
+  claim succeeds
+    == ((old @swimmers).get(name) is some(before)
+      and before.born <= (old race).date
+      and are_splits_in_order(old race))
+  claim if fails { identical(self, old self) }
+
+  // The race is added to this swimmer's, and to nobody else's.
+  claim if succeeds {
+    before = (old @swimmers)[name]
+    @swimmers.get(name) is some(after)
+      and (after.born, after.category) == (before.born, before.category)
+      and after.races == before.races + [old race]
+      and result == before.races.size
+      and @differs_only_in(name, old self)
+  }
+
   edit swimmer = @swimmers.get(name) else fail Refusal.unknown_swimmer(name)
   if race.date < swimmer.born { fail Refusal.not_born(name, race.date) }
   if not race.has_splits_in_order() { fail Refusal.splits_out_of_order }
@@ -57,12 +91,32 @@ pub fn Club.record(edit self, name: Str, take race: Race) -> Int {
 
 // For a disqualification that's announced after the result was recorded.
 pub fn Club.disqualify(edit self, name: Str, position: Int) {
+  claim succeeds
+    == ((old @swimmers).get(name) is some(before) and 0 <= position < before.races.size)
+  claim if fails { identical(self, old self) }
+
+  // That race is marked, and no other.
+  claim if succeeds {
+    before = (old @swimmers)[name]
+    marked = Race { ..before.races[position], is_disqualified: true }
+    @swimmers.get(name) is some(after)
+      and (after.born, after.category) == (before.born, before.category)
+      and after.races == before.races.with_item_at(position, marked)
+      and @differs_only_in(name, old self)
+  }
+
   edit swimmer = @swimmers.get(name) else fail Refusal.unknown_swimmer(name)
   edit race = swimmer.races.get(position) else fail Refusal.unknown_race(name, position)
   race.is_disqualified = true
 }
 
 pub fn Club.add_conversion(edit self, conversion: Conversion) {
+  claim fails
+    == (conversion.from_course == conversion.to_course
+      or any known in old @conversions { share_route(known, conversion) })
+  claim @conversions == if succeeds { old @conversions + [conversion] } else { old @conversions }
+  claim identical(@swimmers, old @swimmers)
+
   if conversion.from_course == conversion.to_course { fail Refusal.same_course(conversion) }
   if @conversions.any(known => known.has_route_of(conversion)) {
     fail Refusal.repeated_conversion(conversion)

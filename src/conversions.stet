@@ -35,7 +35,14 @@ pub OutOfRange is Shown {
 
 pub fn Conversion.route(self) -> Text { "{@from_event} {@from_course} to {@to_event} {@to_course}" }
 
+pub spec fn share_route(one: Conversion, other: Conversion) -> Bool {
+  (one.from_course, one.from_event) == (other.from_course, other.from_event)
+    and (one.to_course, one.to_event) == (other.to_course, other.to_event)
+}
+
 pub fn Conversion.has_route_of(self, other: Conversion) -> Bool {
+  claim result == share_route(self, other)
+
   self == Conversion { ..other, factor: @factor, offset: @offset }
 }
 

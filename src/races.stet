@@ -23,8 +23,23 @@ pub data Race {
 // A time over one distance: a whole race, or the part of it up to a split.
 pub data Swim { race: Race, event: Event, time: SwimTime }
 
+pub spec fn are_splits_in_order(race: Race) -> Bool {
+  splits = race.official_splits
+  every at, split in splits {
+    (distance, time) = if at + 1 < splits.size {
+      (splits[at + 1].distance, splits[at + 1].time)
+    } else {
+      (race.event.distance, race.time)
+    }
+
+    split.distance < distance and split.time.hundredths < time.hundredths
+  }
+}
+
 // Whether each split is further and later than the one before, and short of the finish.
 pub fn Race.has_splits_in_order(self) -> Bool {
+  claim result == are_splits_in_order(self)
+
   splits = @official_splits + [Split { distance: @event.distance, time: @time }]
   every at in 1..splits.size { splits[at - 1].is_before(splits[at]) }
 }
