@@ -14,6 +14,15 @@ pub type Club {
   pub readonly swimmers: Map<Text, Swimmer> = Map(),
   pub readonly conversions: List<Conversion> = [],
 }
+  // No split can pass for a whole race.
+  claim every _, swimmer in @swimmers {
+    every race in swimmer.races { are_splits_in_order(race) }
+  }
+
+  // A swim has one converted time for an event, so there's no kinder one to choose.
+  claim every later in 0..@conversions.size {
+    every earlier in 0..later { not share_route(@conversions[earlier], @conversions[later]) }
+  }
 
 // What a Club won't do. A call that's refused changes nothing.
 pub type Refusal =
@@ -173,6 +182,16 @@ pub fn Club.assess(self, name: Str, meet: Meet) -> Assessment {
           and not found.swim.race.is_disqualified
           and is_usable(found, meet)
           and found.event == entry.standard.event
+      }
+    }
+  }
+
+  // A meet that takes neither splits nor conversions only gets a race's own finishing time.
+  claim if succeeds and not meet.accepts.splits and not meet.accepts.conversions {
+    every entry in result.entries {
+      if entry.verdict is :open(some(found)) {
+        race = found.swim.race
+        (race.course, race.event, race.time) == (meet.course, entry.standard.event, found.time)
       }
     }
   }

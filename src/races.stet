@@ -24,15 +24,12 @@ pub data Race {
 pub data Swim { race: Race, event: Event, time: SwimTime }
 
 pub spec fn are_splits_in_order(race: Race) -> Bool {
-  splits = race.official_splits
-  every at, split in splits {
-    (distance, time) = if at + 1 < splits.size {
-      (splits[at + 1].distance, splits[at + 1].time)
-    } else {
-      (race.event.distance, race.time)
-    }
-
-    split.distance < distance and split.time.hundredths < time.hundredths
+  every at, split in race.official_splits {
+    split.distance < race.event.distance
+      and split.time.hundredths < race.time.hundredths
+      and every earlier in race.official_splits[..at] {
+        earlier.distance < split.distance and earlier.time.hundredths < split.time.hundredths
+      }
   }
 }
 
