@@ -4,7 +4,7 @@ import ./conversions { Conversion, PoolTime, is_earned, is_unconverted, share_ro
 import ./events { Event }
 import ./meets { Age, Category, Meet, Standard, is_usable }
 import ./races { Race, Swim, are_splits_in_order, was_timed }
-import ./verdicts { Unusable, Verdict, bars, could_bar }
+import ./verdicts { Unusable, Verdict, bars, could_bar, is_as_good }
 
 pub data Swimmer { born: Date, category: Category, races: List<Race> }
 
@@ -283,7 +283,7 @@ pub fn Club.assess(self, name: Str, meet: Meet) -> Assessment {
     }
   }
 
-  // No usable time is overlooked: the verdict rests on one that's at least as fast.
+  // No usable time is overlooked: the verdict rests on one that's at least as good.
   claim if succeeds {
     every entry in result.entries {
       every found: PoolTime {
@@ -291,7 +291,7 @@ pub fn Club.assess(self, name: Str, meet: Meet) -> Assessment {
             and is_usable(found, meet)
             and found.event == entry.standard.event {
           match entry.verdict {
-            :open(some(best)) | :too_slow(best, _) => best.time.hundredths <= found.time.hundredths
+            :open(some(best)) | :too_slow(best, _) => is_as_good(best, found)
             :open(none) | :no_time => false
             :barred(_) | :undecided(_) => entry.standard.upper is not none
           }
@@ -329,13 +329,11 @@ pub fn Club.usable_bests(self, name: Str, meet: Meet) -> List<PoolTime> {
     every best in result { @has_time(name, meet, best) and is_usable(best, meet) }
   }
 
-  // No event is left out, and no faster time is overlooked.
+  // No event is left out, and no better time is overlooked.
   claim if succeeds {
     every found: PoolTime {
       if @has_time(name, meet, found) and is_usable(found, meet) {
-        any best in result {
-          best.event == found.event and best.time.hundredths <= found.time.hundredths
-        }
+        any best in result { best.event == found.event and is_as_good(best, found) }
       }
     }
   }

@@ -12,14 +12,22 @@ pub type Verdict =
   | barred(fastest: PoolTime)
   | undecided(unconverted: Swim)  // This swim can't be compared with the upper standard.
 
-// No time for the event that the meet accepts is faster than `best`, which is one of them. If
+// It's no slower. Of equal times, one that needed no conversion is better, and then the more
+// recent.
+pub spec fn is_as_good(one: PoolTime, other: PoolTime) -> Bool {
+  if one.time != other.time { return one.time.hundredths < other.time.hundredths }
+  if (one.conversion is none) != (other.conversion is none) { return one.conversion is none }
+  one.swim.race.date >= other.swim.race.date
+}
+
+// No time for the event that the meet accepts is better than `best`, which is one of them. If
 // `best` is none, there aren't any.
 pub spec fn is_usable_best(best: PoolTime?, times: [PoolTime], event: Event, meet: Meet) -> Bool {
   (best is not some(found)
       or (times.has(found) and found.event == event and is_usable(found, meet)))
     and every other in times {
       if other.event == event and is_usable(other, meet) {
-        best is some(found) and found.time.hundredths <= other.time.hundredths
+        best is some(found) and is_as_good(found, other)
       }
     }
 }
@@ -52,7 +60,7 @@ fn lifetime_best(times: [PoolTime], event: Event) -> PoolTime? {
 fn fastest(times: [PoolTime]) -> PoolTime? {
   claim (result is none) == times.is_empty()
   claim if result is some(found) {
-    times.has(found) and every other in times { found.time.hundredths <= other.time.hundredths }
+    times.has(found) and every other in times { is_as_good(found, other) }
   }
 
   times.min_by(found => {
