@@ -4,7 +4,7 @@ import ./conversions { Conversion, PoolTime, is_earned, is_unconverted, share_ro
 import ./events { Event }
 import ./meets { Age, Category, Meet, Standard, is_usable }
 import ./races { Race, Swim, are_splits_in_order, was_timed }
-import ./verdicts { Unusable, Verdict, bars, could_bar, is_as_good }
+import ./verdicts { Unusable, Verdict, bars, could_bar, is_as_good, is_fast_enough }
 
 pub data Swimmer { born: Date, category: Category, races: List<Race> }
 
@@ -274,9 +274,7 @@ pub fn Club.assess(self, name: Str, meet: Meet) -> Assessment {
       every found: PoolTime {
         if @has_time(name, meet, found)
             and is_usable(found, meet)
-            and found.event == entry.standard.event
-            and entry.standard.qualifying is some(limit)
-            and found.time.hundredths <= limit.hundredths {
+            and is_fast_enough(found, entry.standard) {
           entry.verdict is :open(some(_)) | :barred(_) | :undecided(_)
         }
       }
@@ -295,6 +293,23 @@ pub fn Club.assess(self, name: Str, meet: Meet) -> Assessment {
             :open(none) | :no_time => false
             :barred(_) | :undecided(_) => entry.standard.upper is not none
           }
+        }
+      }
+    }
+  }
+
+  // A swimmer who misses an entry though they've been fast enough is given a true reason, and
+  // nobody else is given one.
+  claim if succeeds {
+    every entry in result.entries {
+      is_missed = entry.verdict is :too_slow(_, _) | :no_time
+      match entry.passed_over {
+        some(unusable) => is_missed
+          and @has_time(name, meet, unusable.time)
+          and is_fast_enough(unusable.time, entry.standard)
+          and meets.applies(unusable.objection, unusable.time, meet)
+        none => every found: PoolTime {
+          not (is_missed and @has_time(name, meet, found) and is_fast_enough(found, entry.standard))
         }
       }
     }

@@ -83,9 +83,24 @@ pub spec fn is_usable(time: PoolTime, meet: Meet) -> Bool {
     and (time.conversion is none or meet.accepts.conversions)
 }
 
+// The objection is true of this time, though others may be too.
+pub spec fn applies(objection: Objection, time: PoolTime, meet: Meet) -> Bool {
+  race = time.swim.race
+  match objection {
+    :disqualified => race.is_disqualified
+    :flying_start => race.relay_leg is not none and race.relay_leg != 1
+    :expired => race.date < meet.times_from
+    :too_late => meet.times_until < race.date
+    :opening_leg => race.relay_leg == 1 and not meet.accepts.opening_legs
+    :split => time.swim.event != race.event and not meet.accepts.splits
+    :converted => time.conversion is not none and not meet.accepts.conversions
+  }
+}
+
 // Returns none if the time can be entered at this meet.
 pub fn Meet.objection_to(self, time: PoolTime) -> Objection? {
   claim (result is none) == is_usable(time, self)
+  claim if result is some(objection) { applies(objection, time, self) }
 
   race = time.swim.race
   if race.is_disqualified { return :disqualified }

@@ -39,6 +39,13 @@ pub spec fn bars(found: PoolTime, standard: Standard) -> Bool {
     and found.time.hundredths < upper.hundredths
 }
 
+// The time is as fast as the standard asks, whether or not the meet accepts it.
+pub spec fn is_fast_enough(found: PoolTime, standard: Standard) -> Bool {
+  found.event == standard.event
+    and standard.qualifying is some(limit)
+    and found.time.hundredths <= limit.hundredths
+}
+
 // The swim would bar a novice if it were fast enough.
 pub spec fn could_bar(swim: Swim, standard: Standard) -> Bool {
   swim.event == standard.event and counts(swim.race) and standard.upper is not none
