@@ -1,0 +1,239 @@
+// Writes a generated club and meet as a coach would, and compares the printed reports with a plain
+// reading of README.md and NOTES.md. The model uses none of the library's types or logic.
+import ./club { Club }
+import ./meets { Meet }
+import ./report
+import ./sheets
+
+table Member | full_name: Str | born: Str    | category: Str {
+  ada        | "Ada"          | "2015-02-06" | "female"
+  adam       | "Adam"         | "2016-02-29" | "male"
+}
+
+table Pool | code: Str {
+  scm      | "SCM"
+  lcm      | "LCM"
+  scy      | "SCY"
+}
+
+table When  | date: Str {
+  first_day | "2026-01-01"
+  midyear   | "2026-07-01"
+  last_day  | "2026-12-31"
+  before    | "2025-12-31"
+  after     | "2027-01-01"
+}
+
+// In the order that bests are listed.
+table Event | label: Str | distance: Int {
+  back_50   | "50 back"  | 50
+  back_100  | "100 back" | 100
+  fly_50    | "50 fly"   | 50
+  fly_100   | "100 fly"  | 100
+  fly_200   | "200 fly"  | 200
+  im_200    | "200 IM"   | 200
+  im_400    | "400 IM"   | 400
+}
+
+// The event that a split amounts to, if any.
+table split_event(race: Event, distance: Int) -> Event? {
+  :back_100            | 50  => :back_50
+  :fly_100 or :fly_200 | 50  => :fly_50
+  :im_200 or :im_400   | 50  => :fly_50
+  :fly_200 or :im_400  | 100 => :fly_100
+  _                    | _   => none
+}
+
+// Some of these could be chained or reversed, and one changes the event.
+table Route | from: Pool | swum: Event | to: Pool | gives: Event | millionths: Int | offset: Int {
+  long_50   | :lcm       | :fly_50     | :scm     | :fly_50      | 1_000_000       | -1
+  long_100  | :lcm       | :fly_100    | :scm     | :fly_100     | 999_900         | -2
+  halved    | :lcm       | :fly_200    | :scm     | :fly_100     | 500_000         | 0
+  yards_100 | :scy       | :fly_100    | :lcm     | :fly_100     | 1_000_001       | 0
+  short_50  | :scm       | :fly_50     | :lcm     | :fly_50      | 1_000_000       | 1
+}
+
+// Every time is within a few hundredths of a minute for each 100, so that many of them tie.
+type Ticks = Int where -2 <= it <= 2
+
+fn hundredths(distance: Int, ticks: Ticks) -> Int { 60 * distance + ticks }
+
+table Kind     | leg: Str | dq_cell: Str {
+  individual   | ""       | ""
+  marked_legal | ""       | "no"
+  opening_leg  | "1"      | ""
+  later_leg    | "2"      | ""
+  disqualified | ""       | "yes"
+}
+
+data Result {
+  member: Member,
+  when: When,
+  pool: Pool,
+  event: Event,
+  kind: Kind,
+  finish: Ticks,
+  at_50: Ticks?,
+  at_100: Ticks?,
+  at_200: Ticks?,
+}
+
+type Results = List<Result> where it.size <= 24
+
+data Season { results: Results, left_out: List<Route> }
+
+data Gala { is_long_course: Bool, opening_legs: Bool, splits: Bool, conversions: Bool }
+
+fn Gala.pool(self) -> Pool {
+  if @is_long_course { :lcm } else { :scm }
+}
+
+fn Season.routes(self) -> List<Route> { Route.all.filter(route => not @left_out.has(route)) }
+
+// Each is a distance and a time.
+fn Result.splits(self) -> List<(Int, Int)> {
+  [(50, @at_50), (100, @at_100), (200, @at_200)]
+    .filter(((distance, _)) => distance < @event.distance)
+    .filter_map(((distance, ticks)) => (distance, hundredths(distance, try ticks)))
+}
+
+// Writes units of 10 to the power of -places.
+fn decimal(units: Int, places: Size) -> Text {
+  digits = units.abs().zero_pad(places + 1)
+  point = digits.size - places
+  "{if units < 0 { "-" } else { "" }}{digits[..point]}.{digits[point..]}"
+}
+
+fn clock(time: Int) -> Text {
+  seconds = decimal(time % 6000, 2)
+  if time < 6000 { seconds } else { "{time / 6000}:{seconds.pad_start(5, '0')}" }
+}
+
+// The columns aren't in the samples' order. Each race has its own meet, which a report has to name.
+fn Season.club(self) -> Club {
+  var swimmers = "category,name,born\n"
+  for member in Member.all {
+    swimmers += "{member.category},{member.full_name},{member.born}\n"
+  }
+
+  var results = "disqualified,relay_leg,swimmer,meet,date,course,event,official_splits,time\n"
+  for at, one in @results {
+    splits = one.splits().map(((distance, time)) => "{distance}={clock(time)}").join(" ")
+    results += "{one.kind.dq_cell},{one.kind.leg},{one.member.full_name},Meet {at},"
+    results += "{one.when.date},{one.pool.code},{one.event.label},{splits},"
+    results += "{clock(hundredths(one.event.distance, one.finish))}\n"
+  }
+
+  var conversions = "offset,factor,to_course,to_event,from_course,from_event\n"
+  for route in @routes() {
+    conversions += "{decimal(route.offset, 2)},{decimal(route.millionths, 6)},"
+    conversions += "{route.to.code},{route.gives.label},{route.from.code},{route.swum.label}\n"
+  }
+
+  var club = Club()
+  sheets.add_swimmers(edit club, swimmers)
+  sheets.add_results(edit club, results)
+  sheets.add_conversions(edit club, conversions)
+  club
+}
+
+fn Gala.meet(self) -> Meet {
+  Meet.from_json("""
+    \{"name": "Gala", "course": "{@pool().code}", "age_on": "2027-02-06",
+    "times_from": "2026-01-01", "times_until": "2026-12-31", "standards": [],
+    "accepts": \{"opening_legs": {@opening_legs}, "splits": {@splits},
+    "conversions": {@conversions}}}
+    """)
+}
+
+// A time for an event, with the words that a report uses for where it came from.
+data Mark {
+  result: Result,
+  event: Event,
+  time: Int,
+  is_split: Bool,
+  is_converted: Bool,
+  origin: Text,
+}
+
+fn Mark.proof(self) -> Text { "{clock(@time)} {@origin}" }
+
+// A member's times as they were swum, in any pool.
+fn Season.swims(self, member: Member) -> List<Mark> {
+  var swims = List<Mark>()
+  for at, result in @results {
+    if result.member != member { continue }
+    place = "at Meet {at} on {result.when.date}"
+    leg: Text = if result.kind.leg == "" { "" } else { ", relay leg {result.kind.leg}" }
+    whole = Mark {
+      result,
+      event: result.event,
+      time: hundredths(result.event.distance, result.finish),
+      is_split: false,
+      is_converted: false,
+      origin: place + leg,
+    }
+
+    swims.push(whole)
+    for (distance, time) in result.splits() {
+      event = split_event(result.event, distance) else continue
+      origin = "{place}, split of {result.event.label}{leg}"
+      swims.push(Mark { ..whole, event, time, is_split: true, origin })
+    }
+  }
+
+  swims
+}
+
+// A member's times in one pool, best first. What NOTES.md leaves tied stays in the sheet's order.
+fn Season.marks(self, member: Member, pool: Pool) -> List<Mark> {
+  var marks = List<Mark>()
+  for swim in @swims(member) {
+    if swim.result.pool == pool { marks.push(swim) }
+    for route in @routes() {
+      if (route.from, route.swum, route.to) != (swim.result.pool, swim.event, pool) { continue }
+      time = (swim.time * route.millionths + 999_999) / 1_000_000 + route.offset
+      source = "{clock(swim.time)} for {swim.event.label} {route.from.code}"
+      origin = "{swim.origin}, converted from {source}"
+      marks.push(Mark { ..swim, event: route.gives, time, is_converted: true, origin })
+    }
+  }
+
+  marks.sort_with((one, other) => one.result.when.date > other.result.when.date)
+  marks.sorted_by(mark => (mark.time, mark.is_converted))
+}
+
+fn Gala.objection(self, mark: Mark) -> Text? {
+  kind = mark.result.kind
+  if kind is :disqualified { return "disqualified" }
+  if kind is :later_leg { return "flying start" }
+  if mark.result.when is :before { return "expired" }
+  if mark.result.when is :after { return "after the deadline" }
+  if kind is :opening_leg and not @opening_legs { return "relay legs not accepted" }
+  if mark.is_split and not @splits { return "splits not accepted" }
+  if mark.is_converted and not @conversions { return "conversions not accepted" }
+  none
+}
+
+// A report's lines after its title, with a bar between the cells of each.
+fn rows_of(printed: Str) -> List<Text> {
+  printed.lines()[1..].filter(line => not line.is_blank()).map(line => {
+    line.split_text("  ").map(cell => cell.trim()).filter(cell => cell != "").join(" | ")
+  })
+}
+
+fn names() -> List<Text> { Member.all.map(member => "{member.full_name}") }
+
+fn expected_bests(season: Season, gala: Gala, member: Member) -> List<Text> {
+  usable = season.marks(member, gala.pool()).filter(mark => gala.objection(mark) is none)
+  bests = Event.all.filter_map(event => usable.first_where(mark => mark.event == event))
+  var rows: List<Text> = [member.full_name]
+  for best in bests { rows.push("{best.event.label} | {best.proof()}") }
+  if bests.is_empty() { rows.push("no usable times") }
+  rows
+}
+
+test "the printed bests match the model" (season: Season, gala: Gala) {
+  expect rows_of(report.bests(season.club(), names(), gala.meet()))
+    == Member.all.flat_map(member => expected_bests(season, gala, member))
+}
