@@ -82,7 +82,47 @@ type Results = List<Result> where it.size <= 24
 
 data Season { results: Results, left_out: List<Route> }
 
-data Gala { is_long_course: Bool, opening_legs: Bool, splits: Bool, conversions: Bool }
+table AgeDate   | date: Str    | ada_age: Int | adam_age: Int {
+  eve           | "2027-02-05" | 11           | 10
+  ada_birthday  | "2027-02-06" | 12           | 10
+  february_end  | "2027-02-28" | 12           | 10
+  adam_birthday | "2027-03-01" | 12           | 11
+}
+
+// Who a standard is for, as a meet's file gives it and as a report prints it.
+table Group  | fields: Str                      | label: Str {
+  everyone   | ""                               | ""
+  girls      | `, "category": "female"`         | " female"
+  older      | `, "min_age": 11`                | " 11 & over"
+  younger    | `, "max_age": 11`                | " 11 & under"
+  eleven     | `, "min_age": 11, "max_age": 11` | " age 11"
+  older_boys | `, "category": "male", "min_age": 11, "max_age": 12` | " male 11-12"
+}
+
+table includes(group: Group, member: Member, age: Int) -> Bool {
+  :everyone   | _     | _       => true
+  :girls      | :ada  | _       => true
+  :older      | _     | 11..=12 => true
+  :younger    | _     | 10..=11 => true
+  :eleven     | _     | 11      => true
+  :older_boys | :adam | 11..=12 => true
+  _           | _     | _       => false
+}
+
+// A standard on the programme.
+data Item { event: Event, group: Group, qualifying: Ticks?, upper: Ticks? }
+  where (upper else -2) <= (qualifying else 2)
+
+type Programme = List<Item> where it.size <= 8
+
+data Gala {
+  is_long_course: Bool,
+  age_date: AgeDate,
+  opening_legs: Bool,
+  splits: Bool,
+  conversions: Bool,
+  programme: Programme,
+}
 
 fn Gala.pool(self) -> Pool {
   if @is_long_course { :lcm } else { :scm }
@@ -137,10 +177,21 @@ fn Season.club(self) -> Club {
   club
 }
 
+fn Item.slowest(self) -> Int? { hundredths(@event.distance, try @qualifying) }
+fn Item.fastest(self) -> Int? { hundredths(@event.distance, try @upper) }
+
+fn Item.json(self) -> Text {
+  var fields = "\"event\": \"{@event.label}\"{@group.fields}"
+  if @slowest() is some(time) { fields += ", \"qualifying\": \"{clock(time)}\"" }
+  if @fastest() is some(time) { fields += ", \"upper\": \"{clock(time)}\"" }
+  "\{{fields}}"
+}
+
 fn Gala.meet(self) -> Meet {
+  standards = @programme.map(item => item.json()).join(", ")
   Meet.from_json("""
-    \{"name": "Gala", "course": "{@pool().code}", "age_on": "2027-02-06",
-    "times_from": "2026-01-01", "times_until": "2026-12-31", "standards": [],
+    \{"name": "Gala", "course": "{@pool().code}", "age_on": "{@age_date.date}",
+    "times_from": "2026-01-01", "times_until": "2026-12-31", "standards": [{standards}],
     "accepts": \{"opening_legs": {@opening_legs}, "splits": {@splits},
     "conversions": {@conversions}}}
     """)
@@ -236,4 +287,81 @@ fn expected_bests(season: Season, gala: Gala, member: Member) -> List<Text> {
 test "the printed bests match the model" (season: Season, gala: Gala) {
   expect rows_of(report.bests(season.club(), names(), gala.meet()))
     == Member.all.flat_map(member => expected_bests(season, gala, member))
+}
+
+fn Item.row(self, status: Str, detail: Str) -> Text {
+  limits: Text = match (@fastest().map(time => clock(time)), @slowest().map(time => clock(time))) {
+    (some(upper), some(qualifying)) => "{upper} to {qualifying}"
+    (some(upper), none) => "{upper} or slower"
+    (none, some(qualifying)) => "{qualifying} or faster"
+    (none, none) => "any time"
+  }
+
+  "{status} | {@event.label}{@group.label} | {limits} | {detail}"
+}
+
+fn Mark.could_bar(self, item: Item) -> Bool {
+  @event == item.event and @result.kind is not :later_leg | :disqualified
+}
+
+// The row for one standard, and the note under it if there is one.
+fn expected_verdict(season: Season, gala: Gala, member: Member, item: Item) -> List<Text> {
+  marks = season.marks(member, gala.pool()).filter(mark => mark.event == item.event)
+  if item.fastest() is some(upper) {
+    if marks.first_where(mark => mark.could_bar(item) and mark.time < upper) is some(mark) {
+      return [item.row("barred", mark.proof())]
+    }
+
+    comparable = [gala.pool()]
+      + season.routes()
+        .filter(
+          route => (route.swum, route.to, route.gives) == (item.event, gala.pool(), item.event)
+        )
+        .map(route => route.from)
+    for swim in season.swims(member) {
+      if swim.could_bar(item) and not comparable.has(swim.result.pool) {
+        doubt = "no conversion for {clock(swim.time)} {swim.result.pool.code} {swim.origin}"
+        return [item.row("undecided", doubt)]
+      }
+    }
+  }
+
+  usable = marks.first_where(mark => gala.objection(mark) is none)
+  var rows: List<Text> = match (usable, item.slowest()) {
+    (none, none) => return [item.row("open", "enter with no time")]
+    (none, some(_)) => [item.row("needs a time", "no usable time")]
+    (some(best), some(limit)) if best.time > limit => [
+      item.row("needs {clock(best.time - limit)}", best.proof()),
+    ]
+    (some(best), _) => return [item.row("open", best.proof())]
+  }
+
+  if marks.first() is some(best) and item.slowest() is some(limit) and best.time <= limit {
+    rows.push("({gala.objection(best) else panic("it would have qualified")}: {best.proof()})")
+  }
+
+  rows
+}
+
+fn expected_entries(season: Season, gala: Gala, member: Member) -> List<Text> {
+  age = if member is :ada { gala.age_date.ada_age } else { gala.age_date.adam_age }
+  verdicts = gala.programme
+    .filter(item => includes(item.group, member, age))
+    .map(item => expected_verdict(season, gala, member, item))
+  var rows: List<Text> = ["{member.full_name}, age {age}"]
+  for verdict in verdicts {
+    if verdict[0].starts_with("open") { rows.extend(verdict) }
+  }
+
+  for verdict in verdicts {
+    if not verdict[0].starts_with("open") { rows.extend(verdict) }
+  }
+
+  if verdicts.is_empty() { rows.push("no events for this age and category") }
+  rows
+}
+
+test "the printed entries match the model" (season: Season, gala: Gala) {
+  expect rows_of(report.entries(season.club(), names(), gala.meet()))
+    == Member.all.flat_map(member => expected_entries(season, gala, member))
 }
