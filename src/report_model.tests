@@ -44,11 +44,13 @@ table split_event(race: Event, distance: Int) -> Event? {
   _                    | _   => none
 }
 
-// Some of these could be chained or reversed, and one changes the event.
+// Some of these could be chained or reversed. One changes the event, and two apply to the same
+// swim.
 table Route | from: Pool | swum: Event | to: Pool | gives: Event | millionths: Int | offset: Int {
   long_50   | :lcm       | :fly_50     | :scm     | :fly_50      | 1_000_000       | -1
   long_100  | :lcm       | :fly_100    | :scm     | :fly_100     | 999_900         | -2
   halved    | :lcm       | :fly_200    | :scm     | :fly_100     | 500_000         | 0
+  long_200  | :lcm       | :fly_200    | :scm     | :fly_200     | 1_000_000       | 0
   yards_100 | :scy       | :fly_100    | :lcm     | :fly_100     | 1_000_001       | 0
   short_50  | :scm       | :fly_50     | :lcm     | :fly_50      | 1_000_000       | 1
 }
