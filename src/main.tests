@@ -65,6 +65,29 @@ test "a mistake in the club prints no report" with scenarios {
   })
 }
 
+test "a mistake in the conversions prints no report, though the file is optional" with scenarios {
+  (wrong, message) = each(
+    ("1,x", "conversions.csv: offset: must be a number with at most 2 decimal places, on line 2"),
+    (
+      "1,-71.20",
+      "converting 1:11.20 from 100 free LCM to 100 free SCM doesn't give a possible time",
+    ),
+  )
+  command = each("entries", "bests")
+  with_demo(() => {
+    write_file("club/conversions.csv", conversions.replace("1,-1.60", wrong))
+    expect run_command("{command} club county.json") == refusal(message)
+  })
+}
+
+test "conversions that can't be read aren't taken to be missing" with scenarios {
+  with_demo(() => {
+    write_file("club/conversions.csv", [0xff])
+    expect run_command("entries club county.json")
+      == refusal(`"club/conversions.csv": it isn't UTF-8 text`)
+  })
+}
+
 test "a mistake in a meet prints no report" with scenarios {
   (right, wrong, message) = each(
     (
@@ -78,11 +101,21 @@ test "a mistake in a meet prints no report" with scenarios {
       `"standards[2]": upper is slower than qualifying`,
     ),
     (`"40.00"`, `"40.00", "min_age": 12`, `"standards[2]": min_age is above max_age`),
+    (`"40.00"`, `"40.00", "upper": null`, `"standards[2].upper": appears twice`),
+    (`"40.00"`, "40.00", `"standards[2].upper": must be a string`),
     ("2026-01-01", "2027-01-16", "times_from is after times_until"),
   )
   with_demo(() => {
     write_file("novice.json", novice.replace(right, wrong))
     expect run_command("entries club novice.json") == refusal("novice.json: {message}")
+  })
+}
+
+test "an age date before a swimmer's birth prints no report" with scenarios {
+  with_demo(() => {
+    write_file("novice.json", novice.replace("2027-01-30", "2016-02-28"))
+    expect run_command("entries club novice.json")
+      == refusal("Cal Moreno wasn't yet born on 2016-02-28")
   })
 }
 

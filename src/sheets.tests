@@ -22,6 +22,32 @@ test "a disqualified race needs no time" {
   expect races_in("{results_header}\nAda,2026-11-01,Gala,SCM,100 free,,,,yes").is_empty()
 }
 
+test "a row with no time is skipped, whoever and whenever it's for" {
+  expect races_in("{results_header}\nZed,2001-11-01,Gala,SCM,100 free,,,junk,yes").is_empty()
+}
+
+const row_before_dq = "Ada,2026-11-01,Gala,SCM,100 free,1:10.00,,"
+
+test "a disqualification counts however yes is written" {
+  cell = each("yes", "YES", " Yes ", "y", "true", "TRUE", "1")
+  expect races_in("{results_header}\n{row_before_dq},{cell}")
+    is [Race { is_disqualified: true, .. }]
+}
+
+test "any other mark for a disqualification is refused, and not taken for a legal swim" {
+  cell = each("DQ", "x", "-", "null", "NA")
+  expect races_in("{results_header}\n{row_before_dq},{cell}") fails BadSheet {
+    message: "disqualified: must be true or false, on line 2",
+  }
+}
+
+test "a second column can't hide a disqualification" {
+  heading = each("disqualified", " Disqualified")
+  expect races_in("{results_header},{heading}\n{row_before_dq},,yes") fails BadSheet {
+    message: "two columns have the same name, on line 1",
+  }
+}
+
 test "a bad result is refused, with its line" {
   (cells, message) = each(
     (",,,", "a race needs a time unless it's disqualified, on line 2"),
@@ -55,4 +81,31 @@ test "a conversion is read exactly, and its factor has to be positive" {
     edit club,
     "{conversions_header}\nLCM,50 fly,SCM,50 fly,0,0",
   ) fails BadSheet { .. }
+}
+
+test "a bad conversion is refused, and one that's too precise isn't rounded" {
+  (cells, message) = each(
+    ("SCM,100 free,1.0000004,0", "factor: must be a number with at most 6 decimal places"),
+    ("SCM,100 free,1,0.004", "offset: must be a number with at most 2 decimal places"),
+    ("SCM,100 free,1,", "offset: is empty, but must be a number with at most 2 decimal places"),
+    ("LCM,200 free,2,0", "100 free LCM to 200 free LCM doesn't change the length of pool"),
+    ("SCM,100 free,1,0", "100 free LCM to 100 free SCM is given twice"),
+  )
+  sheet = "{conversions_header}\nLCM,100 free,SCM,100 free,0.98,0\nLCM,100 free,{cells}"
+  var club = Club()
+  expect add_conversions(edit club, sheet) fails BadSheet { message: found }
+    and found == "{message}, on line 3"
+}
+
+test "a bad swimmer is refused, with their line" {
+  (row, message) = each(
+    (" Ada ,2016-01-01,female", `two swimmers are named "Ada"`),
+    (" ,2016-01-01,female", "name: can't be blank"),
+    ("Bo,2015-02-29,male", "born: must be a date, such as 2026-01-02"),
+    ("Bo,2016-01-01,", "category: is empty, but must be one of the allowed values (female, male)"),
+  )
+  sheet = "name,born,category\nAda,2015-02-06,female\n{row}"
+  var club = Club()
+  expect add_swimmers(edit club, sheet) fails BadSheet { message: found }
+    and found == "{message}, on line 3"
 }
