@@ -40,3 +40,8 @@ expect_lines() {
 expect_lines barred $((200 * 20))
 expect_lines open $((501 * 20))
 expect_lines needs $((299 * 20))
+
+# Swimmer 0's best of 15 in each event is 59.00.
+"$PROGRAM" bests club meet.json > out
+expect_lines '[1-4]00' $((1000 * 20))
+expect_lines '[1-4]00 [a-zIM]*  *59\.00' 20
