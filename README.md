@@ -68,18 +68,50 @@ A Club also has `add_conversion`, `usable_bests`, and `disqualify` for a result 
 
 ## What's proved, and what's tested
 
-Proved of every assessment that the library returns, in terms of the races that the club holds:
+The proofs are about the library. They begin at the values that a Club is given, and end at the
+values that it returns.
 
-- Nobody meets a qualifying time without a swim of their own that's fast enough, wasn't
-  disqualified, is in date and is of a kind that the meet accepts.
+Proved of a club:
+
+- Adding a swimmer, a race or a conversion adds just that, and a race goes to that swimmer alone.
+  Disqualifying marks that race and no other.
+- A change is refused only for a repeated or unknown swimmer, an unknown race, a race before birth,
+  splits out of order, or a conversion that's repeated or stays in one length of pool. Those are
+  always refused, and a refusal changes nothing.
+
+Proved of every assessment, in terms of the races that the club holds:
+
+- The standards that are applied are those for the swimmer's category and age.
+- Every entry time is from a swim of their own that wasn't disqualified, is in date and is of a kind
+  that the meet accepts. An event with a qualifying time is open only on one that's fast enough, and
+  an event without one never needs a time.
 - A swimmer is barred exactly when a legal swim of theirs, in the meet's length of pool or converted
   to it, beats the upper standard.
-- Unless an event is barred or undecided, no faster usable time is overlooked, and the improvement
+- Short of that, a novice event is undecided exactly when they have a legal swim of it in another
+  length of pool, and no conversion to the same event. So before it's open, each of their legal
+  swims of it has been compared with the upper standard.
+- Unless an event is barred or undecided, the verdict rests on their best usable time, with ties
+  broken as NOTES.md says. It's open if that meets the standard, and otherwise the improvement
   needed is exact.
+- A swimmer who needs a time or an improvement, though they've been fast enough, is given a true
+  reason why that swim can't be used.
 - A converted time is the exact one, rounded up to a hundredth.
-- The standards that are applied are those for the swimmer's category and age.
 
-Only tested: reading times and files, storing races and disqualifications, which input is refused,
-finding the swims that have no conversion, breaking ties, the list of bests, the note on why a fast
-time is unusable, and the printed reports. Verdicts are also compared with a plain model on generated
-seasons, and test/run.sh runs 300,000 races through the built command.
+Proved of the list of bests: it has the best usable time in each event that has one, and nothing
+else, in order of stroke and distance.
+
+Neither an assessment nor a list of bests can panic. They fail exactly when the swimmer is unknown,
+a conversion takes one of their times to zero or less or overflows, or, for an assessment, the age
+date is before their birth.
+
+Checked at run time: a time, a distance, a relay leg and a factor are positive, a standard's ages
+and times are in order, and so are a meet's dates. A file that breaks one of those is refused, and a
+caller that builds such a value panics.
+
+Only tested: reading times, sheets and meets, the printed reports, which reason a refusal gives, and
+which swim is named when several bar an event or leave it undecided.
+
+- src/report_model.tests writes generated clubs and meets as CSV and JSON, and compares the rows of
+  both reports with a plain model. src/model.tests does so for one event's verdict, race by race.
+- src/main.tests runs the command on the demo and on bad files, and test/run.sh runs 300,000 races
+  through the built command.
