@@ -33,6 +33,17 @@ test "a late disqualification takes the entry away" {
   expect club.usable_bests("Ada", county()).is_empty()
 }
 
+test "a late disqualification takes the entry away, though the race was recorded twice" {
+  var club = club_of_ada()
+  race = swum("100 free", "1:05.00")
+  _ = club.record("Ada", race)
+  _ = club.record("Ada", Race { ..race, official_splits: [split_at(50, "31.00")] })
+  club.disqualify("Ada", each(0, 1))
+  expect club.assess("Ada", by_age("2027-02-06")).entries is [Entry { verdict: :no_time, .. }]
+  expect club.usable_bests("Ada", Meet { ..county(), accepts: meets.Accepts { splits: true } })
+    .is_empty()
+}
+
 test "a swim that converts only to another event leaves its own undecided" {
   event = named("400 free")
   to_500_yards = Conversion {

@@ -48,6 +48,14 @@ test "a second column can't hide a disqualification" {
   }
 }
 
+test "a second row can't hide a disqualification" {
+  (first, second) = each((",yes", ","), (",", ",yes"), (",yes", "50=33.00,no"))
+  race = "Ada,2026-11-01,Gala,SCM,100 free,1:10.00,"
+  expect races_in("{results_header}\n{race},{first}\n{race},{second}") fails BadSheet {
+    message: found,
+  } and found == "Ada's 1:10.00 at Gala is recorded as both disqualified and not, on line 3"
+}
+
 test "a bad result is refused, with its line" {
   (cells, message) = each(
     (",,,", "a race needs a time unless it's disqualified, on line 2"),
