@@ -3,7 +3,7 @@ import time { Date }
 import ./conversions { Conversion, PoolTime, is_earned, is_unconverted, share_route, times_in_pool }
 import ./events { Event }
 import ./meets { Age, Category, Meet, Standard, is_usable }
-import ./races { Race, Swim, are_splits_in_order, was_timed }
+import ./races { Race, Swim, are_same_race, are_splits_in_order, was_timed }
 import ./verdicts { Unusable, Verdict, bars, could_bar, is_as_good, is_fast_enough }
 
 pub data Swimmer { born: Date, category: Category, races: List<Race> }
@@ -17,6 +17,15 @@ pub type Club {
   // No split can pass for a whole race.
   claim every _, swimmer in @swimmers {
     every race in swimmer.races { are_splits_in_order(race) }
+  }
+
+  // A disqualified race has no legal copy, which could qualify or bar the swimmer in its place.
+  claim every _, swimmer in @swimmers {
+    every race in swimmer.races {
+      every other in swimmer.races {
+        if race.is_disqualified and are_same_race(race, other) { other.is_disqualified }
+      }
+    }
   }
 
   // A swim has one converted time for an event, so there's no kinder one to choose.

@@ -23,6 +23,13 @@ pub data Race {
 // A time over one distance: a whole race, or the part of it up to a split.
 pub data Swim { race: Race, event: Event, time: SwimTime }
 
+// Nothing that a meet's results would show tells these apart, so they're taken for one race. Splits
+// are left out, since one source may give them and another not.
+pub spec fn are_same_race(one: Race, other: Race) -> Bool {
+  (one.date, one.meet, one.course) == (other.date, other.meet, other.course)
+    and (one.event, one.time, one.relay_leg) == (other.event, other.time, other.relay_leg)
+}
+
 pub spec fn are_splits_in_order(race: Race) -> Bool {
   every at, split in race.official_splits {
     split.distance < race.event.distance
