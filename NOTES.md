@@ -18,7 +18,7 @@ SPEC.md is silent on these. Each has the answer that the program gives today.
 
 ## Rules that must always hold
 
-1. A disqualified swim never qualifies anyone, and nor does any split of it.
+1. A disqualified swim never qualifies anyone, and nor does any split or copy of it.
 2. A swimmer who has beaten an event's upper standard is barred from it, whatever they've swum
    since. Nobody else is barred.
 3. Every entry time comes from a swim of that swimmer's that the meet accepts: in date, from a

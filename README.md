@@ -35,7 +35,9 @@ A club is a folder of CSV sheets, each with all of its sample's columns:
   - For a relay, give the swimmer's own event and time, and their `relay_leg`. Only leg 1 can count.
   - `official_splits` are timed from the start, as in `50=35.10 100=1:19.85`. A medley's count as
     butterfly in its first quarter, and not after that.
-  - Put `yes` under `disqualified` on the race's own row. A second row would be a second race.
+  - Put `yes` under `disqualified` on the race's own row. A second row with no time cancels nothing.
+  - Rows with the same swimmer, date, meet, course, event, time and leg are copies of one race, and
+    have to agree on `disqualified`. If a heat and a final really tied, name the meets differently.
 - **conversions.csv** is optional. A time is multiplied by `factor` and rounded up to a hundredth,
   and then `offset` seconds are added (0 for none). A row converts one way, and rows aren't chained.
 
@@ -74,10 +76,11 @@ values that it returns.
 Proved of a club:
 
 - Adding a swimmer, a race or a conversion adds just that, and a race goes to that swimmer alone.
-  Disqualifying marks that race and no other.
+  Disqualifying marks that race and its copies, and no other.
+- A disqualified race never has a copy that isn't disqualified.
 - A change is refused only for a repeated or unknown swimmer, an unknown race, a race before birth,
-  splits out of order, or a conversion that's repeated or stays in one length of pool. Those are
-  always refused, and a refusal changes nothing.
+  splits out of order, copies that disagree on a disqualification, or a conversion that's repeated
+  or stays in one length of pool. Those are always refused, and a refusal changes nothing.
 
 Proved of every assessment, in terms of the races that the club holds:
 

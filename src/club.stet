@@ -40,6 +40,7 @@ pub type Refusal =
   | not_born(name: Text, on: Date)
   | unknown_race(name: Text, position: Int)
   | splits_out_of_order
+  | disputed_race(name: Text, race: Race)
   | same_course(Conversion)
   | repeated_conversion(Conversion)
 
@@ -51,6 +52,8 @@ pub Refusal is Shown {
       :not_born(name, on) => "{name} wasn't yet born on {on}"
       :unknown_race(name, position) => "{name} has no race at position {position}"
       :splits_out_of_order => "splits must rise in distance and time, and stop short of the finish"
+      :disputed_race(name, race) =>
+        "{name}'s {race.time} at {race.meet} is recorded as both disqualified and not"
       :same_course(conversion) => "{conversion.route()} doesn't change the length of pool"
       :repeated_conversion(conversion) => "{conversion.route()} is given twice"
     }
@@ -87,7 +90,11 @@ pub fn Club.record(edit self, name: Str, take race: Race) -> Int {
   claim succeeds
     == ((old @swimmers).get(name) is some(before)
       and before.born <= (old race).date
-      and are_splits_in_order(old race))
+      and are_splits_in_order(old race)
+      and every known in before.races {
+        if are_same_race(known, old race) { known.is_disqualified == (old race).is_disqualified }
+      })
+
   claim if fails { identical(self, old self) }
 
   // The race is added to this swimmer's, and to nobody else's.
@@ -103,6 +110,14 @@ pub fn Club.record(edit self, name: Str, take race: Race) -> Int {
   edit swimmer = @swimmers.get(name) else fail Refusal.unknown_swimmer(name)
   if race.date < swimmer.born { fail Refusal.not_born(name, race.date) }
   if not race.has_splits_in_order() { fail Refusal.splits_out_of_order }
+
+  // It's either one race or a heat and a final that tied, and only the caller knows which.
+  if swimmer.races.any(known => {
+    known.is_disqualified != race.is_disqualified and known.is_copy_of(race)
+  }) {
+    fail Refusal.disputed_race(name, race)
+  }
+
   swimmer.races.push(race)
   swimmer.races.size - 1
 }
@@ -113,19 +128,24 @@ pub fn Club.disqualify(edit self, name: Str, position: Int) {
     == ((old @swimmers).get(name) is some(before) and 0 <= position < before.races.size)
   claim if fails { identical(self, old self) }
 
-  // That race is marked, and no other.
+  // That race and its copies are marked, and no other.
   claim if succeeds {
     before = (old @swimmers)[name]
-    marked = Race { ..before.races[position], is_disqualified: true }
     @swimmers.get(name) is some(after)
       and (after.born, after.category) == (before.born, before.category)
-      and after.races == before.races.with_item_at(position, marked)
       and @differs_only_in(name, old self)
+      and after.races.size == before.races.size
+      and every at, race in before.races {
+        is_marked = race.is_disqualified or are_same_race(race, before.races[position])
+        after.races[at] == Race { ..race, is_disqualified: is_marked }
+      }
   }
 
   edit swimmer = @swimmers.get(name) else fail Refusal.unknown_swimmer(name)
-  edit race = swimmer.races.get(position) else fail Refusal.unknown_race(name, position)
-  race.is_disqualified = true
+  overturned = swimmer.races.get(position) else fail Refusal.unknown_race(name, position)
+  swimmer.races = swimmer.races.map(race => {
+    Race { ..race, is_disqualified: race.is_disqualified or race.is_copy_of(overturned) }
+  })
 }
 
 pub fn Club.add_conversion(edit self, conversion: Conversion) {

@@ -44,6 +44,22 @@ test "a late disqualification takes the entry away, though the race was recorded
     .is_empty()
 }
 
+test "a disqualification leaves a different race with the same time alone" {
+  race = swum("100 free", "1:05.00")
+  other = each(
+    Race { ..race, meet: "Gala final" },
+    Race { ..race, date: day("2026-11-02") },
+    Race { ..race, course: :lcm },
+    Race { ..race, event: named("100 fly") },
+    Race { ..race, relay_leg: 1 },
+  )
+  var club = club_of_ada()
+  _ = club.record("Ada", other)
+  club.disqualify("Ada", club.record("Ada", race))
+  _ = club.record("Ada", other)
+  expect club.swimmers["Ada"].races.map(known => known.is_disqualified) == [false, true, false]
+}
+
 test "a swim that converts only to another event leaves its own undecided" {
   event = named("400 free")
   to_500_yards = Conversion {
@@ -93,15 +109,17 @@ test "an impossible conversion stops only that swimmer, in that length of pool" 
 test "what's refused changes nothing" {
   var club = club_of_ada()
   club.add_conversion(long_to_short())
-  before = club
   race = swum("100 free", "1:12.00")
+  _ = club.record("Ada", race)
+  before = club
   backwards = Race { ..race, official_splits: [split_at(50, "1:13.00")] }
 
   expect club.add_swimmer("Ada", day("2016-01-01"), :female) fails :repeated_swimmer("Ada")
   expect club.record("Bo", race) fails :unknown_swimmer("Bo")
   expect club.record("Ada", Race { ..race, date: day("2015-02-05") }) fails :not_born(_, _)
   expect club.record("Ada", backwards) fails :splits_out_of_order
-  expect club.disqualify("Ada", each(-1, 0)) fails :unknown_race(_, _)
+  expect club.record("Ada", Race { ..race, is_disqualified: true }) fails :disputed_race(_, _)
+  expect club.disqualify("Ada", each(-1, 1)) fails :unknown_race(_, _)
   expect club.add_conversion(Conversion { ..long_to_short(), to_course: :lcm }) fails :same_course(
     _
   )

@@ -94,7 +94,10 @@ fn actual(results: [Result], rules: Rules) -> Text {
     offset: -0.02,
   })
 
-  for one in results { _ = club.record("Ada", one.race()) }
+  // Each is at a meet of its own, so that none is a copy of another.
+  for at, one in results {
+    _ = club.record("Ada", Race { ..one.race(), meet: "Meet {at}" })
+  }
 
   standard = Standard {
     event,

@@ -30,6 +30,17 @@ pub spec fn are_same_race(one: Race, other: Race) -> Bool {
     and (one.event, one.time, one.relay_leg) == (other.event, other.time, other.relay_leg)
 }
 
+pub fn Race.is_copy_of(self, other: Race) -> Bool {
+  claim result == are_same_race(self, other)
+
+  @time == other.time
+    and @date == other.date
+    and @event == other.event
+    and @course == other.course
+    and @relay_leg == other.relay_leg
+    and @meet == other.meet
+}
+
 pub spec fn are_splits_in_order(race: Race) -> Bool {
   every at, split in race.official_splits {
     split.distance < race.event.distance
