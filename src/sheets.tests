@@ -97,6 +97,7 @@ test "a bad conversion is refused, and one that's too precise isn't rounded" {
     ("SCM,100 free,1,0.004", "offset: must be a number with at most 2 decimal places"),
     ("SCM,100 free,1,", "offset: is empty, but must be a number with at most 2 decimal places"),
     ("LCM,200 free,2,0", "100 free LCM to 200 free LCM doesn't change the length of pool"),
+    ("SCM,100 fly,1,0", "100 free LCM to 100 fly SCM changes the stroke"),
     ("SCM,100 free,1,0", "100 free LCM to 100 free SCM is given twice"),
   )
   sheet = "{conversions_header}\nLCM,100 free,SCM,100 free,0.98,0\nLCM,100 free,{cells}"
