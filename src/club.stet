@@ -28,6 +28,11 @@ pub type Club {
     }
   }
 
+  // A swim of one stroke never counts as another.
+  claim every conversion in @conversions {
+    conversion.from_event.stroke == conversion.to_event.stroke
+  }
+
   // A swim has one converted time for an event, so there's no kinder one to choose.
   claim every later in 0..@conversions.size {
     every earlier in 0..later { not share_route(@conversions[earlier], @conversions[later]) }
@@ -211,6 +216,15 @@ pub fn Club.assess(self, name: Str, meet: Meet) -> Assessment {
           and not found.swim.race.is_disqualified
           and is_usable(found, meet)
           and found.event == entry.standard.event
+      }
+    }
+  }
+
+  // Nobody is entered, turned away or barred on a swim of another stroke.
+  claim if succeeds {
+    every entry in result.entries {
+      if entry.verdict is :open(some(found)) | :too_slow(found, _) | :barred(found) {
+        found.swim.event.stroke == entry.standard.event.stroke
       }
     }
   }
