@@ -41,5 +41,6 @@ SPEC.md is silent on these. Each has the answer that the program gives today.
 - A disqualified row with no time is skipped, so its swimmer, date and splits aren't checked against
   the club.
 - These are refused: two swimmers with one name, a time for an unknown swimmer, a race or an age date
-  before the swimmer's birth, a conversion that's given twice or stays in one length of pool, a
-  conversion that leaves a time at zero or less, and an upper standard slower than the qualifying time.
+  before the swimmer's birth, a conversion that's given twice, changes the stroke or stays in one
+  length of pool, a conversion that leaves a time at zero or less, and an upper standard slower than
+  the qualifying time.

@@ -79,8 +79,9 @@ Proved of a club:
   Disqualifying marks that race and its copies, and no other.
 - A disqualified race never has a copy that isn't disqualified.
 - A change is refused only for a repeated or unknown swimmer, an unknown race, a race before birth,
-  splits out of order, copies that disagree on a disqualification, or a conversion that's repeated
-  or stays in one length of pool. Those are always refused, and a refusal changes nothing.
+  splits out of order, copies that disagree on a disqualification, or a conversion that's repeated,
+  changes the stroke or stays in one length of pool. Those are always refused, and a refusal changes
+  nothing.
 
 Proved of every assessment, in terms of the races that the club holds:
 
@@ -98,7 +99,7 @@ Proved of every assessment, in terms of the races that the club holds:
   needed is exact.
 - A swimmer who needs a time or an improvement, though they've been fast enough, is given a true
   reason why that swim can't be used.
-- A converted time is the exact one, rounded up to a hundredth.
+- A converted time is the exact one, rounded up to a hundredth, and is for the stroke that was swum.
 
 Proved of the list of bests: it has the best usable time in each event that has one, and nothing
 else, in order of stroke and distance.

@@ -47,6 +47,7 @@ pub type Refusal =
   | splits_out_of_order
   | disputed_race(name: Text, race: Race)
   | same_course(Conversion)
+  | other_stroke(Conversion)
   | repeated_conversion(Conversion)
 
 pub Refusal is Shown {
@@ -60,6 +61,7 @@ pub Refusal is Shown {
       :disputed_race(name, race) =>
         "{name}'s {race.time} at {race.meet} is recorded as both disqualified and not"
       :same_course(conversion) => "{conversion.route()} doesn't change the length of pool"
+      :other_stroke(conversion) => "{conversion.route()} changes the stroke"
       :repeated_conversion(conversion) => "{conversion.route()} is given twice"
     }
   }
@@ -156,11 +158,16 @@ pub fn Club.disqualify(edit self, name: Str, position: Int) {
 pub fn Club.add_conversion(edit self, conversion: Conversion) {
   claim fails
     == (conversion.from_course == conversion.to_course
+      or conversion.from_event.stroke != conversion.to_event.stroke
       or any known in old @conversions { share_route(known, conversion) })
   claim @conversions == if succeeds { old @conversions + [conversion] } else { old @conversions }
   claim identical(@swimmers, old @swimmers)
 
   if conversion.from_course == conversion.to_course { fail Refusal.same_course(conversion) }
+  if conversion.from_event.stroke != conversion.to_event.stroke {
+    fail Refusal.other_stroke(conversion)
+  }
+
   if @conversions.any(known => known.has_route_of(conversion)) {
     fail Refusal.repeated_conversion(conversion)
   }

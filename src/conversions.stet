@@ -8,8 +8,8 @@ pub type Ratio = Decimal(6)
 pub type Factor = Ratio where it > 0
 pub type Seconds = Decimal(2)
 
-// Multiplies a time by `factor`, and then adds `offset`. The two events may differ, as 500 yards
-// and 400 metres do. A conversion goes one way only, and is never chained with another.
+// Multiplies a time by `factor`, and then adds `offset`. The two distances may differ, as 500
+// yards and 400 metres do. A conversion goes one way only, and is never chained with another.
 pub data Conversion {
   from_course: Course,
   from_event: Event,
