@@ -1,0 +1,43 @@
+#!/bin/sh
+# Adds the library to a new project, as a user would, and calls it from there.
+set -eu
+
+library=$(cd "$(dirname "$0")/.." && pwd)
+work=$(mktemp -d)
+trap 'rm -rf "$work"' EXIT
+cd "$work"
+
+stet new . tool empty
+stet add "$library" swim/qualify
+
+cat > src/main.tests <<'END'
+import time { Date }
+import swim/qualify { Club, Event, Meet, Race, Refusal, SwimTime }
+
+test "a race opens an event until it's disqualified" {
+  meet = Meet.from_json("""
+    \{"name": "County", "course": "SCM", "age_on": "2027-02-06",
+    "times_from": "2026-01-01", "times_until": "2026-12-31",
+    "standards": [\{"event": "50 fly", "qualifying": "39.00"}]}
+    """)
+  race = Race {
+    date: Date { year: 2026, month: 11, day: 1 },
+    meet: "Gala",
+    course: :scm,
+    event: Event { distance: 50, stroke: :fly },
+    time: SwimTime { hundredths: 3845 },
+  }
+
+  var club = Club()
+  club.add_swimmer("Ada", Date { year: 2015, month: 2, day: 6 }, :female)
+  position = club.record("Ada", race)
+  expect club.assess("Ada", meet).entries[0].verdict is :open(some(_))
+  expect club.usable_bests("Ada", meet).map(best => "{best.event} {best.time}") == ["50 fly 38.45"]
+
+  club.disqualify("Ada", position)
+  expect club.assess("Ada", meet).entries[0].verdict is :no_time
+  expect club.assess("Bo", meet) fails Refusal.unknown_swimmer("Bo")
+}
+END
+
+stet test
