@@ -3,7 +3,7 @@
 A library, with a small command, that works out who can enter what at a swim meet. For each swimmer
 it lists the open events, the swim that proves each entry, and the improvement needed for the rest.
 
-    stet build -o tmp/qualify
+    stet build src/qualify/main.stet -o tmp/qualify
     tmp/qualify entries demo/club demo/county.json
     tmp/qualify bests demo/club demo/county.json
     tmp/qualify entries demo/club demo/novice.json --swimmer "Bea Lindqvist"
@@ -49,13 +49,12 @@ NOTES.md has the finer rules.
 
 ## The library
 
-Start with src/club.stet. Only src/main.stet touches files. From a module in src/:
+Add it to a Stet project with `stet add DIR swim/qualify`, where DIR is this folder. qualify.stet
+lists its types. It touches no files: the command, in src/qualify/, does that.
 
 ```stet
 import time { Date }
-import ./club { Club }
-import ./meets { Meet }
-import ./races { Race }
+import swim/qualify { Club, Meet, Race }
 
 pub fn open_events(born: Date, season: [Race], meet: Meet) -> List<Text> {
   var club = Club()
@@ -117,5 +116,5 @@ which swim is named when several bar an event or leave it undecided.
 
 - src/report_model.tests writes generated clubs and meets as CSV and JSON, and compares the rows of
   both reports with a plain model. src/model.tests does so for one event's verdict, race by race.
-- src/main.tests runs the command on the demo and on bad files, and test/run.sh runs 300,000 races
-  through the built command.
+- src/qualify/main.tests runs the command on the demo and on bad files, and test/run.sh runs 300,000
+  races through the built command. test/caller.sh calls the library from another project.

@@ -1,6 +1,8 @@
-// Where a caller of the library starts: fill a Club, and ask it about a meet.
+// A club's swimmers and their races, and where each stands for a meet.
 import time { Date }
-import ./conversions { Conversion, PoolTime, is_earned, is_unconverted, share_route, times_in_pool }
+import ./conversions {
+  Conversion, OutOfRange, PoolTime, is_earned, is_unconverted, share_route, times_in_pool,
+}
 import ./events { Event }
 import ./meets { Age, Category, Meet, Standard, is_usable }
 import ./races { Race, Swim, are_same_race, are_splits_in_order, was_timed }
@@ -80,7 +82,7 @@ spec fn Club.differs_only_in(self, name: Str, before: Club) -> Bool {
   }
 }
 
-pub fn Club.add_swimmer(edit self, name: Str, born: Date, category: Category) {
+pub fn Club.add_swimmer(edit self, name: Str, born: Date, category: Category) fails Refusal {
   claim fails == (old @swimmers).has(name)
   claim if fails { identical(self, old self) }
   claim if succeeds {
@@ -93,7 +95,7 @@ pub fn Club.add_swimmer(edit self, name: Str, born: Date, category: Category) {
 }
 
 // Races may come in any order. Returns the race's position among the swimmer's.
-pub fn Club.record(edit self, name: Str, take race: Race) -> Int {
+pub fn Club.record(edit self, name: Str, take race: Race) -> Int fails Refusal {
   claim succeeds
     == ((old @swimmers).get(name) is some(before)
       and before.born <= (old race).date
@@ -130,7 +132,7 @@ pub fn Club.record(edit self, name: Str, take race: Race) -> Int {
 }
 
 // For a disqualification that's announced after the result was recorded.
-pub fn Club.disqualify(edit self, name: Str, position: Int) {
+pub fn Club.disqualify(edit self, name: Str, position: Int) fails Refusal {
   claim succeeds
     == ((old @swimmers).get(name) is some(before) and 0 <= position < before.races.size)
   claim if fails { identical(self, old self) }
@@ -155,7 +157,7 @@ pub fn Club.disqualify(edit self, name: Str, position: Int) {
   })
 }
 
-pub fn Club.add_conversion(edit self, conversion: Conversion) {
+pub fn Club.add_conversion(edit self, conversion: Conversion) fails Refusal {
   claim fails
     == (conversion.from_course == conversion.to_course
       or conversion.from_event.stroke != conversion.to_event.stroke
@@ -202,7 +204,7 @@ spec fn Club.can_list_times(self, name: Str, meet: Meet) -> Bool {
     and not conversions.has_impossible_time(swimmer.races, meet.course, @conversions)
 }
 
-pub fn Club.assess(self, name: Str, meet: Meet) -> Assessment {
+pub fn Club.assess(self, name: Str, meet: Meet) -> Assessment fails Refusal | OutOfRange {
   claim never panics
   claim succeeds == (@can_list_times(name, meet) and @swimmers[name].born <= meet.age_on)
 
@@ -385,7 +387,7 @@ spec fn is_listed_before(one: Event, other: Event) -> Bool {
 
 // The swimmer's best time that the meet accepts in each event, whether or not it's on the
 // programme, by stroke and then distance.
-pub fn Club.usable_bests(self, name: Str, meet: Meet) -> List<PoolTime> {
+pub fn Club.usable_bests(self, name: Str, meet: Meet) -> List<PoolTime> fails Refusal | OutOfRange {
   claim never panics
   claim succeeds == @can_list_times(name, meet)
 

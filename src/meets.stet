@@ -39,7 +39,7 @@ pub data Meet {
 pub Meet is Json
 
 // An unknown name is refused, so that a misspelled limit can't open an event to everyone.
-pub fn Meet.from_json(text: Str) -> Meet { json.decode_strict<Meet>(text) }
+pub fn Meet.from_json(text: Str) -> Meet fails json.Error { json.decode_strict<Meet>(text) }
 
 // Why a meet won't take a time.
 pub table Objection | reason: Str {

@@ -1,7 +1,11 @@
 #!/bin/sh
 # Runs the built program, $PROGRAM, on far more than any club has: 1,000 swimmers with 300 races
-# each, and a meet of 20 events. It runs in an empty folder.
+# each, and a meet of 20 events.
 set -eu
+
+work=$(mktemp -d)
+trap 'rm -rf "$work"' EXIT
+cd "$work"
 
 mkdir club
 awk 'BEGIN {

@@ -1,14 +1,14 @@
 // These tests run the real main on a simulated machine that holds the demo's files.
 import server/scenarios { CommandResult, run_command, write_file }
 
-const swimmers: Str = embed "../demo/club/swimmers.csv"
-const results: Str = embed "../demo/club/results.csv"
-const conversions: Str = embed "../demo/club/conversions.csv"
-const county: Str = embed "../demo/county.json"
-const novice: Str = embed "../demo/novice.json"
-const county_entries: Str = embed "../test/expected/county-entries.txt"
-const county_bests: Str = embed "../test/expected/county-bests.txt"
-const novice_entries: Str = embed "../test/expected/novice-entries.txt"
+const swimmers: Str = embed "../../demo/club/swimmers.csv"
+const results: Str = embed "../../demo/club/results.csv"
+const conversions: Str = embed "../../demo/club/conversions.csv"
+const county: Str = embed "../../demo/county.json"
+const novice: Str = embed "../../demo/novice.json"
+const county_entries: Str = embed "../../test/expected/county-entries.txt"
+const county_bests: Str = embed "../../test/expected/county-bests.txt"
+const novice_entries: Str = embed "../../test/expected/novice-entries.txt"
 
 fn with_demo(scene: fn()) {
   files = [

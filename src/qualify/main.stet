@@ -2,10 +2,10 @@
 import cli
 import io
 import system
-import ./club { Club }
-import ./meets { Meet }
-import ./report
-import ./sheets { BadSheet }
+import ../club { Club }
+import ../meets { Meet }
+import ../report
+import ../sheets { BadSheet }
 
 // Works out who can enter what at a swim meet. CLUB is a folder with swimmers.csv, results.csv and,
 // if there are any, conversions.csv. MEET is a JSON file of the meet's standards.
