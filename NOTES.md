@@ -4,6 +4,27 @@
 
 SPEC.md is silent on these. Each has the answer that the program gives today.
 
+- **Should a disqualified row with no time cancel a timed row for the same event, meet and day?**
+  It doesn't, since a legal heat and a disqualified final look just the same. So a coach who adds
+  such a row for an overturned result, and doesn't mark the result's own row, still sees the event
+  open. The alternative is to refuse the pair until heats and finals are named as different meets.
+- **Are two rows with the same swimmer, date, meet, course, event, time and leg one race?** Yes, so
+  disqualifying one disqualifies both, and a sheet in which they disagree is refused. A heat and a
+  final that tie need different meet names.
+- **Should 400 metres and 500 yards count as one event for a novice?** Only a conversion to the
+  meet's pool and event makes them so. Without one, a 4:30.00 for 400 metres leaves a novice 500
+  yards with an upper standard of 7:00.00 open, even if the club has the conversion the other way.
+  The alternative is to call it undecided, and likewise for 800 and 1000, and 1500 and 1650.
+- **Does a bar under one standard close the event under another?** No. A swimmer who fits two
+  standards for one event, such as an age group's and an open one, gets a separate verdict for each.
+  So if one event's `upper` and `qualifying` are written as two standards, it can be listed as both
+  open and barred. The alternative is to refuse two standards for the same event, ages and category.
+- **Should a time that no one could swim be refused?** It isn't. `1.20`, meant as 1:20, is read as 1.2
+  seconds, so as a result it qualifies, and as an upper standard it bars nobody. Nor is a conversion's
+  factor checked against its distances. The alternative needs a fastest believable pace.
+- **Should a swimmer be told that a missing conversion may have cost them an entry?** They aren't.
+  With only a swim from another pool and no conversion, they need a time, and no reason is given. A
+  conversions.csv that's misnamed, or is a broken link, counts as no conversions.
 - **Which swims bar a novice?** Every legal swim from a standing start, whatever its date. That
   includes an expired time, and an opening leg, a split or a converted time that the meet wouldn't
   accept as an entry time. A disqualified swim doesn't bar, and nor does a later relay leg.
@@ -33,11 +54,10 @@ SPEC.md is silent on these. Each has the answer that the program gives today.
 - Someone born on 29 February has their birthday on 1 March in other years.
 - Of equal best times, one that needed no conversion is the proof, and then the most recent.
 - A split of an opening leg is usable only if the meet accepts both splits and opening legs.
-- A swimmer who fits two standards for one event, such as an age group's and an open one, gets a
-  separate verdict for each.
-- Only a swim of the same distance and stroke leaves an event undecided. A 500 free in yards has no
-  bearing on the 400 free unless a conversion links them.
-- Names have to match exactly, apart from spaces around a cell.
+- Only a swim of the same distance and stroke leaves an event undecided. That includes a split, so
+  the 400 split of a 500 free in yards needs a conversion of its own.
+- Names have to match exactly, apart from plain spaces around a cell. A no-break space, or an accent
+  that's encoded another way, makes a different name.
 - A disqualified row with no time is skipped, so its swimmer, date and splits aren't checked against
   the club.
 - These are refused: two swimmers with one name, a time for an unknown swimmer, a race or an age date

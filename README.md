@@ -70,7 +70,7 @@ A Club also has `add_conversion`, `usable_bests`, and `disqualify` for a result 
 ## What's proved, and what's tested
 
 The proofs are about the library. They begin at the values that a Club is given, and end at the
-values that it returns.
+values that it returns. Nothing checks that a time or a conversion is believable.
 
 Proved of a club:
 
@@ -92,20 +92,21 @@ Proved of every assessment, in terms of the races that the club holds:
   to it, beats the upper standard.
 - Short of that, a novice event is undecided exactly when they have a legal swim of it in another
   length of pool, and no conversion to the same event. So before it's open, each of their legal
-  swims of it has been compared with the upper standard.
+  swims of that distance and stroke has been compared with the upper standard. A swim of another
+  distance, such as 500 yards for 400 metres, counts only if it converts to the event.
 - Unless an event is barred or undecided, the verdict rests on their best usable time, with ties
   broken as NOTES.md says. It's open if that meets the standard, and otherwise the improvement
   needed is exact.
-- A swimmer who needs a time or an improvement, though they've been fast enough, is given a true
-  reason why that swim can't be used.
+- A swimmer who needs a time or an improvement, though they've been fast enough in the meet's length
+  of pool or by a conversion to it, is given a true reason why that swim can't be used.
 - A converted time is the exact one, rounded up to a hundredth, and is for the stroke that was swum.
 
 Proved of the list of bests: it has the best usable time in each event that has one, and nothing
 else, in order of stroke and distance.
 
 Neither an assessment nor a list of bests can panic. They fail exactly when the swimmer is unknown,
-a conversion takes one of their times to zero or less or overflows, or, for an assessment, the age
-date is before their birth.
+a conversion to the meet's pool takes one of their times to zero or less or overflows, or, for an
+assessment, the age date is before their birth.
 
 Checked at run time: a time, a distance, a relay leg and a factor are positive, a standard's ages
 and times are in order, and so are a meet's dates. A file that breaks one of those is refused, and a
