@@ -127,3 +127,70 @@ test "a name can't send control characters to the terminal" with scenarios {
     expect outcome.exit_code == 0 and not outcome.stdout.contains("\u{1b}")
   })
 }
+
+// A club that has only Ada, and a meet. The sheets are given without their headers.
+data Setting {
+  results: List<Text> = [],
+  conversions: List<Text> = [],
+  standards: Text = `{"event": "100 free", "qualifying": "1:15.00"}`,
+  course: Text = "SCM",
+  accepts: Text = "",
+}
+
+fn Setting.run(self, check: fn(CommandResult)) {
+  meet = """
+    \{"name": "County", "course": "{@course}", "age_on": "2027-02-01",
+    "times_from": "2026-01-01", "times_until": "2027-01-15",
+    "accepts": \{{@accepts}}, "standards": [{@standards}]}
+    """
+  with_demo(() => {
+    write_file("club/swimmers.csv", "name,born,category\nAda,2015-05-01,female\n")
+    write_file("club/results.csv", "{results.lines()[0]}\n{@results.join("\n")}")
+    write_file("club/conversions.csv", "{conversions.lines()[0]}\n{@conversions.join("\n")}")
+    write_file("meet.json", meet)
+    check(run_command("entries club meet.json"))
+  })
+}
+
+fn Setting.expect_refusal(self, message: Str) {
+  @run(outcome => { expect outcome == refusal(message) })
+}
+
+// `rows` are the lines under Ada's name, without their indent.
+fn Setting.expect_rows(self, rows: [Text]) {
+  @run(outcome => {
+    expect (outcome.exit_code, outcome.stderr) == (0, "")
+    expect outcome.stdout.lines()[3..].map(line => "{line.trim_prefix("  ")}") == rows
+  })
+}
+
+const gala = "Ada,2026-11-14,Gala"
+const legal_free = "{gala},SCM,100 free,1:10.00,,,"
+const untimed_free = "{gala},SCM,100 free,,,,yes"
+
+test "a disqualified row with no time can't sit beside a legal result" with scenarios {
+  (first, second) = each((legal_free, untimed_free), (untimed_free, legal_free))
+  Setting { results: [first, second] }.expect_refusal(
+    "results.csv: Ada's 100 free at Gala has both a legal result and a disqualified row with no "
+      + "time: mark the result itself, or name heats and finals as different meets, on line 3"
+  )
+}
+
+test "a disqualified final with no time leaves the heat standing" with scenarios {
+  Setting { results: [legal_free, untimed_free.replace("Gala", "Gala final")] }.expect_rows([
+    "open  100 free  1:15.00 or faster  1:10.00 at Gala on 2026-11-14",
+  ])
+}
+
+test "a disqualified row with no time can sit beside a disqualified result" with scenarios {
+  Setting { results: ["{legal_free}yes", untimed_free] }.expect_rows([
+    "needs a time  100 free  1:15.00 or faster  no usable time",
+    "                                           (disqualified: 1:10.00 at Gala on 2026-11-14)",
+  ])
+}
+
+test "a disqualification for a misspelled swimmer is refused" with scenarios {
+  Setting { results: [legal_free, untimed_free.replace("Ada", "Adda")] }.expect_refusal(
+    `results.csv: no swimmer is named "Adda", on line 3`
+  )
+}
