@@ -118,3 +118,53 @@ test "a bad swimmer is refused, with their line" {
   expect add_swimmers(edit club, sheet) fails BadSheet { message: found }
     and found == "{message}, on line 3"
 }
+
+// Who swam what, and where. Each differs from the first in one cell.
+table Occasion  | cells: Str                               | leg: Str {
+  usual         | "Ada,2026-11-01,Gala,SCM,100 free"       | ""
+  other_swimmer | "Bo,2026-11-01,Gala,SCM,100 free"        | ""
+  stranger      | "Adda,2026-11-01,Gala,SCM,100 free"      | ""
+  other_date    | "Ada,2026-11-02,Gala,SCM,100 free"       | ""
+  other_meet    | "Ada,2026-11-01,Gala final,SCM,100 free" | ""
+  other_course  | "Ada,2026-11-01,Gala,LCM,100 free"       | ""
+  other_event   | "Ada,2026-11-01,Gala,SCM,100 fly"        | ""
+  other_leg     | "Ada,2026-11-01,Gala,SCM,100 free"       | "1"
+}
+
+table Outcome  | time: Str | dq_cell: Str {
+  legal        | "1:10.00" | ""
+  marked_legal | "1:11.00" | "no"
+  overturned   | "1:10.00" | "yes"
+  untimed      | ""        | "yes"
+}
+
+data Line { occasion: Occasion, outcome: Outcome }
+type Lines = List<Line> where it.size <= 10
+
+// The sheet calls a race disqualified, and gives a legal result that could be the same race's.
+fn Line.is_belied_by(self, other: Line) -> Bool {
+  @occasion == other.occasion
+    and @outcome.dq_cell == "yes"
+    and other.outcome.dq_cell != "yes"
+    and (@outcome.time == "" or @outcome.time == other.outcome.time)
+}
+
+test "a sheet is read up to the first row that would lose a disqualification" (lines: Lines) {
+  var sheet: Text = results_header
+  for at, line in lines {
+    Line { occasion, outcome } = line
+    sheet += "\n{occasion.cells},{outcome.time},{occasion.leg},,{outcome.dq_cell}"
+    var club = Club()
+    add_swimmers(edit club, "name,born,category\nAda,2015-02-06,female\nBo,2015-02-06,male")
+    if occasion is :stranger
+        or lines[..at].any(above => above.is_belied_by(line) or line.is_belied_by(above)) {
+      expect add_results(edit club, sheet) fails BadSheet { message }
+        and message.ends_with(", on line {at + 2}")
+      return
+    }
+
+    add_results(edit club, sheet)
+    expect club.swimmers.values().sum(swimmer => swimmer.races.size)
+      == lines[..at + 1].count(one => one.outcome is not :untimed)
+  }
+}
