@@ -4,10 +4,6 @@
 
 SPEC.md is silent on these. Each has the answer that the program gives today.
 
-- **Should a disqualified row with no time cancel a timed row for the same event, meet and day?**
-  It doesn't, since a legal heat and a disqualified final look just the same. So a coach who adds
-  such a row for an overturned result, and doesn't mark the result's own row, still sees the event
-  open. The alternative is to refuse the pair until heats and finals are named as different meets.
 - **Are two rows with the same swimmer, date, meet, course, event, time and leg one race?** Yes, so
   disqualifying one disqualifies both, and a sheet in which they disagree is refused. A heat and a
   final that tie need different meet names.
@@ -48,6 +44,7 @@ SPEC.md is silent on these. Each has the answer that the program gives today.
    unless the upper standard stands in the way.
 5. The improvement needed is exact to the hundredth, and rounding a conversion never flatters a time.
 6. A swimmer is held to the standards for their category and their age on the meet's age date.
+7. A disqualification that's written down is never ignored in favour of the same race's result.
 
 ## Other rules
 
@@ -58,9 +55,9 @@ SPEC.md is silent on these. Each has the answer that the program gives today.
   the 400 split of a 500 free in yards needs a conversion of its own.
 - Names have to match exactly, apart from plain spaces around a cell. A no-break space, or an accent
   that's encoded another way, makes a different name.
-- A disqualified row with no time is skipped, so its swimmer, date and splits aren't checked against
-  the club.
-- These are refused: two swimmers with one name, a time for an unknown swimmer, a race or an age date
+- A disqualified row with no time records no race, so its date isn't checked against the swimmer's
+  birth, and its splits needn't be readable or in order.
+- These are refused: two swimmers with one name, a row for an unknown swimmer, a race or an age date
   before the swimmer's birth, a conversion that's given twice, changes the stroke or stays in one
   length of pool, a conversion that leaves a time at zero or less, and an upper standard slower than
   the qualifying time.

@@ -35,7 +35,9 @@ A club is a folder of CSV sheets, each with all of its sample's columns:
   - For a relay, give the swimmer's own event and time, and their `relay_leg`. Only leg 1 can count.
   - `official_splits` are timed from the start, as in `50=35.10 100=1:19.85`. A medley's count as
     butterfly in its first quarter, and not after that.
-  - Put `yes` under `disqualified` on the race's own row. A second row with no time cancels nothing.
+  - Put `yes` under `disqualified` on the race's own row, which then needs no time. If it has none,
+    the sheet is refused when a row with the same swimmer, date, meet, course, event and leg isn't
+    disqualified. Mark the result itself, or name heats and finals as different meets.
   - Rows with the same swimmer, date, meet, course, event, time and leg are copies of one race, and
     have to agree on `disqualified`. If a heat and a final really tied, name the meets differently.
 - **conversions.csv** is optional. A time is multiplied by `factor` and rounded up to a hundredth,

@@ -1,7 +1,7 @@
 // Reads a club from the CSV sheets that a coach keeps.
 import csv
 import time { Date }
-import ./club { Club }
+import ./club { Club, Refusal }
 import ./conversions { Conversion }
 import ./events { Course, Event }
 import ./meets { Category }
@@ -36,13 +36,45 @@ data ResultRow {
 
 ResultRow is csv.Csv
 
-type BadResult = no_time | bad_split(Text)
+// What tells a row's race from others when it has no time. A heat and its final have the same one.
+data Start {
+  swimmer: Name,
+  date: Date,
+  meet: Name,
+  course: Course,
+  event: Event,
+  relay_leg: RelayLeg?,
+}
+
+fn ResultRow.start(self) -> Start {
+  Start {
+    swimmer: @swimmer,
+    date: @date,
+    meet: @meet,
+    course: @course,
+    event: @event,
+    relay_leg: @relay_leg,
+  }
+}
+
+fn Start.fits(self, race: Race) -> Bool {
+  @event == race.event
+    and @date == race.date
+    and @course == race.course
+    and @relay_leg == race.relay_leg
+    and @meet == race.meet
+}
+
+type BadResult = no_time | bad_split(Text) | disputed(Start)
 
 BadResult is Shown {
   fn text(self) -> Text {
     match self {
       :no_time => "a race needs a time unless it's disqualified"
       :bad_split(word) => "\"{word}\" isn't a split such as 50=31.20"
+      :disputed(start) => "{start.swimmer}'s {start.event} at {start.meet} has both a legal result "
+        + "and a disqualified row with no time: mark the result itself, or name heats and finals "
+        + "as different meets"
     }
   }
 }
@@ -56,15 +88,42 @@ pub fn add_conversions(edit club: Club, sheet: Str) {
 }
 
 pub fn add_results(edit club: Club, sheet: Str) {
-  for_each_row<ResultRow>(sheet, row => add_result(edit club, row))
+  var untimed = Set<Start>()
+  for_each_row<ResultRow>(sheet, row => add_result(edit club, edit untimed, row))
 }
 
-fn add_result(edit club: Club, row: ResultRow) {
+// The club has no legal result that one of these disqualifications could be about.
+spec fn heeds(club: Club, untimed: Set<Start>) -> Bool {
+  every start in untimed {
+    club.swimmers.get(start.swimmer) is some(swimmer) and every race in swimmer.races {
+      if start.fits(race) { race.is_disqualified }
+    }
+  }
+}
+
+// `untimed` has the disqualified rows above this one that had no time.
+fn add_result(edit club: Club, edit untimed: Set<Start>, row: ResultRow) {
+  // A disqualification with no time is never forgotten, and no result stands against it.
+  claim untimed.has_all(old untimed)
+  claim if succeeds and row.time is none { untimed.has(row.start()) }
+  claim if heeds(old club, old untimed) { heeds(club, untimed) }
+
   is_disqualified = row.disqualified == true
   time = row.time else {
     if not is_disqualified { fail BadResult.no_time }
-    return  // Meets seldom publish a disqualified time, and without one there's nothing to keep.
+
+    // Meets seldom publish a disqualified time, and without one there's no race to record.
+    swimmer = club.swimmers.get(row.swimmer) else fail Refusal.unknown_swimmer(row.swimmer)
+    start = row.start()
+    if swimmer.races.any(race => start.fits(race) and not race.is_disqualified) {
+      fail BadResult.disputed(start)
+    }
+
+    untimed.add(start)
+    return
   }
+
+  if not is_disqualified and untimed.has(row.start()) { fail BadResult.disputed(row.start()) }
 
   race = Race {
     date: row.date,

@@ -22,8 +22,8 @@ test "a disqualified race needs no time" {
   expect races_in("{results_header}\nAda,2026-11-01,Gala,SCM,100 free,,,,yes").is_empty()
 }
 
-test "a row with no time is skipped, whoever and whenever it's for" {
-  expect races_in("{results_header}\nZed,2001-11-01,Gala,SCM,100 free,,,junk,yes").is_empty()
+test "a row with no time records no race, whenever it's for" {
+  expect races_in("{results_header}\nAda,2001-11-01,Gala,SCM,100 free,,,junk,yes").is_empty()
 }
 
 const row_before_dq = "Ada,2026-11-01,Gala,SCM,100 free,1:10.00,,"
