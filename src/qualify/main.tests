@@ -194,3 +194,32 @@ test "a disqualification for a misspelled swimmer is refused" with scenarios {
     `results.csv: no swimmer is named "Adda", on line 3`
   )
 }
+
+test "a result or a split that nobody could swim is refused" with scenarios {
+  (cells, time, distance) = each(
+    ("1.20,,,", "1.20", 100),
+    ("29.99,,,", "29.99", 100),
+    ("29.99,,,yes", "29.99", 100),
+    ("1:10.00,,50=14.99,", "14.99", 50),
+    (",,50=14.99,yes", "14.99", 50),
+  )
+  Setting { results: ["{gala},SCM,100 free,{cells}"] }.expect_refusal(
+    "results.csv: {time} is under 0.30 seconds for each of its {distance} metres or yards, "
+      + "on line 2"
+  )
+}
+
+test "exactly 0.30 seconds a metre is believed" with scenarios {
+  (time, splits) = each(("30.00", ""), ("1:10.00", "50=15.00"))
+  Setting { results: ["{gala},SCM,100 free,{time},,{splits},"] }.expect_rows([
+    "open  100 free  1:15.00 or faster  {time} at Gala on 2026-11-14",
+  ])
+}
+
+test "a standard that nobody could swim is refused" with scenarios {
+  (event, limit, time) = each(("100 free", "upper", "1.20"), ("1500 free", "qualifying", "20.15"))
+  Setting { standards: "\{\"event\": \"{event}\", \"{limit}\": \"{time}\"}" }.expect_refusal(
+    `meet.json: "standards[0]": `
+      + "the time {time} for \"{event}\" is under 0.30 seconds for each metre or yard"
+  )
+}
