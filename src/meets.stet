@@ -39,7 +39,18 @@ pub data Meet {
 pub Meet is Json
 
 // An unknown name is refused, so that a misspelled limit can't open an event to everyone.
-pub fn Meet.from_json(text: Str) -> Meet fails json.Error { json.decode_strict<Meet>(text) }
+pub fn Meet.from_json(text: Str) -> Meet fails json.Error {
+  // No limit is faster than 0.30 seconds for each metre or yard.
+  claim if succeeds {
+    every standard in result.standards {
+      least = 30 * standard.event.distance
+      (standard.qualifying is not some(slowest) or slowest.hundredths >= least)
+        and (standard.upper is not some(fastest) or fastest.hundredths >= least)
+    }
+  }
+
+  json.decode_strict<Meet>(text)
+}
 
 // Why a meet won't take a time.
 pub table Objection | reason: Str {

@@ -108,6 +108,14 @@ fn add_result(edit club: Club, edit untimed: Set<Start>, row: ResultRow) {
   claim if succeeds and row.time is none { untimed.has(row.start()) }
   claim if heeds(old club, old untimed) { heeds(club, untimed) }
 
+  // No result or split that's recorded is faster than 0.30 seconds for each metre or yard.
+  claim if succeeds and row.time is not none {
+    club.swimmers.get(row.swimmer) is some(swimmer)
+      and swimmer.races.last() is some(race)
+      and race.time.hundredths >= 30 * race.event.distance
+      and every split in race.official_splits { split.time.hundredths >= 30 * split.distance }
+  }
+
   is_disqualified = row.disqualified == true
   time = row.time else {
     if not is_disqualified { fail BadResult.no_time }
