@@ -15,9 +15,6 @@ SPEC.md is silent on these. Each has the answer that the program gives today.
   standards for one event, such as an age group's and an open one, gets a separate verdict for each.
   So if one event's `upper` and `qualifying` are written as two standards, it can be listed as both
   open and barred. The alternative is to refuse two standards for the same event, ages and category.
-- **Should a time that no one could swim be refused?** It isn't. `1.20`, meant as 1:20, is read as 1.2
-  seconds, so as a result it qualifies, and as an upper standard it bars nobody. Nor is a conversion's
-  factor checked against its distances. The alternative needs a fastest believable pace.
 - **Should a swimmer be told that a missing conversion may have cost them an entry?** They aren't.
   With only a swim from another pool and no conversion, they need a time, and no reason is given. A
   conversions.csv that's misnamed, or is a broken link, counts as no conversions.
@@ -56,7 +53,8 @@ SPEC.md is silent on these. Each has the answer that the program gives today.
 - Names have to match exactly, apart from plain spaces around a cell. A no-break space, or an accent
   that's encoded another way, makes a different name.
 - A disqualified row with no time records no race, so its date isn't checked against the swimmer's
-  birth, and its splits needn't be readable or in order.
+  birth, and its splits needn't be readable or in order. Those that can be read are held to the
+  limit on pace.
 - These are refused: two swimmers with one name, a row for an unknown swimmer, a race or an age date
   before the swimmer's birth, a conversion that's given twice, changes the stroke or stays in one
   length of pool, a conversion that leaves a time at zero or less, and an upper standard slower than

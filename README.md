@@ -47,6 +47,12 @@ A meet is a JSON file. Ages are taken on `age_on`, and an entry time has to be s
 `times_from` to `times_until`, including both. `accepts` can turn on `opening_legs`, `splits` and
 `conversions`. Each standard has an `event`, and any of `category`, `min_age`, `max_age`,
 `qualifying` (the slowest time that may enter) and `upper` (anyone who has been faster is barred).
+
+A result, a split, a qualifying time or an upper standard is refused if it's under 0.30 seconds for
+each metre or yard of its distance, disqualified or not. So 30.00 is allowed for 100 free, and `1.20`,
+meant as 1:20, isn't. Conversions are trusted: neither a factor nor a converted time is checked for
+pace. So are the times that a library caller builds.
+
 NOTES.md has the finer rules.
 
 ## The library
@@ -72,7 +78,7 @@ A Club also has `add_conversion`, `usable_bests`, and `disqualify` for a result 
 ## What's proved, and what's tested
 
 The proofs are about the library. They begin at the values that a Club is given, and end at the
-values that it returns. Nothing checks that a time or a conversion is believable.
+values that it returns.
 
 Proved of a club:
 

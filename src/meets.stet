@@ -3,7 +3,7 @@ import json { Json }
 import time { Date }
 import ./conversions { PoolTime }
 import ./events { Course, Event }
-import ./swim_time { SwimTime }
+import ./swim_time { SwimTime, fastest_pace }
 import ./races
 
 pub type Category = female | male
@@ -49,7 +49,28 @@ pub fn Meet.from_json(text: Str) -> Meet fails json.Error {
     }
   }
 
-  json.decode_strict<Meet>(text)
+  meet = json.decode_strict<Meet>(text)
+  for at, standard in meet.standards {
+    if standard.too_fast_limit() is some(time) {
+      event = standard.event
+      fail bad_standard(
+        at,
+        "the time {time} for {event} is under {fastest_pace} seconds for each metre or yard",
+      )
+    }
+  }
+
+  meet
+}
+
+fn bad_standard(at: Int, take reason: LogLine) -> json.Error {
+  json.Error { path: "standards[{at}]", reason }.with_logged_path("standards[{at}]")
+}
+
+fn Standard.too_fast_limit(self) -> SwimTime? {
+  // An upper standard is never the slower of the two.
+  fastest = try (@upper else @qualifying)
+  if fastest.is_too_fast_for(@event.distance) { fastest } else { none }
 }
 
 // Why a meet won't take a time.

@@ -57,3 +57,26 @@ test "no meet takes any part of a disqualified race or a later relay leg" {
   expect objection(Race { ..race, is_disqualified: true }, everything) == :disqualified
   expect objection(Race { ..race, relay_leg: 2 }, everything) == :flying_start
 }
+
+fn meet_with(standards: Str) -> Meet {
+  Meet.from_json("""
+    \{"name": "County", "course": "SCM", "age_on": "2027-02-06",
+    "times_from": "2026-01-01", "times_until": "2026-12-31", "standards": [{standards}]}
+    """)
+}
+
+test "a standard may be as fast as 0.30 seconds a metre, and no faster" {
+  standards = each(
+    `{"event": "200 fly", "upper": "TIME"}`,
+    `{"event": "200 fly", "qualifying": "TIME"}`,
+    `{"event": "200 fly", "upper": "TIME", "qualifying": "3:00.00"}`,
+    `{"event": "50 fly"}, {"event": "200 fly", "max_age": 0, "qualifying": "TIME"}`,
+  )
+  expect meet_with(standards.replace("TIME", "1:00.00")) succeeds
+  expect meet_with(standards.replace("TIME", "59.99")) fails json.Error(e)
+    and "{e}".contains(`59.99 for "200 fly"`)
+}
+
+test "a huge distance can't overflow the limit on pace" {
+  expect meet_with(`{"event": "9223372036854775807 fly", "upper": "1:00.00"}`) fails json.Error(_)
+}

@@ -3,10 +3,10 @@ import csv
 import time { Date }
 import ./club { Club, Refusal }
 import ./conversions { Conversion }
-import ./events { Course, Event }
+import ./events { Course, Distance, Event }
 import ./meets { Category }
 import ./races { Race, RelayLeg, Split }
-import ./swim_time { SwimTime }
+import ./swim_time { SwimTime, fastest_pace }
 
 // The message says which line is at fault. The rows above it have already been added to the club.
 pub data BadSheet { message: Text }
@@ -65,13 +65,15 @@ fn Start.fits(self, race: Race) -> Bool {
     and @meet == race.meet
 }
 
-type BadResult = no_time | bad_split(Text) | disputed(Start)
+type BadResult = no_time | bad_split(Text) | too_fast(SwimTime, Distance) | disputed(Start)
 
 BadResult is Shown {
   fn text(self) -> Text {
     match self {
       :no_time => "a race needs a time unless it's disqualified"
       :bad_split(word) => "\"{word}\" isn't a split such as 50=31.20"
+      :too_fast(time, distance) =>
+        "{time} is under {fastest_pace} seconds for each of its {distance} metres or yards"
       :disputed(start) => "{start.swimmer}'s {start.event} at {start.meet} has both a legal result "
         + "and a disqualified row with no time: mark the result itself, or name heats and finals "
         + "as different meets"
@@ -127,6 +129,7 @@ fn add_result(edit club: Club, edit untimed: Set<Start>, row: ResultRow) {
       fail BadResult.disputed(start)
     }
 
+    check_splits(row.official_splits.words().filter_map(word => read_split(word)))
     untimed.add(start)
     return
   }
@@ -145,7 +148,17 @@ fn add_result(edit club: Club, edit untimed: Set<Start>, row: ResultRow) {
     is_disqualified,
   }
 
+  check_pace(time, row.event.distance)
+  check_splits(race.official_splits)
   _ = club.record(row.swimmer, race)
+}
+
+fn check_pace(time: SwimTime, distance: Distance) {
+  if time.is_too_fast_for(distance) { fail BadResult.too_fast(time, distance) }
+}
+
+fn check_splits(splits: [Split]) {
+  for split in splits { check_pace(split.time, split.distance) }
 }
 
 fn read_split(word: Str) -> Split? {

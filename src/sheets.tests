@@ -73,6 +73,14 @@ test "a bad result is refused, with its line" {
   expect races_in(sheet) fails BadSheet { message: found } and found == message
 }
 
+test "every split is held to its own distance, even one that's no event" {
+  row = "Ada,2026-11-01,Gala,SCY,200 IM,2:30.00,2,50=15.00 100=30.00 150="
+  expect races_in("{results_header}\n{row}45.00,") succeeds
+  expect races_in("{results_header}\n{row}44.99,") fails BadSheet {
+    message: "44.99 is under 0.30 seconds for each of its 150 metres or yards, on line 2",
+  }
+}
+
 test "a sheet needs every column, even if it has no rows" {
   expect races_in(results_header.replace("disqualified", "dq")) fails BadSheet {
     message: "there's no column named disqualified",

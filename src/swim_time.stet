@@ -1,4 +1,5 @@
 // Times, which are always whole hundredths of a second.
+import ./events { Distance }
 
 pub type Hundredths = Int where it >= 1
 
@@ -14,6 +15,15 @@ pub fn SwimTime.beats(self, other: SwimTime) -> Bool { @hundredths < other.hundr
 // How much slower this is than the target, or none if it meets it.
 pub fn SwimTime.behind(self, target: SwimTime) -> SwimTime? {
   SwimTime.of(@hundredths - target.hundredths)
+}
+
+// Nobody swims a metre or a yard in less, so a time in a file that says so is a typing slip.
+pub const fastest_pace = SwimTime { hundredths: 30 }
+
+pub fn SwimTime.is_too_fast_for(self, distance: Distance) -> Bool {
+  claim result == (@hundredths < 30 * distance)
+
+  @hundredths / distance < fastest_pace.hundredths
 }
 
 pub SwimTime is Shown {

@@ -17,17 +17,17 @@ awk 'BEGIN {
     event[e] = 100 * (int(e / 5) + 1) " " strokes[e % 5 + 1]
     print "LCM," event[e] ",SCM," event[e] ",1,-1" > "club/conversions.csv"
     standards = standards (e ? "," : "") \
-      "{\"event\":\"" event[e] "\",\"upper\":\"1:01.00\",\"qualifying\":\"1:06.00\"}"
+      "{\"event\":\"" event[e] "\",\"upper\":\"2:01.00\",\"qualifying\":\"2:06.00\"}"
   }
   print "{\"name\":\"Big\",\"course\":\"SCM\",\"age_on\":\"2027-02-06\"," \
     "\"times_from\":\"2026-01-01\",\"times_until\":\"2026-12-31\"," \
     "\"accepts\":{\"conversions\":true},\"standards\":[" standards "]}" > "meet.json"
 
-  # Once converted, the best time of swimmer s in every event is 59.00 plus s hundredths.
+  # Once converted, the best time of swimmer s in every event is 1:59.00 plus s hundredths.
   for (s = 0; s < 1000; s++) {
     print "Swimmer " s ",2014-05-05,female" > "club/swimmers.csv"
     for (r = 0; r < 300; r++) {
-      t = 6000 + s + 7 * int(r / 20)
+      t = 12000 + s + 7 * int(r / 20)
       printf "Swimmer %d,2026-06-01,Gala,LCM,%s,%d.%02d,,50=28.00,\n", \
         s, event[r % 20], t / 100, t % 100 > "club/results.csv"
     }
@@ -45,7 +45,7 @@ expect_lines barred $((200 * 20))
 expect_lines open $((501 * 20))
 expect_lines needs $((299 * 20))
 
-# Swimmer 0's best of 15 in each event is 59.00.
+# Swimmer 0's best of 15 in each event is 1:59.00.
 "$PROGRAM" bests club meet.json > out
 expect_lines '[1-4]00' $((1000 * 20))
-expect_lines '[1-4]00 [a-zIM]*  *59\.00' 20
+expect_lines '[1-4]00 [a-zIM]*  *1:59\.00' 20
