@@ -223,3 +223,37 @@ test "a standard that nobody could swim is refused" with scenarios {
       + "the time {time} for \"{event}\" is under 0.30 seconds for each metre or yard"
   )
 }
+
+const metres_400 = "{gala},SCM,400 free,4:30.00,,,"
+
+test "a fast 400 metres keeps a swimmer out of a novice 500 yards" with scenarios {
+  setting = Setting {
+    results: [metres_400],
+    conversions: ["SCY,500 free,SCM,400 free,0.875,0"],
+    standards: `{"event": "500 free", "upper": "7:00.00"}`,
+    course: "SCY",
+  }
+
+  both_ways = setting.conversions + ["SCM,400 free,SCY,500 free,1.143,0"]
+  (variation, status, detail) = each(
+    (setting, "undecided", "no conversion for 4:30.00 for 400 free SCM at Gala on 2026-11-14"),
+    (
+      Setting { ..setting, conversions: both_ways },
+      "barred",
+      "5:08.61 at Gala on 2026-11-14, converted from 4:30.00 for 400 free SCM",
+    ),
+    (Setting { ..setting, results: ["{metres_400}yes"] }, "open", "enter with no time"),
+  )
+  variation.expect_rows(["{status}  500 free  7:00.00 or slower  {detail}"])
+}
+
+test "800 metres is paired with 1000 yards, and not with 1000 metres" with scenarios {
+  (course, status, detail) = each(
+    ("SCY", "undecided", "no conversion for 14:00.00 for 1000 free SCY at Gala on 2026-11-14"),
+    ("LCM", "open", "enter with no time"),
+  )
+  Setting {
+    results: ["{gala},{course},1000 free,14:00.00,,,"],
+    standards: `{"event": "800 free", "upper": "12:00.00"}`,
+  }.expect_rows(["{status}  800 free  12:00.00 or slower  {detail}"])
+}
