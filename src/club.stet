@@ -3,7 +3,7 @@ import time { Date }
 import ./conversions {
   Conversion, OutOfRange, PoolTime, is_earned, is_unconverted, share_route, times_in_pool,
 }
-import ./events { Event }
+import ./events { Event, are_paired }
 import ./meets { Age, Category, Meet, Standard, is_usable }
 import ./races { Race, Swim, are_same_race, are_splits_in_order, was_timed }
 import ./verdicts { Unusable, Verdict, bars, could_bar, is_as_good, is_fast_enough }
@@ -301,7 +301,8 @@ pub fn Club.assess(self, name: Str, meet: Meet) -> Assessment fails Refusal | Ou
   }
 
   // A fast swimmer never slips into a novice event: before it's open, each of their legal swims of
-  // it, from any length of pool, has been compared with the upper standard.
+  // it or of its paired distance, from any length of pool, has been compared with the upper
+  // standard.
   claim if succeeds {
     every entry in result.entries {
       every swim: Swim {
@@ -309,10 +310,12 @@ pub fn Club.assess(self, name: Str, meet: Meet) -> Assessment fails Refusal | Ou
             and entry.standard.upper is some(upper)
             and @swimmers[name].races.has(swim.race)
             and was_timed(swim)
-            and could_bar(swim, entry.standard) {
+            and races.counts(swim.race)
+            and (swim.event == entry.standard.event
+              or are_paired(swim.event, swim.race.course, entry.standard.event, meet.course)) {
           any found: PoolTime {
             @has_time(name, meet, found)
-              and (found.swim, found.event) == (swim, swim.event)
+              and (found.swim, found.event) == (swim, entry.standard.event)
               and found.time.hundredths >= upper.hundredths
           }
         }

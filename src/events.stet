@@ -50,3 +50,11 @@ pub Event is FromText {
 fn Stroke.is_called(self, name: Str) -> Bool {
   name.equals_no_case_ascii(@short_name) or name.equals_no_case_ascii(@long_name)
 }
+
+// One is the freestyle race that's swum in metres where the other is swum in yards.
+pub spec fn are_paired(one: Event, one_course: Course, other: Event, other_course: Course) -> Bool {
+  (metres, yards) = if one_course is :scy { (other, one) } else { (one, other) }
+  (one_course is :scy) != (other_course is :scy)
+    and (metres.stroke, yards.stroke) is (:free, :free)
+    and (metres.distance, yards.distance) is (400, 500) | (800, 1000) | (1500, 1650)
+}
