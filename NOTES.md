@@ -7,10 +7,6 @@ SPEC.md is silent on these. Each has the answer that the program gives today.
 - **Are two rows with the same swimmer, date, meet, course, event, time and leg one race?** Yes, so
   disqualifying one disqualifies both, and a sheet in which they disagree is refused. A heat and a
   final that tie need different meet names.
-- **Should 400 metres and 500 yards count as one event for a novice?** Only a conversion to the
-  meet's pool and event makes them so. Without one, a 4:30.00 for 400 metres leaves a novice 500
-  yards with an upper standard of 7:00.00 open, even if the club has the conversion the other way.
-  The alternative is to call it undecided, and likewise for 800 and 1000, and 1500 and 1650.
 - **Does a bar under one standard close the event under another?** No. A swimmer who fits two
   standards for one event, such as an age group's and an open one, gets a separate verdict for each.
   So if one event's `upper` and `qualifying` are written as two standards, it can be listed as both
@@ -42,14 +38,17 @@ SPEC.md is silent on these. Each has the answer that the program gives today.
 5. The improvement needed is exact to the hundredth, and rounding a conversion never flatters a time.
 6. A swimmer is held to the standards for their category and their age on the meet's age date.
 7. A disqualification that's written down is never ignored in favour of the same race's result.
+8. A novice event isn't open until every legal swim of it, or of its paired distance, has been
+   compared with the upper standard.
 
 ## Other rules
 
 - Someone born on 29 February has their birthday on 1 March in other years.
 - Of equal best times, one that needed no conversion is the proof, and then the most recent.
 - A split of an opening leg is usable only if the meet accepts both splits and opening legs.
-- Only a swim of the same distance and stroke leaves an event undecided. That includes a split, so
-  the 400 split of a 500 free in yards needs a conversion of its own.
+- Only a swim of the same event or its paired distance leaves an event undecided, and the first that
+  was recorded is named. That includes a split, so the 400 split of a 500 free in yards needs a
+  conversion of its own.
 - Names have to match exactly, apart from plain spaces around a cell. A no-break space, or an accent
   that's encoded another way, makes a different name.
 - A disqualified row with no time records no race, so its date isn't checked against the swimmer's

@@ -18,9 +18,12 @@ The last of those prints:
       barred  50 fly 11 & under    40.00 or slower    38.45 at Autumn Gala on 2025-11-15
 
 An event is `open`, `needs 2.30` (seconds off the usable best), `needs a time`, `barred` or
-`undecided`. The last is a novice event that the swimmer has swum in another length of pool, and
-adding a conversion settles it. `bests` lists the best times that the meet accepts. A mistake in the
-input prints no report, and exits with 1.
+`undecided`. The last is a novice event that the swimmer has swum in another length of pool, over
+the same distance or its paired one, and adding a conversion to the meet's pool and event settles it.
+In freestyle, 400 metres is paired with 500 yards, 800 with 1000, and 1500 with 1650.
+
+`bests` lists the best times that the meet accepts. A mistake in the input prints no report, and
+exits with 1.
 
 ## The files
 
@@ -98,10 +101,10 @@ Proved of every assessment, in terms of the races that the club holds:
   an event without one never needs a time.
 - A swimmer is barred exactly when a legal swim of theirs, in the meet's length of pool or converted
   to it, beats the upper standard.
-- Short of that, a novice event is undecided exactly when they have a legal swim of it in another
-  length of pool, and no conversion to the same event. So before it's open, each of their legal
-  swims of that distance and stroke has been compared with the upper standard. A swim of another
-  distance, such as 500 yards for 400 metres, counts only if it converts to the event.
+- Short of that, a novice event is undecided exactly when they have a legal swim of it or of its
+  paired distance in another length of pool, and no conversion of that to the meet's pool and event.
+  So before it's open, each of their legal swims of either distance has been compared with the upper
+  standard. A swim of any other distance counts only if it converts to the event.
 - Unless an event is barred or undecided, the verdict rests on their best usable time, with ties
   broken as NOTES.md says. It's open if that meets the standard, and otherwise the improvement
   needed is exact.

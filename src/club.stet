@@ -1,11 +1,11 @@
 // A club's swimmers and their races, and where each stands for a meet.
 import time { Date }
 import ./conversions {
-  Conversion, OutOfRange, PoolTime, is_earned, is_unconverted, share_route, times_in_pool,
+  Conversion, OutOfRange, PoolTime, is_earned, lacks_conversion, share_route, times_in_pool,
 }
 import ./events { Event, are_paired }
 import ./meets { Age, Category, Meet, Standard, is_usable }
-import ./races { Race, Swim, are_same_race, are_splits_in_order, was_timed }
+import ./races { Race, Swim, are_same_race, are_splits_in_order, swims_in, was_timed }
 import ./verdicts { Unusable, Verdict, bars, could_bar, is_as_good, is_fast_enough }
 
 pub data Swimmer { born: Date, category: Category, races: List<Race> }
@@ -192,10 +192,13 @@ spec fn Club.has_time(self, name: Str, meet: Meet, found: PoolTime) -> Bool {
     and is_earned(found, swimmer.races, meet.course, @conversions)
 }
 
-// The swimmer's recorded races hold this swim, and its event can't be timed in the meet's pool.
-spec fn Club.has_unconverted(self, name: Str, meet: Meet, swim: Swim) -> Bool {
+// The swimmer's recorded races hold this swim of the event or of its paired distance, and it has no
+// conversion to the event in the meet's pool.
+spec fn Club.has_unconverted(self, name: Str, meet: Meet, event: Event, swim: Swim) -> Bool {
   @swimmers.get(name) is some(swimmer)
-    and is_unconverted(swim, swimmer.races, meet.course, @conversions)
+    and swimmer.races.has(swim.race)
+    and was_timed(swim)
+    and lacks_conversion(swim, event, meet.course, @conversions)
 }
 
 // The club has this swimmer, and no conversion makes an impossible time of a swim of theirs.
@@ -290,11 +293,13 @@ pub fn Club.assess(self, name: Str, meet: Meet) -> Assessment fails Refusal | Ou
   // Short of a bar, an event is undecided exactly when a swim that could bar has no conversion.
   claim if succeeds {
     every entry in result.entries {
+      event = entry.standard.event
       match entry.verdict {
         :barred(_) => true
-        :undecided(swim) => @has_unconverted(name, meet, swim) and could_bar(swim, entry.standard)
+        :undecided(swim) =>
+          @has_unconverted(name, meet, event, swim) and could_bar(swim, entry.standard)
         :open(_) | :too_slow(_, _) | :no_time => every swim: Swim {
-          not (@has_unconverted(name, meet, swim) and could_bar(swim, entry.standard))
+          not (@has_unconverted(name, meet, event, swim) and could_bar(swim, entry.standard))
         }
       }
     }
@@ -373,9 +378,10 @@ pub fn Club.assess(self, name: Str, meet: Meet) -> Assessment fails Refusal | Ou
   swimmer = @swimmers.get(name) else fail Refusal.unknown_swimmer(name)
   age = meets.age_on(swimmer.born, meet.age_on) else fail Refusal.not_born(name, meet.age_on)
   times = times_in_pool(swimmer.races, meet.course, @conversions)
-  unconverted = conversions.unconverted_swims(swimmer.races, meet.course, @conversions)
+  swims = swims_in(swimmer.races)
   standards = meet.standards.filter(standard => standard.is_for(swimmer.category, age))
   entries = standards.map(standard => {
+    unconverted = conversions.unconverted_swims(swims, standard.event, meet.course, @conversions)
     verdict = verdicts.judge(standard, meet, times, unconverted)
     Entry { standard, verdict, passed_over: verdict.passed_over(standard, meet, times) }
   })

@@ -81,6 +81,48 @@ test "a swim that converts only to another event leaves its own undecided" {
   expect club.assess("Ada", meet).entries is [Entry { verdict: :barred(_), .. }]
 }
 
+test "only the paired freestyle distances leave each other undecided" {
+  stroke = each("free", "back")
+  (from, to) = (each(events.Course.all), each(events.Course.all))
+  distances = [400, 500, 800, 1000, 1500, 1650]
+  pairs: List<(Int, Int)> = [(400, 500), (800, 1000), (1500, 1650)]
+  for raced in distances {
+    var club = club_of_ada()
+    _ = club.record("Ada", Race { ..swum("{raced} {stroke}", "20:00.00"), course: from })
+    for entered in distances {
+      standards = [Standard { event: named("{entered} {stroke}"), upper: clock("19:00.00") }]
+      verdict = club.assess("Ada", Meet { ..county(), course: to, standards }).entries[0].verdict
+      is_paired = (from != :scy and to == :scy and pairs.has((raced, entered)))
+        or (from == :scy and to != :scy and pairs.has((entered, raced)))
+      expect (verdict is :undecided(_))
+        == ((raced == entered and from != to) or (is_paired and stroke == "free"))
+    }
+  }
+}
+
+test "a split of the paired distance has to convert to the event itself" {
+  event = named("400 free")
+  to_400_yards = Conversion {
+    from_course: :lcm,
+    from_event: event,
+    to_course: :scy,
+    to_event: event,
+    factor: 0.89,
+  }
+
+  standards = [Standard { event: named("500 free"), upper: clock("6:00.00") }]
+  meet = Meet { ..county(), course: :scy, standards }
+  race = Race { ..swum("800 free", "12:10.00", on: "2024-06-01"), course: :lcm }
+  var club = club_of_ada()
+  _ = club.record("Ada", Race { ..race, official_splits: [split_at(400, "6:00.00")] })
+  club.add_conversion(to_400_yards)
+  expect club.assess("Ada", meet).entries is [Entry { verdict: :undecided(swim), .. }]
+    and swim.event == event
+
+  club.add_conversion(Conversion { ..to_400_yards, to_event: named("500 free"), factor: 1.12 })
+  expect club.assess("Ada", meet).entries is [Entry { verdict: :open(none), .. }]
+}
+
 test "usable bests are listed by stroke and distance" {
   var club = club_of_ada()
   history = [

@@ -1,6 +1,6 @@
 // What a swim is worth in a pool of another length.
 import csv
-import ./events { Course, Event }
+import ./events { Course, Event, are_paired }
 import ./races { Race, Swim, swims_in, was_timed }
 import ./swim_time { SwimTime }
 
@@ -95,22 +95,23 @@ pub spec fn is_earned(
   races.has(found.swim.race) and was_timed(found.swim) and holds_in_pool(found, pool, conversions)
 }
 
-// The swim is from another length of pool, and no conversion gives it a time for its own event in
-// this one.
-spec fn lacks_conversion(swim: Swim, pool: Course, conversions: [Conversion]) -> Bool {
-  swim.race.course != pool and every given in conversions {
-    (given.from_course, given.from_event, given.to_course, given.to_event)
-      != (swim.race.course, swim.event, pool, swim.event)
-  }
+// The swim is of the event, or of the distance that's paired with it in this length of pool.
+spec fn stands_for(swim: Swim, event: Event, pool: Course) -> Bool {
+  swim.event == event or are_paired(swim.event, swim.race.course, event, pool)
 }
 
-pub spec fn is_unconverted(
+// The swim stands for the event and is from another length of pool, and no conversion gives it a
+// time for the event in this one.
+pub spec fn lacks_conversion(
   swim: Swim,
-  races: [Race],
+  event: Event,
   pool: Course,
   conversions: [Conversion],
 ) -> Bool {
-  races.has(swim.race) and was_timed(swim) and lacks_conversion(swim, pool, conversions)
+  stands_for(swim, event, pool) and swim.race.course != pool and every given in conversions {
+    (given.from_course, given.from_event, given.to_course, given.to_event)
+      != (swim.race.course, swim.event, pool, event)
+  }
 }
 
 // One of the conversions to this length of pool applies to the swim, and gives no possible time.
@@ -136,8 +137,12 @@ fn swim_in_pool(swim: Swim, pool: Course, conversions: [Conversion]) -> List<Poo
     }
   }
 
-  claim if succeeds and not lacks_conversion(swim, pool, conversions) {
-    any found in result { found.swim == swim and found.event == swim.event }
+  claim if succeeds {
+    every event: Event {
+      if stands_for(swim, event, pool) and not lacks_conversion(swim, event, pool, conversions) {
+        any found in result { found.swim == swim and found.event == event }
+      }
+    }
   }
 
   if swim.race.course == pool {
@@ -167,10 +172,13 @@ pub fn times_in_pool(races: [Race], pool: Course, conversions: [Conversion]) -> 
   // No swim is lost between this list and that of `unconverted_swims`.
   claim if succeeds {
     every swim: Swim {
-      if races.has(swim.race)
-          and was_timed(swim)
-          and not lacks_conversion(swim, pool, conversions) {
-        any found in result { found.swim == swim and found.event == swim.event }
+      every event: Event {
+        if races.has(swim.race)
+            and was_timed(swim)
+            and stands_for(swim, event, pool)
+            and not lacks_conversion(swim, event, pool, conversions) {
+          any found in result { found.swim == swim and found.event == event }
+        }
       }
     }
   }
@@ -178,16 +186,24 @@ pub fn times_in_pool(races: [Race], pool: Course, conversions: [Conversion]) -> 
   swims_in(races).flat_map(swim => swim_in_pool(swim, pool, conversions))
 }
 
-// Lists the swims from other pools that no conversion brings to the same event in this one. Turning
-// 400 metres into 500 yards gives nothing to compare with a standard for 400 yards.
-pub fn unconverted_swims(races: [Race], pool: Course, conversions: [Conversion]) -> List<Swim> {
+// Lists the swims of an event or its paired distance, from other pools, that no conversion brings
+// to that event in this one. Turning 400 metres into 500 yards gives nothing to compare with a
+// standard for 400 yards, or the other way round.
+pub fn unconverted_swims(
+  swims: [Swim],
+  event: Event,
+  pool: Course,
+  conversions: [Conversion],
+) -> List<Swim> {
   claim every swim: Swim {
-    result.has(swim) == is_unconverted(swim, races, pool, conversions)
+    result.has(swim) == (swims.has(swim) and lacks_conversion(swim, event, pool, conversions))
   }
 
-  swims_in(races).filter(swim => {
-    swim.race.course != pool and not conversions.any(conversion => {
-      conversion.carries(swim, pool) and conversion.to_event == swim.event
-    })
+  swims.filter(swim => {
+    swim.race.course != pool
+      and (swim.event == event or swim.event.paired(swim.race.course, pool) == event)
+      and not conversions.any(conversion => {
+        conversion.carries(swim, pool) and conversion.to_event == event
+      })
   })
 }

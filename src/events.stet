@@ -58,3 +58,21 @@ pub spec fn are_paired(one: Event, one_course: Course, other: Event, other_cours
     and (metres.stroke, yards.stroke) is (:free, :free)
     and (metres.distance, yards.distance) is (400, 500) | (800, 1000) | (1500, 1650)
 }
+
+// The event that takes this one's place in another length of pool, if its distance differs there.
+pub fn Event.paired(self, from: Course, to: Course) -> Event? {
+  claim every other: Event { (result == other) == are_paired(self, from, other, to) }
+
+  if @stroke is not :free { return none }
+  Event { distance: try paired_distance(@distance, from, to), stroke: :free }
+}
+
+table paired_distance(distance: Int, from: Course, to: Course) -> Distance? {
+  400  | :scm or :lcm | :scy         => 500
+  800  | :scm or :lcm | :scy         => 1000
+  1500 | :scm or :lcm | :scy         => 1650
+  500  | :scy         | :scm or :lcm => 400
+  1000 | :scy         | :scm or :lcm => 800
+  1650 | :scy         | :scm or :lcm => 1500
+  _    | _            | _            => none
+}

@@ -57,8 +57,7 @@ fn verdict_row(entry: Entry) -> List<Text> {
     :too_slow(best, improvement) => ("needs {improvement}", describe_time(best))
     :no_time => ("needs a time", "no usable time")
     :barred(fastest) => ("barred", describe_time(fastest))
-    :undecided(swim) =>
-      ("undecided", "no conversion for {swim.time} {swim.race.course} {origin(swim)}")
+    :undecided(swim) => ("undecided", describe_unconverted(swim, entry.standard))
   }
 
   [status, describe_event(entry.standard), describe_limits(entry.standard), detail]
@@ -95,6 +94,11 @@ fn describe_time(found: PoolTime) -> Text {
   }
 
   text
+}
+
+fn describe_unconverted(swim: Swim, standard: Standard) -> Text {
+  paired: Text = if swim.event == standard.event { "" } else { " for {swim.event}" }
+  "no conversion for {swim.time}{paired} {swim.race.course} {origin(swim)}"
 }
 
 // Enough for a meet's secretary to find the swim in the published results.

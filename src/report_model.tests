@@ -26,6 +26,8 @@ table When  | date: Str {
 
 // In the order that bests are listed.
 table Event | label: Str | distance: Int {
+  free_400  | "400 free" | 400
+  free_500  | "500 free" | 500
   back_50   | "50 back"  | 50
   back_100  | "100 back" | 100
   fly_50    | "50 fly"   | 50
@@ -37,6 +39,7 @@ table Event | label: Str | distance: Int {
 
 // The event that a split amounts to, if any.
 table split_event(race: Event, distance: Int) -> Event? {
+  :free_500            | 400 => :free_400
   :back_100            | 50  => :back_50
   :fly_100 or :fly_200 | 50  => :fly_50
   :im_200 or :im_400   | 50  => :fly_50
@@ -44,7 +47,14 @@ table split_event(race: Event, distance: Int) -> Event? {
   _                    | _   => none
 }
 
-// Some of these could be chained or reversed. One changes the event, and two apply to the same
+// Whether a swim is of the distance that's paired with an event at a meet.
+table is_paired(swum: Event, from: Pool, event: Event, to: Pool) -> Bool {
+  :free_400 | :scm or :lcm | :free_500 | :scy         => true
+  :free_500 | :scy         | :free_400 | :scm or :lcm => true
+  _         | _            | _         | _            => false
+}
+
+// Some of these could be chained or reversed. Some change the distance, and two apply to the same
 // swim.
 table Route | from: Pool | swum: Event | to: Pool | gives: Event | millionths: Int | offset: Int {
   long_50   | :lcm       | :fly_50     | :scm     | :fly_50      | 1_000_000       | -1
@@ -53,6 +63,9 @@ table Route | from: Pool | swum: Event | to: Pool | gives: Event | millionths: I
   long_200  | :lcm       | :fly_200    | :scm     | :fly_200     | 1_000_000       | 0
   yards_100 | :scy       | :fly_100    | :lcm     | :fly_100     | 1_000_001       | 0
   short_50  | :scm       | :fly_50     | :lcm     | :fly_50      | 1_000_000       | 1
+  to_yards  | :scm       | :free_400   | :scy     | :free_500    | 1_250_000       | 0
+  to_metres | :scy       | :free_500   | :scm     | :free_400    | 800_000         | 0
+  long_400  | :lcm       | :free_400   | :scy     | :free_400    | 1_000_000       | 0
 }
 
 // Every time is within a few hundredths of a minute for each 100, so that many of them tie.
@@ -78,6 +91,7 @@ data Result {
   at_50: Ticks?,
   at_100: Ticks?,
   at_200: Ticks?,
+  at_400: Ticks?,
 }
 
 type Results = List<Result> where it.size <= 24
@@ -118,7 +132,7 @@ data Item { event: Event, group: Group, qualifying: Ticks?, upper: Ticks? }
 type Programme = List<Item> where it.size <= 8
 
 data Gala {
-  is_long_course: Bool,
+  pool: Pool,
   age_date: AgeDate,
   opening_legs: Bool,
   splits: Bool,
@@ -126,15 +140,12 @@ data Gala {
   programme: Programme,
 }
 
-fn Gala.pool(self) -> Pool {
-  if @is_long_course { :lcm } else { :scm }
-}
-
 fn Season.routes(self) -> List<Route> { Route.all.filter(route => not @left_out.has(route)) }
 
-// Each is a distance and a time.
+// Each is a distance and a time. Freestyle is only split at 400, as its shorter events aren't here.
 fn Result.splits(self) -> List<(Int, Int)> {
-  [(50, @at_50), (100, @at_100), (200, @at_200)]
+  [(50, @at_50), (100, @at_100), (200, @at_200), (400, @at_400)]
+    .filter(((distance, _)) => distance == 400 or @event is not :free_400 | :free_500)
     .filter(((distance, _)) => distance < @event.distance)
     .filter_map(((distance, ticks)) => (distance, hundredths(distance, try ticks)))
 }
@@ -192,7 +203,7 @@ fn Item.json(self) -> Text {
 fn Gala.meet(self) -> Meet {
   standards = @programme.map(item => item.json()).join(", ")
   Meet.from_json("""
-    \{"name": "Gala", "course": "{@pool().code}", "age_on": "{@age_date.date}",
+    \{"name": "Gala", "course": "{@pool.code}", "age_on": "{@age_date.date}",
     "times_from": "2026-01-01", "times_until": "2026-12-31", "standards": [{standards}],
     "accepts": \{"opening_legs": {@opening_legs}, "splits": {@splits},
     "conversions": {@conversions}}}
@@ -278,7 +289,7 @@ fn rows_of(printed: Str) -> List<Text> {
 fn names() -> List<Text> { Member.all.map(member => "{member.full_name}") }
 
 fn expected_bests(season: Season, gala: Gala, member: Member) -> List<Text> {
-  usable = season.marks(member, gala.pool()).filter(mark => gala.objection(mark) is none)
+  usable = season.marks(member, gala.pool).filter(mark => gala.objection(mark) is none)
   bests = Event.all.filter_map(event => usable.first_where(mark => mark.event == event))
   var rows: List<Text> = [member.full_name]
   for best in bests { rows.push("{best.event.label} | {best.proof()}") }
@@ -302,29 +313,35 @@ fn Item.row(self, status: Str, detail: Str) -> Text {
   "{status} | {@event.label}{@group.label} | {limits} | {detail}"
 }
 
-fn Mark.could_bar(self, item: Item) -> Bool {
-  @event == item.event and @result.kind is not :later_leg | :disqualified
+fn Mark.is_legal(self) -> Bool { @result.kind is not :later_leg | :disqualified }
+
+// A member's swims of an event or its paired distance that can't be brought to it in this pool.
+fn Season.unconverted(self, member: Member, event: Event, pool: Pool) -> List<Mark> {
+  routes = @routes().filter(route => (route.to, route.gives) == (pool, event))
+  @swims(member)
+    .filter(swim => swim.event == event or is_paired(swim.event, swim.result.pool, event, pool))
+    .filter(swim => swim.result.pool != pool)
+    .filter(
+      swim => not routes.any(route => (route.from, route.swum) == (swim.result.pool, swim.event))
+    )
+}
+
+fn Mark.doubt(self, item: Item) -> Text {
+  distance: Text = if @event == item.event { "" } else { "for {@event.label} " }
+  "no conversion for {clock(@time)} {distance}{@result.pool.code} {@origin}"
 }
 
 // The row for one standard, and the note under it if there is one.
 fn expected_verdict(season: Season, gala: Gala, member: Member, item: Item) -> List<Text> {
-  marks = season.marks(member, gala.pool()).filter(mark => mark.event == item.event)
+  marks = season.marks(member, gala.pool).filter(mark => mark.event == item.event)
+  unconverted = season.unconverted(member, item.event, gala.pool)
   if item.fastest() is some(upper) {
-    if marks.first_where(mark => mark.could_bar(item) and mark.time < upper) is some(mark) {
+    if marks.first_where(mark => mark.is_legal() and mark.time < upper) is some(mark) {
       return [item.row("barred", mark.proof())]
     }
 
-    comparable = [gala.pool()]
-      + season.routes()
-        .filter(
-          route => (route.swum, route.to, route.gives) == (item.event, gala.pool(), item.event)
-        )
-        .map(route => route.from)
-    for swim in season.swims(member) {
-      if swim.could_bar(item) and not comparable.has(swim.result.pool) {
-        doubt = "no conversion for {clock(swim.time)} {swim.result.pool.code} {swim.origin}"
-        return [item.row("undecided", doubt)]
-      }
+    if unconverted.first_where(swim => swim.is_legal()) is some(swim) {
+      return [item.row("undecided", swim.doubt(item))]
     }
   }
 

@@ -46,9 +46,9 @@ pub spec fn is_fast_enough(found: PoolTime, standard: Standard) -> Bool {
     and found.time.hundredths <= limit.hundredths
 }
 
-// The swim would bar a novice if it were fast enough.
+// The swim would bar a novice if it converted to a time that's fast enough.
 pub spec fn could_bar(swim: Swim, standard: Standard) -> Bool {
-  swim.event == standard.event and counts(swim.race) and standard.upper is not none
+  counts(swim.race) and standard.upper is not none
 }
 
 // The fastest time for an event that the meet accepts.
@@ -76,7 +76,7 @@ fn fastest(times: [PoolTime]) -> PoolTime? {
 }
 
 // `times` are all of one swimmer's times in the meet's length of pool, and `unconverted` are the
-// swims of theirs that give no time there for their own event.
+// swims of theirs, of this event or its paired distance, that give no time there for this event.
 pub fn judge(standard: Standard, meet: Meet, times: [PoolTime], unconverted: [Swim]) -> Verdict {
   claim (result is :barred(_)) == any found in times { bars(found, standard) }
   claim if result is :barred(found) { times.has(found) and bars(found, standard) }
@@ -109,7 +109,7 @@ pub fn judge(standard: Standard, meet: Meet, times: [PoolTime], unconverted: [Sw
       return :barred(found)
     }
 
-    doubtful = unconverted.first_where(swim => swim.event == event and swim.race.is_legal())
+    doubtful = unconverted.first_where(swim => swim.race.is_legal())
     if doubtful is some(swim) { return :undecided(swim) }
   }
 

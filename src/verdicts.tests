@@ -11,7 +11,8 @@ fn free(time: Str, on: Str = "2026-11-01") -> Race { swum("100 free", time, on) 
 
 fn verdict(standard: Standard, history: [Race]) -> Text {
   times = conversions.times_in_pool(history, :scm, [long_to_short()])
-  unconverted = conversions.unconverted_swims(history, :scm, [long_to_short()])
+  swims = races.swims_in(history)
+  unconverted = conversions.unconverted_swims(swims, standard.event, :scm, [long_to_short()])
   match judge(standard, county(), times, unconverted) {
     :open(some(found)) => "open on {found.time}"
     :open(none) => "open"
