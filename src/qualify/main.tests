@@ -257,3 +257,33 @@ test "800 metres is paired with 1000 yards, and not with 1000 metres" with scena
     standards: `{"event": "800 free", "upper": "12:00.00"}`,
   }.expect_rows(["{status}  800 free  12:00.00 or slower  {detail}"])
 }
+
+// Ada's 1:10.00, at a meet that has 100 free's two limits as two standards.
+fn two_standards(qualifying: Str, first_ages: Str = "") -> Setting {
+  standards = """
+    \{"event": "100 free", "upper": "1:20.00"{first_ages}},
+    \{"event": "100 free", "qualifying": "{qualifying}"}
+    """
+  Setting { results: [legal_free], standards }
+}
+
+test "one event can't be written as two standards" with scenarios {
+  two_standards(each("1:40.00", "1:20.01")).expect_refusal(
+    `meet.json: "standards[1]": there are two standards for "100 free" with the same category `
+      + "and ages, and they aren't grades"
+  )
+}
+
+test "grades keep separate verdicts" with scenarios {
+  two_standards("1:20.00").expect_rows([
+    "open    100 free  1:20.00 or faster  1:10.00 at Gala on 2026-11-14",
+    "barred  100 free  1:20.00 or slower  1:10.00 at Gala on 2026-11-14",
+  ])
+}
+
+test "standards for different ages keep separate verdicts, though they overlap" with scenarios {
+  two_standards("1:40.00", first_ages: `, "max_age": 11`).expect_rows([
+    "open    100 free             1:40.00 or faster  1:10.00 at Gala on 2026-11-14",
+    "barred  100 free 11 & under  1:20.00 or slower  1:10.00 at Gala on 2026-11-14",
+  ])
+}
