@@ -328,6 +328,24 @@ pub fn Club.assess(self, name: Str, meet: Meet) -> Assessment fails Refusal | Ou
     }
   }
 
+  // Nobody is both let into a race and barred from it. For one event, category and ages, a bar only
+  // stands beside an entry if it's from a slower grade.
+  claim if succeeds {
+    every entry in result.entries {
+      every other in result.entries {
+        (entered, closed) = (entry.standard, other.standard)
+        if entry.verdict is :open(_)
+            and other.verdict is :barred(_)
+            and (entered.event, entered.category) == (closed.event, closed.category)
+            and (entered.min_age, entered.max_age) == (closed.min_age, closed.max_age) {
+          entered.qualifying is some(limit)
+            and closed.upper is some(upper)
+            and limit.hundredths <= upper.hundredths
+        }
+      }
+    }
+  }
+
   // Nobody who has made the time is turned away, unless the upper standard stands in their way.
   claim if succeeds {
     every entry in result.entries {
