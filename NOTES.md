@@ -7,10 +7,6 @@ SPEC.md is silent on these. Each has the answer that the program gives today.
 - **Are two rows with the same swimmer, date, meet, course, event, time and leg one race?** Yes, so
   disqualifying one disqualifies both, and a sheet in which they disagree is refused. A heat and a
   final that tie need different meet names.
-- **Does a bar under one standard close the event under another?** No. A swimmer who fits two
-  standards for one event, such as an age group's and an open one, gets a separate verdict for each.
-  So if one event's `upper` and `qualifying` are written as two standards, it can be listed as both
-  open and barred. The alternative is to refuse two standards for the same event, ages and category.
 - **Should a swimmer be told that a missing conversion may have cost them an entry?** They aren't.
   With only a swim from another pool and no conversion, they need a time, and no reason is given. A
   conversions.csv that's misnamed, or is a broken link, counts as no conversions.
@@ -45,6 +41,8 @@ SPEC.md is silent on these. Each has the answer that the program gives today.
 
 - Someone born on 29 February has their birthday on 1 March in other years.
 - Of equal best times, one that needed no conversion is the proof, and then the most recent.
+- A bar under one standard doesn't close the event under another grade, category or age group.
+- With three or more standards for one event, category and ages, every two have to be grades.
 - A split of an opening leg is usable only if the meet accepts both splits and opening legs.
 - Only a swim of the same event or its paired distance leaves an event undecided, and the first that
   was recorded is named. That includes a split, so the 400 split of a 500 free in yards needs a

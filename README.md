@@ -51,6 +51,11 @@ A meet is a JSON file. Ages are taken on `age_on`, and an entry time has to be s
 `conversions`. Each standard has an `event`, and any of `category`, `min_age`, `max_age`,
 `qualifying` (the slowest time that may enter) and `upper` (anyone who has been faster is barred).
 
+Two standards for the same event, category and ages are refused, so put an event's `qualifying` and
+`upper` in one. The exception is grades, as at an A and B meet, where one's `upper` is equal to or
+slower than the other's `qualifying`. Grades get separate verdicts, and so do standards whose
+category or ages differ, even if they overlap.
+
 A result, a split, a qualifying time or an upper standard is refused if it's under 0.30 seconds for
 each metre or yard of its distance, disqualified or not. So 30.00 is allowed for 100 free, and `1.20`,
 meant as 1:20, isn't. Conversions are trusted: neither a factor nor a converted time is checked for
@@ -105,6 +110,8 @@ Proved of every assessment, in terms of the races that the club holds:
   paired distance in another length of pool, and no conversion of that to the meet's pool and event.
   So before it's open, each of their legal swims of either distance has been compared with the upper
   standard. A swim of any other distance counts only if it converts to the event.
+- Under standards for the same event, category and ages, they're both open and barred only if the
+  bar is from a slower grade.
 - Unless an event is barred or undecided, the verdict rests on their best usable time, with ties
   broken as NOTES.md says. It's open if that meets the standard, and otherwise the improvement
   needed is exact.
@@ -120,8 +127,9 @@ a conversion to the meet's pool takes one of their times to zero or less or over
 assessment, the age date is before their birth.
 
 Checked at run time: a time, a distance, a relay leg and a factor are positive, a standard's ages
-and times are in order, and so are a meet's dates. A file that breaks one of those is refused, and a
-caller that builds such a value panics.
+and times are in order, and so are a meet's dates. A meet's standards for one event, category and
+ages are grades. A file that breaks one of those is refused, and a caller that builds such a value
+panics.
 
 Only tested: reading times, sheets and meets, the printed reports, which reason a refusal gives, and
 which swim is named when several bar an event or leave it undecided.

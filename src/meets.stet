@@ -34,8 +34,33 @@ pub data Meet {
   times_until: Date,
   accepts: Accepts = Accepts {},
   standards: List<Standard>,
-} where times_from <= times_until, "times_from is after times_until"
+}
+  where times_from <= times_until, "times_from is after times_until",
+    find_repeat(standards) is none, "two standards are for the same event, category and ages"
 
+// The position of the first standard that repeats an earlier one.
+fn find_repeat(standards: [Standard]) -> Size? {
+  for at, standard in standards {
+    if standards[..at].any(earlier => standard.repeats(earlier)) { return at }
+  }
+
+  none
+}
+
+// Both are for the same race, so a swimmer could be let in by one and barred by the other.
+fn Standard.repeats(self, other: Standard) -> Bool {
+  @event == other.event
+    and (@category, @min_age, @max_age) == (other.category, other.min_age, other.max_age)
+    and not @is_grade_below(other)
+    and not other.is_grade_below(self)
+}
+
+// As at an A and B meet, where this is the B.
+fn Standard.is_grade_below(self, other: Standard) -> Bool {
+  @upper is some(upper) and other.qualifying is some(qualifying) and not upper.beats(qualifying)
+}
+
+Standard is Json
 pub Meet is Json
 
 // An unknown name is refused, so that a misspelled limit can't open an event to everyone.
@@ -49,7 +74,7 @@ pub fn Meet.from_json(text: Str) -> Meet fails json.Error {
     }
   }
 
-  meet = json.decode_strict<Meet>(text)
+  meet = json.decode_strict<Meet>(text) catch e { fail explain_repeat(text) else e }
   for at, standard in meet.standards {
     if standard.too_fast_limit() is some(time) {
       event = standard.event
@@ -61,6 +86,20 @@ pub fn Meet.from_json(text: Str) -> Meet fails json.Error {
   }
 
   meet
+}
+
+// Meet's own rule refuses a repeated standard, but its message can't name the event.
+fn explain_repeat(text: Str) -> json.Error? {
+  standards = json.parse(text).at("standards").decode_strict<List<Standard>>() catch _ {
+    return none
+  }
+
+  at = try find_repeat(standards)
+  event = standards[at].event
+  bad_standard(
+    at,
+    "there are two standards for {event} with the same category and ages, and they aren't grades",
+  )
 }
 
 fn bad_standard(at: Int, take reason: LogLine) -> json.Error {

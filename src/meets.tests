@@ -80,3 +80,36 @@ test "a standard may be as fast as 0.30 seconds a metre, and no faster" {
 test "a huge distance can't overflow the limit on pace" {
   expect meet_with(`{"event": "9223372036854775807 fly", "upper": "1:00.00"}`) fails json.Error(_)
 }
+
+test "each of an event's grades has to be clear of all the others" {
+  a = `{"event": "100 free", "qualifying": "1:10.00"}`
+  b = `{"event": "100 free", "upper": "1:10.00", "qualifying": "1:20.00"}`
+  c = `{"event": "100 free", "upper": "1:25.00"}`
+  expect meet_with(each("{a}, {b}, {c}", "{c}, {b}, {a}", "{b}, {c}, {a}")) succeeds
+
+  overlapping = each(
+    a,
+    c,
+    `{"event": "100 Freestyle", "min_age": 0}`,
+    `{"event": "100 free", "upper": "1:19.99", "qualifying": "1:25.00"}`,
+    `{"event": "100 free", "upper": "1:20.00", "qualifying": "1:25.01"}`,
+  )
+  expect meet_with("{a}, {b}, {c}, {overlapping}") fails json.Error { path: "standards[3]", .. }
+}
+
+test "standards that differ in event, category or ages aren't repeats" {
+  other = each(
+    `"event": "100 fly"`,
+    `"event": "200 free"`,
+    `"event": "100 free", "category": "female"`,
+    `"event": "100 free", "min_age": 1`,
+    `"event": "100 free", "max_age": 99`,
+  )
+  expect meet_with("\{\"event\": \"100 free\"}, \{{other}}") succeeds
+}
+
+test "a misspelled age is reported as that, and not as a repeat" {
+  expect meet_with(`{"event": "100 free"}, {"event": "100 free", "max_aeg": 11}`) fails json.Error(
+    e
+  ) and "{e}".contains("max_aeg")
+}

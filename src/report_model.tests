@@ -1,5 +1,6 @@
 // Writes a generated club and meet as a coach would, and compares the printed reports with a plain
 // reading of README.md and NOTES.md. The model uses none of the library's types or logic.
+import json
 import ./club { Club }
 import ./meets { Meet }
 import ./report
@@ -210,6 +211,28 @@ fn Gala.meet(self) -> Meet {
     """)
 }
 
+fn Item.clashes_with(self, other: Item) -> Bool {
+  are_grades = [(@upper, other.qualifying), (other.upper, @qualifying)].any(
+    pair => pair is (some(upper), some(qualifying)) and upper >= qualifying
+  )
+  (@event, @group) == (other.event, other.group) and not are_grades
+}
+
+// Takes out each standard that clashes with one above it, once the meet has been refused for it.
+fn Gala.corrected(self) -> Gala {
+  var kept = List<Item>()
+  for item in @programme {
+    if kept.any(above => above.clashes_with(item)) {
+      expect Gala { ..self, programme: kept + [item] }.meet() fails json.Error(e)
+        and "{e}".contains("two standards for \"{item.event.label}\"")
+    } else {
+      kept.push(item)
+    }
+  }
+
+  Gala { ..self, programme: kept }
+}
+
 // A time for an event, with the words that a report uses for where it came from.
 data Mark {
   result: Result,
@@ -297,7 +320,8 @@ fn expected_bests(season: Season, gala: Gala, member: Member) -> List<Text> {
   rows
 }
 
-test "the printed bests match the model" (season: Season, gala: Gala) {
+test "the printed bests match the model" (season: Season, drawn: Gala) {
+  gala = drawn.corrected()
   expect rows_of(report.bests(season.club(), names(), gala.meet()))
     == Member.all.flat_map(member => expected_bests(season, gala, member))
 }
@@ -380,7 +404,8 @@ fn expected_entries(season: Season, gala: Gala, member: Member) -> List<Text> {
   rows
 }
 
-test "the printed entries match the model" (season: Season, gala: Gala) {
+test "the printed entries match the model" (season: Season, drawn: Gala) {
+  gala = drawn.corrected()
   expect rows_of(report.entries(season.club(), names(), gala.meet()))
     == Member.all.flat_map(member => expected_entries(season, gala, member))
 }
