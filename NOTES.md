@@ -2,25 +2,14 @@
 
 ## Open questions
 
-SPEC.md is silent on these. Each has the answer that the program gives today.
+Each has the answer that the program gives today.
 
-- **Are two rows with the same swimmer, date, meet, course, event, time and leg one race?** Yes, so
-  disqualifying one disqualifies both, and a sheet in which they disagree is refused. A heat and a
-  final that tie need different meet names.
-- **Should a swimmer be told that a missing conversion may have cost them an entry?** They aren't.
-  With only a swim from another pool and no conversion, they need a time, and no reason is given. A
-  conversions.csv that's misnamed, or is a broken link, counts as no conversions.
-- **Which swims bar a novice?** Every legal swim from a standing start, whatever its date. That
-  includes an expired time, and an opening leg, a split or a converted time that the meet wouldn't
-  accept as an entry time. A disqualified swim doesn't bar, and nor does a later relay leg.
-- **Is equalling a standard beating it?** No. A time equal to the upper standard doesn't bar. A time
-  equal to the qualifying time qualifies.
-- **What if a novice has swum the event in another pool, and no conversion is given?** Nobody can
-  tell whether they've beaten the upper standard, so the event is undecided, and not open. A
-  conversion to a different event, such as 400 metres to 500 yards, doesn't settle it.
-- **Does any part of a disqualified race stand?** No, not even a split from before the fault. Some
-  governing bodies let an opening leg stand when a teammate is disqualified. To follow them, record
-  that leg as not disqualified.
+- **Is a disqualified row with a time the same race as a legal row with another time?** No, they're
+  taken for a heat and a final. So if an overturned 1:10.00 is written again as a disqualified
+  1:10.01, or with another date or meet, the 1:10.00 still counts. The alternative, for the time, is
+  to refuse that pair too until heats and finals are named as different meets.
+- **Which is the fastest of one day's swims that have no conversion, if their pools or distances
+  differ?** The one with the lowest time as it was swum, since nothing converts them.
 
 ## Rules that must always hold
 
@@ -39,14 +28,25 @@ SPEC.md is silent on these. Each has the answer that the program gives today.
 
 ## Other rules
 
-- Someone born on 29 February has their birthday on 1 March in other years.
-- Of equal best times, one that needed no conversion is the proof, and then the most recent.
-- A bar under one standard doesn't close the event under another grade, category or age group.
-- With three or more standards for one event, category and ages, every two have to be grades.
-- A split of an opening leg is usable only if the meet accepts both splits and opening legs.
+- Every legal swim from a standing start can bar a novice, whatever its date. That includes an
+  expired time, and an opening leg, a split or a converted time that the meet wouldn't accept as an
+  entry time. A disqualified swim doesn't bar, and nor does a later relay leg.
+- A time equal to the upper standard doesn't bar. A time equal to the qualifying time qualifies.
+- No part of a disqualified race stands, not even a split from before the fault. To let an opening
+  leg stand when a teammate is disqualified, record that leg as not disqualified.
+- Disqualifying one copy of a race disqualifies them all.
 - Only a swim of the same event or its paired distance leaves an event undecided, and the first that
   was recorded is named. That includes a split, so the 400 split of a 500 free in yards needs a
-  conversion of its own.
+  conversion of its own. A conversion to a different event doesn't settle it, and a bar comes first.
+- A swimmer who needs a time or an improvement, at a meet that accepts conversions, is told of a
+  swim of that event or its paired distance that the meet would accept, but that has no conversion
+  to its pool and event, however slow. Of several, it's the most recent, then the fastest, then the
+  first recorded. That changes no verdict.
+- A conversions.csv that's misnamed, or is a broken link, counts as no conversions.
+- Someone born on 29 February has their birthday on 1 March in other years.
+- Of equal best times, one that needed no conversion is the proof, and then the most recent.
+- With three or more standards for one event, category and ages, every two have to be grades.
+- A split of an opening leg is usable only if the meet accepts both splits and opening legs.
 - Names have to match exactly, apart from plain spaces around a cell. A no-break space, or an accent
   that's encoded another way, makes a different name.
 - A disqualified row with no time records no race, so its date isn't checked against the swimmer's
