@@ -22,6 +22,10 @@ An event is `open`, `needs 2.30` (seconds off the usable best), `needs a time`, 
 the same distance or its paired one, and adding a conversion to the meet's pool and event settles it.
 In freestyle, 400 metres is paired with 500 yards, 800 with 1000, and 1500 with 1650.
 
+Under an event that needs a time or an improvement, a line in brackets gives any swim that was fast
+enough but can't be used. If the meet accepts conversions, another names a swim that lacks one, as in
+`(no conversion for 1:06.00 LCM at Gala on 2026-11-14)`.
+
 `bests` lists the best times that the meet accepts. A mistake in the input prints no report, and
 exits with 1.
 
@@ -82,6 +86,7 @@ pub fn open_events(born: Date, season: [Race], meet: Meet) -> List<Text> {
 ```
 
 A Club also has `add_conversion`, `usable_bests`, and `disqualify` for a result that's overturned.
+An Entry has those two bracketed lines as `passed_over` and `awaiting_conversion`.
 
 ## What's proved, and what's tested
 
@@ -117,6 +122,9 @@ Proved of every assessment, in terms of the races that the club holds:
   needed is exact.
 - A swimmer who needs a time or an improvement, though they've been fast enough in the meet's length
   of pool or by a conversion to it, is given a true reason why that swim can't be used.
+- A swimmer who needs a time or an improvement is given a swim that lacks a conversion exactly when
+  they have one, of the event or its paired distance, that the meet would take once converted. It's
+  the most recent, and then the fastest. Nobody else is given one.
 - A converted time is the exact one, rounded up to a hundredth, and is for the stroke that was swum.
 
 Proved of the list of bests: it has the best usable time in each event that has one, and nothing

@@ -4,9 +4,9 @@ import ./conversions {
   Conversion, OutOfRange, PoolTime, is_earned, lacks_conversion, share_route, times_in_pool,
 }
 import ./events { Event, are_paired }
-import ./meets { Age, Category, Meet, Standard, is_usable }
+import ./meets { Age, Category, Meet, Standard, is_usable, is_usable_once_converted }
 import ./races { Race, Swim, are_same_race, are_splits_in_order, swims_in, was_timed }
-import ./verdicts { Unusable, Verdict, bars, could_bar, is_as_good, is_fast_enough }
+import ./verdicts { Unusable, Verdict, bars, could_bar, is_as_fresh, is_as_good, is_fast_enough }
 
 pub data Swimmer { born: Date, category: Category, races: List<Race> }
 
@@ -184,7 +184,13 @@ pub data Assessment {
   entries: List<Entry>,  // One for each standard that's for them, in the programme's order.
 }
 
-pub data Entry { standard: Standard, verdict: Verdict, passed_over: Unusable? }
+pub data Entry {
+  standard: Standard,
+  verdict: Verdict,
+  passed_over: Unusable?,
+  // If they need a time or an improvement, a swim that the meet would take if it had a conversion.
+  awaiting_conversion: Swim? = none,
+}
 
 // The swimmer's recorded races give this time in the meet's length of pool.
 spec fn Club.has_time(self, name: Str, meet: Meet, found: PoolTime) -> Bool {
@@ -393,6 +399,30 @@ pub fn Club.assess(self, name: Str, meet: Meet) -> Assessment fails Refusal | Ou
     }
   }
 
+  // A missing conversion never costs an entry silently: a swimmer who misses one is given their
+  // latest swim that the meet would take once converted, and nobody else is given one.
+  claim if succeeds {
+    every entry in result.entries {
+      if entry.awaiting_conversion is some(named) {
+        entry.verdict is :too_slow(_, _) | :no_time
+          and @has_unconverted(name, meet, entry.standard.event, named)
+          and is_usable_once_converted(named, meet)
+      }
+    }
+  }
+
+  claim if succeeds {
+    every entry in result.entries {
+      every swim: Swim {
+        if entry.verdict is :too_slow(_, _) | :no_time
+            and @has_unconverted(name, meet, entry.standard.event, swim)
+            and is_usable_once_converted(swim, meet) {
+          entry.awaiting_conversion is some(named) and is_as_fresh(named, swim)
+        }
+      }
+    }
+  }
+
   swimmer = @swimmers.get(name) else fail Refusal.unknown_swimmer(name)
   age = meets.age_on(swimmer.born, meet.age_on) else fail Refusal.not_born(name, meet.age_on)
   times = times_in_pool(swimmer.races, meet.course, @conversions)
@@ -401,7 +431,12 @@ pub fn Club.assess(self, name: Str, meet: Meet) -> Assessment fails Refusal | Ou
   entries = standards.map(standard => {
     unconverted = conversions.unconverted_swims(swims, standard.event, meet.course, @conversions)
     verdict = verdicts.judge(standard, meet, times, unconverted)
-    Entry { standard, verdict, passed_over: verdict.passed_over(standard, meet, times) }
+    Entry {
+      standard,
+      verdict,
+      passed_over: verdict.passed_over(standard, meet, times),
+      awaiting_conversion: verdict.awaiting_conversion(meet, unconverted),
+    }
   })
 
   Assessment { name, age, entries }

@@ -123,6 +123,29 @@ test "a split of the paired distance has to convert to the event itself" {
   expect club.assess("Ada", meet).entries is [Entry { verdict: :open(none), .. }]
 }
 
+test "of swims with no conversion, the latest is given, then the fastest, then the first" {
+  history = [
+    ("Older", "400 free", "4:50.00", "2026-10-31"),
+    ("Slower", "400 free", "5:10.01", "2026-11-01"),
+    ("First", "400 free", "5:10.00", "2026-11-01"),
+    ("Second", "400 free", "5:10.00", "2026-11-01"),
+    ("Too late", "400 free", "5:00.00", "2027-01-01"),
+    ("Other event", "800 free", "9:50.00", "2026-12-01"),
+  ]
+  var club = club_of_ada()
+  for (meet, event, time, on) in history {
+    _ = club.record("Ada", Race { ..swum(event, time, on), meet })
+  }
+
+  standards = [
+    Standard { event: named(each("400 free", "500 free")), qualifying: clock("4:00.00") },
+  ]
+  meet = Meet { ..county(), course: :scy, accepts: meets.Accepts { conversions: true }, standards }
+  expect club.assess("Ada", meet).entries
+      is [Entry { verdict: :no_time, awaiting_conversion: some(swim), .. }]
+    and swim.race.meet == "First"
+}
+
 test "usable bests are listed by stroke and distance" {
   var club = club_of_ada()
   history = [

@@ -4,7 +4,7 @@ import time { Date }
 import ./conversions { PoolTime }
 import ./events { Course, Event }
 import ./swim_time { SwimTime, fastest_pace }
-import ./races
+import ./races { Swim }
 
 pub type Category = female | male
 pub type Age = Int where it >= 0
@@ -154,6 +154,16 @@ pub spec fn is_usable(time: PoolTime, meet: Meet) -> Bool {
     and (time.conversion is none or meet.accepts.conversions)
 }
 
+// The meet would take this swim from another length of pool, given a conversion for it.
+pub spec fn is_usable_once_converted(swim: Swim, meet: Meet) -> Bool {
+  race = swim.race
+  meet.accepts.conversions
+    and races.counts(race)
+    and meet.times_from <= race.date <= meet.times_until
+    and (race.relay_leg is none or meet.accepts.opening_legs)
+    and (swim.event == race.event or meet.accepts.splits)
+}
+
 // The objection is true of this time, though others may be too.
 pub spec fn applies(objection: Objection, time: PoolTime, meet: Meet) -> Bool {
   race = time.swim.race
@@ -173,13 +183,25 @@ pub fn Meet.objection_to(self, time: PoolTime) -> Objection? {
   claim (result is none) == is_usable(time, self)
   claim if result is some(objection) { applies(objection, time, self) }
 
-  race = time.swim.race
+  if @objection_to_swim(time.swim) is some(objection) { return objection }
+  if time.conversion is not none and not @accepts.conversions { return :converted }
+  none
+}
+
+pub fn Meet.would_accept_converted(self, swim: Swim) -> Bool {
+  claim result == is_usable_once_converted(swim, self)
+
+  @accepts.conversions and @objection_to_swim(swim) is none
+}
+
+// Why the meet won't take a swim, whatever its length of pool.
+fn Meet.objection_to_swim(self, swim: Swim) -> Objection? {
+  race = swim.race
   if race.is_disqualified { return :disqualified }
   if race.has_flying_start() { return :flying_start }
   if race.date < @times_from { return :expired }
   if race.date > @times_until { return :too_late }
   if race.relay_leg is not none and not @accepts.opening_legs { return :opening_leg }
-  if time.swim.is_split() and not @accepts.splits { return :split }
-  if time.conversion is not none and not @accepts.conversions { return :converted }
+  if swim.is_split() and not @accepts.splits { return :split }
   none
 }

@@ -43,12 +43,19 @@ fn safe_line(text: Str) -> Text { "{printf.replace_control_chars(text)}\n" }
 fn best_row(best: PoolTime) -> List<Text> { ["{best.event}", describe_time(best)] }
 
 fn entry_rows(entry: Entry) -> List<List<Text>> {
-  unusable = entry.passed_over else return [verdict_row(entry)]
-  [
-    verdict_row(entry),
-    ["", "", "", "({unusable.objection.reason}: {describe_time(unusable.time)})"],
-  ]
+  var rows: List<List<Text>> = [verdict_row(entry)]
+  if entry.passed_over is some(unusable) {
+    rows.push(reason_row("{unusable.objection.reason}: {describe_time(unusable.time)}"))
+  }
+
+  if entry.awaiting_conversion is some(swim) {
+    rows.push(reason_row(describe_unconverted(swim, entry.standard)))
+  }
+
+  rows
 }
+
+fn reason_row(reason: Str) -> List<Text> { ["", "", "", "({reason})"] }
 
 fn verdict_row(entry: Entry) -> List<Text> {
   (status, detail): (Text, Text) = match entry.verdict {

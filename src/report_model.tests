@@ -355,7 +355,7 @@ fn Mark.doubt(self, item: Item) -> Text {
   "no conversion for {clock(@time)} {distance}{@result.pool.code} {@origin}"
 }
 
-// The row for one standard, and the note under it if there is one.
+// The row for one standard, and any notes under it.
 fn expected_verdict(season: Season, gala: Gala, member: Member, item: Item) -> List<Text> {
   marks = season.marks(member, gala.pool).filter(mark => mark.event == item.event)
   unconverted = season.unconverted(member, item.event, gala.pool)
@@ -382,6 +382,12 @@ fn expected_verdict(season: Season, gala: Gala, member: Member, item: Item) -> L
   if marks.first() is some(best) and item.slowest() is some(limit) and best.time <= limit {
     rows.push("({gala.objection(best) else panic("it would have qualified")}: {best.proof()})")
   }
+
+  var wanted = unconverted
+    .filter(swim => gala.objection(Mark { ..swim, is_converted: true }) is none)
+    .sorted_by(swim => swim.time)
+  wanted.sort_with((one, other) => one.result.when.date > other.result.when.date)
+  if wanted.first() is some(swim) { rows.push("({swim.doubt(item)})") }
 
   rows
 }

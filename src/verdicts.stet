@@ -1,7 +1,7 @@
 // Whether a swimmer's times let them enter an event.
 import ./conversions { PoolTime }
 import ./events { Event }
-import ./meets { Meet, Objection, Standard, is_usable }
+import ./meets { Meet, Objection, Standard, is_usable, is_usable_once_converted }
 import ./races { Swim, counts }
 import ./swim_time { SwimTime }
 
@@ -129,4 +129,28 @@ pub fn Verdict.passed_over(self, standard: Standard, meet: Meet, times: [PoolTim
   found = try fastest(times.filter(time => time.event == standard.event))
   if (try standard.qualifying).beats(found.time) { return none }
   Unusable { time: found, objection: try meet.objection_to(found) }
+}
+
+// It's more recent, or it's from the same day and no slower.
+pub spec fn is_as_fresh(one: Swim, other: Swim) -> Bool {
+  if one.race.date != other.race.date { return one.race.date > other.race.date }
+  one.time.hundredths <= other.time.hundredths
+}
+
+// Points out a swim that only the lack of a conversion keeps from being an entry time, however slow
+// it is. `unconverted` is as for `judge`. It's none unless the entry was missed for want of a time.
+pub fn Verdict.awaiting_conversion(self, meet: Meet, unconverted: [Swim]) -> Swim? {
+  spec is_missed = self is :too_slow(_, _) | :no_time
+
+  claim (result is not none)
+    == (is_missed and any swim in unconverted { is_usable_once_converted(swim, meet) })
+  claim if result is some(named) {
+    unconverted.has(named) and is_usable_once_converted(named, meet) and every swim in unconverted {
+      if is_usable_once_converted(swim, meet) { is_as_fresh(named, swim) }
+    }
+  }
+
+  if self is not :too_slow(_, _) | :no_time { return none }
+  acceptable = unconverted.filter(swim => meet.would_accept_converted(swim))
+  acceptable.min_by(swim => (-swim.race.date.day_number(), swim.time.hundredths))
 }

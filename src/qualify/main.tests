@@ -287,3 +287,45 @@ test "standards for different ages keep separate verdicts, though they overlap" 
     "barred  100 free 11 & under  1:20.00 or slower  1:10.00 at Gala on 2026-11-14",
   ])
 }
+
+const takes_conversions = `"conversions": true`
+const needs_a_time = "needs a time  100 free  1:15.00 or faster  no usable time"
+
+test "a swimmer who needs a time is told of a swim that has no conversion" with scenarios {
+  (mark, swim) = each(
+    ("", "1:06.00 LCM at Gala on 2026-11-14"),
+    ("yes", "1:05.00 LCM at Summer Open on 2026-07-11"),
+  )
+  rows: List<Text> = [
+    "Ada,2026-07-11,Summer Open,LCM,100 free,1:05.00,,,",
+    "{gala},LCM,100 free,1:06.00,,,{mark}",
+  ]
+  Setting { results: rows, accepts: takes_conversions }.expect_rows([
+    needs_a_time,
+    "                                           (no conversion for {swim})",
+  ])
+
+  Setting { results: rows }.expect_rows([needs_a_time])
+}
+
+test "a missing conversion comes below another reason, and not under an entry" with scenarios {
+  others: List<Text> = [
+    "Ada,2025-11-15,Old Gala,SCM,100 free,1:14.00,,,",
+    "Ada,2026-07-11,Summer Open,LCM,100 free,1:30.00,,,",
+  ]
+  slow = Setting {
+    results: others + ["{gala},SCM,100 free,1:17.30,,,"],
+    accepts: takes_conversions,
+  }
+
+  slow.expect_rows([
+    "needs 2.30  100 free  1:15.00 or faster  1:17.30 at Gala on 2026-11-14",
+    "                                         (expired: 1:14.00 at Old Gala on 2025-11-15)",
+    "                                         "
+      + "(no conversion for 1:30.00 LCM at Summer Open on 2026-07-11)",
+  ])
+
+  Setting { ..slow, results: others + ["{gala},SCM,100 free,1:15.00,,,"] }.expect_rows([
+    "open  100 free  1:15.00 or faster  1:15.00 at Gala on 2026-11-14",
+  ])
+}
