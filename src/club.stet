@@ -439,6 +439,7 @@ pub fn Club.assess(self, name: Str, meet: Meet) -> Assessment fails Refusal | Ou
     }
   })
 
+  proof meets.has_no_repeats(meet)
   Assessment { name, age, entries }
 }
 

@@ -40,6 +40,10 @@ pub data Meet {
 
 // The position of the first standard that repeats an earlier one.
 fn find_repeat(standards: [Standard]) -> Size? {
+  claim (result is none) == every later in 0..standards.size {
+    every earlier in 0..later { not standards[later].repeats(standards[earlier]) }
+  }
+
   for at, standard in standards {
     if standards[..at].any(earlier => standard.repeats(earlier)) { return at }
   }
@@ -47,8 +51,15 @@ fn find_repeat(standards: [Standard]) -> Size? {
   none
 }
 
+// Meet's rule, for any two of its standards, wherever they are on the programme.
+pub proof fn has_no_repeats(meet: Meet) {
+  claim every one in meet.standards {
+    every other in meet.standards { one == other or not one.repeats(other) }
+  }
+}
+
 // Both are for the same race, so a swimmer could be let in by one and barred by the other.
-fn Standard.repeats(self, other: Standard) -> Bool {
+pub fn Standard.repeats(self, other: Standard) -> Bool {
   @event == other.event
     and (@category, @min_age, @max_age) == (other.category, other.min_age, other.max_age)
     and not @is_grade_below(other)

@@ -125,6 +125,15 @@ pub data Unusable { time: PoolTime, objection: Objection }
 // Explains a missed entry to a swimmer who remembers making the time. It's none for any other
 // verdict, or if they've never been fast enough.
 pub fn Verdict.passed_over(self, standard: Standard, meet: Meet, times: [PoolTime]) -> Unusable? {
+  // If they've been fast enough, there's a reason unless such a time can be used.
+  claim if result is none and self is :too_slow(_, _) | :no_time {
+    every found in times {
+      if is_fast_enough(found, standard) {
+        any usable in times { is_fast_enough(usable, standard) and is_usable(usable, meet) }
+      }
+    }
+  }
+
   if self is not :too_slow(_, _) | :no_time { return none }
   found = try fastest(times.filter(time => time.event == standard.event))
   if (try standard.qualifying).beats(found.time) { return none }
