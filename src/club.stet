@@ -482,6 +482,8 @@ pub fn Club.usable_bests(self, name: Str, meet: Meet) -> List<PoolTime> fails Re
   prove bests.all_distinct(best => best.event)
   spec unsorted = bests
   listed = bests.sorted_by(best => (Int(best.event.stroke), best.event.distance))
+
+  // Sorting only reorders them, so still no event is listed twice.
   proof permutation_distinct(listed, unsorted, best => best.event)
   prove listed.all_distinct(best => best.event)
   listed
