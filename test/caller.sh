@@ -12,7 +12,7 @@ stet add "$library" swim/qualify
 
 cat > src/main.tests <<'END'
 import time { Date }
-import swim/qualify { Club, Event, Meet, Race, Refusal, SwimTime }
+import swim/qualify { Club, Event, Meet, Race, Refusal, Standard, SwimTime }
 
 test "a race opens an event until it's disqualified" {
   meet = Meet.from_json("""
@@ -37,6 +37,30 @@ test "a race opens an event until it's disqualified" {
   club.disqualify("Ada", position)
   expect club.assess("Ada", meet).entries[0].verdict is :no_time
   expect club.assess("Bo", meet) fails Refusal.unknown_swimmer("Bo")
+}
+
+test "a caller's own times are trusted, and it's told of a swim with no conversion" {
+  day = Date { year: 2026, month: 11, day: 1 }
+  event = Event { distance: 100, stroke: :free }
+  time = SwimTime { hundredths: 120 }
+  meet = Meet {
+    name: "County",
+    course: :scm,
+    age_on: day,
+    times_from: day,
+    times_until: day,
+    accepts: qualify.Accepts { conversions: true },
+    standards: [Standard { event, qualifying: time }],
+  }
+
+  var club = Club()
+  club.add_swimmer("Ada", Date { year: 2015, month: 2, day: 6 }, :female)
+  race = Race { date: day, meet: "Gala", course: :lcm, event, time }
+  _ = club.record("Ada", race)
+  expect club.assess("Ada", meet).entries[0].awaiting_conversion?.race == race
+
+  _ = club.record("Ada", Race { ..race, course: :scm })
+  expect club.assess("Ada", meet).entries[0].verdict is :open(some(_))
 }
 END
 
