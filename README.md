@@ -19,12 +19,12 @@ The last of those prints:
 
 An event is `open`, `needs 2.30` (seconds off the usable best), `needs a time`, `barred` or
 `undecided`. The last is a novice event that the swimmer has swum in another length of pool, over
-the same distance or its paired one, and adding a conversion to the meet's pool and event settles it.
-In freestyle, 400 metres is paired with 500 yards, 800 with 1000, and 1500 with 1650.
+the same distance or its paired one, and adding a conversion to the meet's pool and event settles
+it. In freestyle, 400 metres is paired with 500 yards, 800 with 1000, and 1500 with 1650.
 
 Under an event that needs a time or an improvement, a line in brackets gives any swim that was fast
-enough but can't be used. If the meet accepts conversions, another names a swim that lacks one, as in
-`(no conversion for 1:06.00 LCM at Gala on 2026-11-14)`.
+enough but can't be used. If the meet accepts conversions, another names a swim that lacks one, as
+in `(no conversion for 1:06.00 LCM at Gala on 2026-11-14)`.
 
 `bests` lists the best times that the meet accepts. A mistake in the input prints no report, and
 exits with 1.
@@ -61,9 +61,9 @@ slower than the other's `qualifying`. Grades get separate verdicts, and so do st
 category or ages differ, even if they overlap.
 
 A result, a split, a qualifying time or an upper standard is refused if it's under 0.30 seconds for
-each metre or yard of its distance, disqualified or not. So 30.00 is allowed for 100 free, and `1.20`,
-meant as 1:20, isn't. Conversions are trusted: neither a factor nor a converted time is checked for
-pace. So are the times that a library caller builds.
+each metre or yard of its distance, disqualified or not. So 30.00 is allowed for 100 free, and
+`1.20`, meant as 1:20, isn't. Conversions are trusted: neither a factor nor a converted time is
+checked for pace. So are the times that a library caller builds.
 
 NOTES.md has the finer rules.
 
@@ -90,8 +90,8 @@ An Entry has those two bracketed lines as `passed_over` and `awaiting_conversion
 
 ## What's proved, and what's tested
 
-The proofs are about the library. They begin at the values that a Club is given, and end at the
-values that it returns.
+Most of the proofs are about the library. They begin at the values that a Club is given, and end at
+the values that it returns.
 
 Proved of a club:
 
@@ -134,15 +134,26 @@ Neither an assessment nor a list of bests can panic. They fail exactly when the 
 a conversion to the meet's pool takes one of their times to zero or less or overflows, or, for an
 assessment, the age date is before their birth.
 
-Checked at run time: a time, a distance, a relay leg and a factor are positive, a standard's ages
-and times are in order, and so are a meet's dates. A meet's standards for one event, category and
-ages are grades. A file that breaks one of those is refused, and a caller that builds such a value
-panics.
+Proved of reading files, once their text has been parsed:
 
-Only tested: reading times, sheets and meets, the printed reports, which reason a refusal gives, and
-which swim is named when several bar an event or leave it undecided.
+- A meet that `Meet.from_json` returns has no limit under 0.30 seconds for each metre or yard, and
+  nor has a race or a split that a row of results records.
+- Reading a row of results remembers a disqualification that has no time, and never leaves a legal
+  result standing against one that's remembered. Which cells make two rows match is only tested, and
+  so is carrying that from row to row.
+
+Checked at run time: a time, a distance, a relay leg and a factor are positive, a standard's ages
+and times are in order, and so are a meet's dates. Any two of a meet's standards for one event,
+category and ages are grades. A file that breaks one of those is refused, and a caller that builds
+such a value panics.
+
+Only tested: the rest of reading times, sheets and meets, including that a good file isn't refused,
+the printed reports, which reason a refusal gives, and which swim is named when several bar an
+event, leave it undecided, or lack a conversion and tie on date and time.
 
 - src/report_model.tests writes generated clubs and meets as CSV and JSON, and compares the rows of
   both reports with a plain model. src/model.tests does so for one event's verdict, race by race.
+- src/sheets.tests generates sheets in which disqualified rows and results overlap, and checks at
+  which line each is refused.
 - src/qualify/main.tests runs the command on the demo and on bad files, and test/run.sh runs 300,000
   races through the built command. test/caller.sh calls the library from another project.
