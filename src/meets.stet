@@ -59,7 +59,7 @@ pub proof fn has_no_repeats(meet: Meet) {
 }
 
 // Both are for the same race, so a swimmer could be let in by one and barred by the other.
-pub fn Standard.repeats(self, other: Standard) -> Bool {
+fn Standard.repeats(self, other: Standard) -> Bool {
   @event == other.event
     and (@category, @min_age, @max_age) == (other.category, other.min_age, other.max_age)
     and not @is_grade_below(other)
