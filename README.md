@@ -22,9 +22,9 @@ An event is `open`, `needs 2.30` (seconds off the usable best), `needs a time`, 
 the same distance or its paired one, and adding a conversion to the meet's pool and event settles
 it. In freestyle, 400 metres is paired with 500 yards, 800 with 1000, and 1500 with 1650.
 
-Under an event that needs a time or an improvement, a line in brackets gives any swim that was fast
-enough but can't be used. If the meet accepts conversions, another names a swim that lacks one, as
-in `(no conversion for 1:06.00 LCM at Gala on 2026-11-14)`.
+Under an event that needs a time or an improvement, a line in brackets says why a swim that was fast
+enough can't be used. If the meet accepts conversions, another names a swim that lacks one, as in
+`(no conversion for 1:06.00 LCM at Gala on 2026-11-14)`.
 
 `bests` lists the best times that the meet accepts. A mistake in the input prints no report, and
 exits with 1.
@@ -62,8 +62,8 @@ category or ages differ, even if they overlap.
 
 A result, a split, a qualifying time or an upper standard is refused if it's under 0.30 seconds for
 each metre or yard of its distance, disqualified or not. So 30.00 is allowed for 100 free, and
-`1.20`, meant as 1:20, isn't. Conversions are trusted: neither a factor nor a converted time is
-checked for pace. So are the times that a library caller builds.
+`1.20`, meant as 1:20, isn't. Conversions, and the times that a library caller builds, are trusted,
+and aren't held to that limit.
 
 NOTES.md has the finer rules.
 
