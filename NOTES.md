@@ -4,27 +4,29 @@
 
 Each has the answer that the program gives today.
 
-- **Is a disqualified row with a time the same race as a legal row with another time?** No, they're
-  taken for a heat and a final. So if an overturned 1:10.00 is written again as a disqualified
-  1:10.01, or with another date or meet, the 1:10.00 still counts. The alternative, for the time, is
-  to refuse that pair too until heats and finals are named as different meets.
-- **Which is the fastest of one day's swims that have no conversion, if their pools or distances
-  differ?** The one with the lowest time as it was swum, since nothing converts them.
+- **Should the 400 split of a 500 free in yards still count for a 400 free that lists SCY?** Yes.
+  The listed limits are for the 500, so the split goes as any other swim does. With no conversion
+  of its own, it leaves a novice 400 free undecided, though the 500 itself has been compared. With
+  one, it can bar or qualify. The alternative is to ignore the splits of a race that's judged as
+  swum.
 
 ## Rules that must always hold
 
 1. A disqualified swim never qualifies anyone, and nor does any split or copy of it.
-2. A swimmer who has beaten an event's upper standard is barred from it, whatever they've swum
-   since. Nobody else is barred.
+2. A swimmer who has beaten an event's upper standard in any of its pools is barred from it, whatever
+   they've swum since, and even if they qualify in another pool. Nobody else is barred.
 3. Every entry time comes from a swim of that swimmer's that the meet accepts: in date, from a
    standing start, and an opening leg, a split or a conversion only where the meet allows it.
-4. A swimmer with a usable time that meets the standard gets the entry, on their best such time,
-   unless the upper standard stands in the way.
+4. A swimmer with a usable time that meets the standard gets the entry, unless the upper standard
+   stands in the way. It's on their best such time from the first pool that has one: the meet's own,
+   and then those that the standard lists, in its order.
 5. The improvement needed is exact to the hundredth, and rounding a conversion never flatters a time.
 6. A swimmer is held to the standards for their category and their age on the meet's age date.
 7. A disqualification that's written down is never ignored in favour of the same race's result.
 8. A novice event isn't open until every legal swim of it, or of its paired distance, has been
    compared with the upper standard.
+9. Where a standard has limits for a swim's pool and event, those alone judge it. No unconverted time
+   is compared with another pool's limit.
 
 ## Other rules
 
@@ -35,13 +37,20 @@ Each has the answer that the program gives today.
 - No part of a disqualified race stands, not even a split from before the fault. To let an opening
   leg stand when a teammate is disqualified, record that leg as not disqualified.
 - Disqualifying one copy of a race disqualifies them all.
+- A disqualified row with a time and a legal row with another time are two races, as a heat and a
+  final are. So if an overturned 1:10.00 is written again as a disqualified 1:10.01, or with another
+  date or meet, the 1:10.00 still counts.
 - Only a swim of the same event or its paired distance leaves an event undecided, and the first that
   was recorded is named. That includes a split, so the 400 split of a 500 free in yards needs a
   conversion of its own. A conversion to a different event doesn't settle it, and a bar comes first.
 - A swimmer who needs a time or an improvement, at a meet that accepts conversions, is told of a
   swim of that event or its paired distance that the meet would accept, but that has no conversion
   to its pool and event, however slow. Of several, it's the most recent, then the fastest, then the
-  first recorded. That changes no verdict.
+  first recorded. The fastest is the lowest time as it was swum, even if their pools or distances
+  differ. That changes no verdict.
+- A swim from a listed pool that isn't of that pool's event counts only by a conversion, and its row
+  shows the standard's own limits.
+- If a standard has no limits, an entry on a listed pool's time is under `any time in SCY`.
 - A conversions.csv that's misnamed, or is a broken link, counts as no conversions.
 - Someone born on 29 February has their birthday on 1 March in other years.
 - Of equal best times, one that needed no conversion is the proof, and then the most recent.
@@ -55,4 +64,6 @@ Each has the answer that the program gives today.
 - These are refused: two swimmers with one name, a row for an unknown swimmer, a race or an age date
   before the swimmer's birth, a conversion that's given twice, changes the stroke or stays in one
   length of pool, a conversion that leaves a time at zero or less, and an upper standard slower than
-  the qualifying time.
+  the qualifying time, in any pool.
+- A conversion that leaves a time at zero or less is refused even if the standards take that swim as
+  it was swum.
