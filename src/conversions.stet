@@ -21,8 +21,18 @@ pub data Conversion {
 
 pub Conversion is csv.Csv
 
-// A swim as it counts in one length of pool. It has no conversion if it was swum there.
-pub data PoolTime { event: Event, time: SwimTime, swim: Swim, conversion: Conversion? }
+// A swim as it counts in one length of pool, `course`. It has no conversion if it was swum there.
+pub data PoolTime {
+  course: Course,
+  event: Event,
+  time: SwimTime,
+  swim: Swim,
+  conversion: Conversion?,
+}
+
+pub fn as_swum(swim: Swim) -> PoolTime {
+  PoolTime { course: swim.race.course, event: swim.event, time: swim.time, swim, conversion: none }
+}
 
 // A conversion gave a time of zero or less, or one that's too large to hold.
 pub data OutOfRange { conversion: Conversion, time: SwimTime }
@@ -75,7 +85,7 @@ pub fn Conversion.carries(self, swim: Swim, to: Course) -> Bool {
 // The time was swum in this length of pool, or is what one of the conversions makes of its swim.
 spec fn holds_in_pool(found: PoolTime, pool: Course, conversions: [Conversion]) -> Bool {
   swim = found.swim
-  match found.conversion {
+  found.course == pool and match found.conversion {
     none => swim.race.course == pool and found.event == swim.event and found.time == swim.time
     some(used) => conversions.has(used)
       and swim.race.course != pool
@@ -145,15 +155,13 @@ fn swim_in_pool(swim: Swim, pool: Course, conversions: [Conversion]) -> List<Poo
     }
   }
 
-  if swim.race.course == pool {
-    return [PoolTime { event: swim.event, time: swim.time, swim, conversion: none }]
-  }
+  if swim.race.course == pool { return [as_swum(swim)] }
 
   var times = List<PoolTime>()
   for conversion in conversions {
     if conversion.carries(swim, pool) {
       time = conversion.apply(swim.time) else fail OutOfRange { conversion, time: swim.time }
-      times.push(PoolTime { event: conversion.to_event, time, swim, conversion })
+      times.push(PoolTime { course: pool, event: conversion.to_event, time, swim, conversion })
     }
   }
 

@@ -27,6 +27,12 @@ test "500 yards can count as 400 metres" {
   expect in_short_course(race, [conversion]) == ["400 free 5:15.00"]
 }
 
+test "a time is for the pool that it's converted to, or else the one that it was swum in" {
+  race = Race { ..swum("100 free", "1:10.00"), course: :lcm }
+  pool = each(Course.scm, Course.lcm)
+  expect times_in_pool([race], pool, [long_to_short()]).map(found => found.course) == [pool]
+}
+
 test "a split is converted as its own event" {
   official_splits = [split_at(100, "1:10.00")]
   race = Race { ..swum("200 free", "2:30.00"), course: :lcm, official_splits }
