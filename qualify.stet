@@ -32,6 +32,7 @@ pub type Hundredths = swim_time.Hundredths
 // A meet.
 pub type Meet = meets.Meet
 pub type Standard = meets.Standard
+pub type Limits = meets.Limits
 pub type Accepts = meets.Accepts
 pub type Age = meets.Age
 

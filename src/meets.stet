@@ -2,7 +2,7 @@
 import json { Json }
 import time { Date }
 import ./conversions { PoolTime }
-import ./events { Course, Event }
+import ./events { Course, Event, are_paired }
 import ./swim_time { SwimTime, fastest_pace }
 import ./races { Swim }
 
@@ -15,12 +15,25 @@ pub data Standard {
   category: Category? = none,
   min_age: Age = 0,
   max_age: Age? = none,
-  qualifying: SwimTime? = none,  // An entry time has to be this or faster.
-  upper: SwimTime? = none,       // Anyone who has been faster than this is barred.
+  qualifying: SwimTime? = none,    // An entry time has to be this or faster.
+  upper: SwimTime? = none,         // Anyone who has been faster than this is barred.
+  other_pools: List<Limits> = [],  // In the meet's order of preference.
 }
   where max_age is not some(oldest) or min_age <= oldest, "min_age is above max_age",
     not (upper is some(fastest) and qualifying is some(slowest) and slowest.beats(fastest)),
     "upper is slower than qualifying"
+
+// A standard's limits for times that are swum in one length of pool.
+pub data Limits { course: Course, qualifying: SwimTime? = none, upper: SwimTime? = none }
+
+// The event that a standard's limits in this length of pool are for.
+pub fn Standard.event_in(self, course: Course, meet_course: Course) -> Event {
+  claim are_paired(@event, meet_course, result, course)
+    or (result == @event
+      and every other: Event { not are_paired(@event, meet_course, other, course) })
+
+  @event.paired(meet_course, course) else @event
+}
 
 // Which times a meet takes besides those of whole, individual races in its own length of pool.
 pub data Accepts { opening_legs: Bool = false, splits: Bool = false, conversions: Bool = false }
@@ -36,7 +49,53 @@ pub data Meet {
   standards: List<Standard>,
 }
   where times_from <= times_until, "times_from is after times_until",
+    standards.all(standard => standard.pool_fault(course) is none),
+    "a standard's other_pools are wrong",
     find_repeat(standards) is none, "two standards are for the same event, category and ages"
+
+// What's wrong with one of a standard's other pools.
+type PoolFault = own_course(Course) | repeated(Course) | other_kinds(Course) | upper_slower(Course)
+
+fn PoolFault.reason(self, event: Event) -> LogLine {
+  match self {
+    :own_course(course) => "the standard for {event} lists {course}, which is the meet's own course"
+    :repeated(course) => "the standard for {event} lists {course} twice"
+    :other_kinds(course) =>
+      "the standard for {event} has to have the same kinds of limit in {course} as it has itself"
+    :upper_slower(course) => "upper is slower than qualifying for {event} in {course}"
+  }
+}
+
+pub spec fn has_sound_pools(standard: Standard, meet_course: Course) -> Bool {
+  every at, pool in standard.other_pools {
+    pool.course != meet_course
+      and (every earlier in 0..at { standard.other_pools[earlier].course != pool.course })
+      and (pool.qualifying is none) == (standard.qualifying is none)
+      and (pool.upper is none) == (standard.upper is none)
+      and if pool.upper is some(fastest) and pool.qualifying is some(slowest) {
+        fastest.hundredths <= slowest.hundredths
+      }
+  }
+}
+
+fn Standard.pool_fault(self, meet_course: Course) -> PoolFault? {
+  claim (result is none) == has_sound_pools(self, meet_course)
+
+  for at, pool in @other_pools {
+    course = pool.course
+    if course == meet_course { return :own_course(course) }
+    if @other_pools[..at].any(earlier => earlier.course == course) { return :repeated(course) }
+    if (pool.qualifying is none, pool.upper is none) != (@qualifying is none, @upper is none) {
+      return :other_kinds(course)
+    }
+
+    if pool.upper is some(fastest) and pool.qualifying is some(slowest) and slowest.beats(fastest) {
+      return :upper_slower(course)
+    }
+  }
+
+  none
+}
 
 // The position of the first standard that repeats an earlier one.
 fn find_repeat(standards: [Standard]) -> Size? {
@@ -79,30 +138,38 @@ pub fn Meet.from_json(text: Str) -> Meet fails json.Error {
   // No limit is faster than 0.30 seconds for each metre or yard.
   claim if succeeds {
     every standard in result.standards {
-      least = 30 * standard.event.distance
-      (standard.qualifying is not some(slowest) or slowest.hundredths >= least)
-        and (standard.upper is not some(fastest) or fastest.hundredths >= least)
+      is_believable(standard.qualifying, standard.event)
+        and is_believable(standard.upper, standard.event)
+        and every pool in standard.other_pools {
+          swum = standard.event_in(pool.course, result.course)
+          is_believable(pool.qualifying, swum) and is_believable(pool.upper, swum)
+        }
     }
   }
 
-  meet = json.decode_strict<Meet>(text) catch e { fail explain_repeat(text) else e }
+  meet = json.decode_strict<Meet>(text) catch e { fail explain_standards(text) else e }
   for at, standard in meet.standards {
-    if standard.too_fast_limit() is some(time) {
-      event = standard.event
-      fail bad_standard(
-        at,
-        "the time {time} for {event} is under {fastest_pace} seconds for each metre or yard",
-      )
-    }
+    if standard.pace_fault(meet.course) is some(reason) { fail bad_standard(at, reason) }
   }
 
   meet
 }
 
-// Meet's own rule refuses a repeated standard, but its message can't name the event.
-fn explain_repeat(text: Str) -> json.Error? {
-  standards = json.parse(text).at("standards").decode_strict<List<Standard>>() catch _ {
-    return none
+spec fn is_believable(limit: SwimTime?, event: Event) -> Bool {
+  limit is not some(time) or time.hundredths >= 30 * event.distance
+}
+
+// Meet's own rules refuse a wrong pool and a repeated standard, but their messages can't name the
+// event.
+fn explain_standards(text: Str) -> json.Error? {
+  meet = json.parse(text) catch _ { return none }
+  standards = meet.at("standards").decode_strict<List<Standard>>() catch _ { return none }
+  if Course.read(meet.at("course").as_text() else "") is some(course) {
+    for at, standard in standards {
+      if standard.pool_fault(course) is some(fault) {
+        return bad_standard(at, fault.reason(standard.event))
+      }
+    }
   }
 
   at = try find_repeat(standards)
@@ -117,10 +184,22 @@ fn bad_standard(at: Int, take reason: LogLine) -> json.Error {
   json.Error { path: "standards[{at}]", reason }.with_logged_path("standards[{at}]")
 }
 
-fn Standard.too_fast_limit(self) -> SwimTime? {
+// Says which of a standard's limits nobody could swim, if any.
+fn Standard.pace_fault(self, meet_course: Course) -> LogLine? {
   // An upper standard is never the slower of the two.
-  fastest = try (@upper else @qualifying)
-  if fastest.is_too_fast_for(@event.distance) { fastest } else { none }
+  if (@upper else @qualifying) is some(time) and time.is_too_fast_for(@event.distance) {
+    return "the time {time} for {@event} is under {fastest_pace} seconds for each metre or yard"
+  }
+
+  for pool in @other_pools {
+    distance = @event_in(pool.course, meet_course).distance
+    if (pool.upper else pool.qualifying) is some(time) and time.is_too_fast_for(distance) {
+      limit: LogLine = "the time {time} for {@event} in {pool.course}"
+      return "{limit} is under {fastest_pace} seconds for each of its {distance} metres or yards"
+    }
+  }
+
+  none
 }
 
 // Why a meet won't take a time.

@@ -113,3 +113,21 @@ test "a misspelled age is reported as that, and not as a repeat" {
     e
   ) and "{e}".contains("max_aeg")
 }
+
+test "a pool's upper standard is held to its own qualifying time, and to the limit on pace" {
+  standard = """
+    \{"event": "100 free", "upper": "1:00.00", "qualifying": "1:20.00",
+    "other_pools": [\{"course": "LCM", "upper": "TIME", "qualifying": "1:22.00"}]}
+    """
+  expect meet_with(standard.replace("TIME", each("30.00", "1:22.00"))) succeeds
+  expect meet_with(standard.replace("TIME", "1:22.01")) fails json.Error(e)
+    and "{e}".contains(`upper is slower than qualifying for "100 free" in LCM`)
+  expect meet_with(standard.replace("TIME", "29.99")) fails json.Error(e)
+    and "{e}".contains(`29.99 for "100 free" in LCM`)
+}
+
+test "a standard with no limits may list pools, and a misspelled limit is refused there too" {
+  expect meet_with(`{"event": "50 fly", "other_pools": [{"course": "LCM"}]}`) succeeds
+  misspelled = `{"event": "50 fly", "other_pools": [{"course": "LCM", "uper": "40.00"}]}`
+  expect meet_with(misspelled) fails json.Error(e) and "{e}".contains("uper")
+}

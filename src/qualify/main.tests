@@ -329,3 +329,58 @@ test "a missing conversion comes below another reason, and not under an entry" w
     "open  100 free  1:15.00 or faster  1:15.00 at Gala on 2026-11-14",
   ])
 }
+
+// A standard as a meet's file gives it. `limits` and each of `pools` are the insides of an object.
+fn standard(event: Str, limits: Str, pools: [Str]) -> Text {
+  listed = pools.map(pool => "\{{pool}}").join(", ")
+  "\{\"event\": \"{event}\", {limits}, \"other_pools\": [{listed}]}"
+}
+
+const in_scm = `"course": "SCM", "qualifying": "1:13.00"`
+const in_scy = `"course": "SCY", "qualifying": "1:06.00"`
+
+fn free_100(pools: [Str]) -> Text { standard("100 free", `"qualifying": "1:15.00"`, pools) }
+
+fn free_400(in_yards: Str = "5:35.00") -> Text {
+  pool = "\"course\": \"SCY\", \"qualifying\": \"{in_yards}\""
+  standard("400 free", `"qualifying": "5:00.00"`, [pool])
+}
+
+// A long course meet, whose 100 free lists SCM and then SCY unless it's given other standards.
+fn long_course(races: [Text], standards: Str = free_100([in_scm, in_scy])) -> Setting {
+  Setting { results: races, standards, course: "LCM" }
+}
+
+test "a standard's wrong pool is refused, naming the event" with scenarios {
+  other_kinds =
+    `the standard for "100 free" has to have the same kinds of limit in SCM as it has itself`
+  (pool, message) = each(
+    (
+      `"course": "LCM", "qualifying": "1:15.00"`,
+      `the standard for "100 free" lists LCM, which is the meet's own course`,
+    ),
+    (`"course": "scy", "qualifying": "1:07.00"`, `the standard for "100 free" lists SCY twice`),
+    (`"course": "SCM"`, other_kinds),
+    (`"course": "SCM", "upper": "1:13.00"`, other_kinds),
+    (`"course": "SCM", "qualifying": "1:13.00", "upper": "1:00.00"`, other_kinds),
+    (
+      `"course": "SCM", "qualifying": "1.13"`,
+      `the time 1.13 for "100 free" in SCM is under 0.30 seconds for each of its 100 metres or yards`,
+    ),
+  )
+  long_course([], free_100([in_scy, pool])).expect_refusal("meet.json: \"standards[0]\": {message}")
+}
+
+test "a course can't be listed twice, even with the same limits" with scenarios {
+  long_course([], free_100([in_scm, in_scy, in_scm]))
+    .expect_refusal(`meet.json: "standards[0]": the standard for "100 free" lists SCM twice`)
+}
+
+test "a pool's pace is taken over its own distance" with scenarios {
+  long_course([], free_400("2:29.99")).expect_refusal(
+    `meet.json: "standards[0]": the time 2:29.99 for "400 free" in SCY is under 0.30 seconds for `
+      + "each of its 500 metres or yards"
+  )
+  long_course([], free_400("2:30.00"))
+    .expect_rows(["needs a time  400 free  5:00.00 or faster  no usable time"])
+}
