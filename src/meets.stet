@@ -125,9 +125,18 @@ fn Standard.repeats(self, other: Standard) -> Bool {
     and not other.is_grade_below(self)
 }
 
-// As at an A and B meet, where this is the B.
+// As at an A and B meet, where this is the B. Both list the same pools, and it's the B in each.
 fn Standard.is_grade_below(self, other: Standard) -> Bool {
-  @upper is some(upper) and other.qualifying is some(qualifying) and not upper.beats(qualifying)
+  is_no_faster(@upper, other.qualifying)
+    and @other_pools.all(ours => other.other_pools.any(theirs => {
+      ours.course == theirs.course and is_no_faster(ours.upper, theirs.qualifying)
+    }))
+    and other.other_pools.all(theirs => @other_pools.any(ours => ours.course == theirs.course))
+}
+
+// It's false if either limit is missing.
+fn is_no_faster(upper: SwimTime?, qualifying: SwimTime?) -> Bool {
+  upper is some(fastest) and qualifying is some(slowest) and not fastest.beats(slowest)
 }
 
 Standard is Json
@@ -174,10 +183,12 @@ fn explain_standards(text: Str) -> json.Error? {
 
   at = try find_repeat(standards)
   event = standards[at].event
-  bad_standard(
-    at,
-    "there are two standards for {event} with the same category and ages, and they aren't grades",
-  )
+  repeat: LogLine = "there are two standards for {event} with the same category and ages"
+  if standards.any(standard => standard.event == event and not standard.other_pools.is_empty()) {
+    return bad_standard(at, "{repeat}, and they aren't grades in every pool that either lists")
+  }
+
+  bad_standard(at, "{repeat}, and they aren't grades")
 }
 
 fn bad_standard(at: Int, take reason: LogLine) -> json.Error {

@@ -131,3 +131,29 @@ test "a standard with no limits may list pools, and a misspelled limit is refuse
   misspelled = `{"event": "50 fly", "other_pools": [{"course": "LCM", "uper": "40.00"}]}`
   expect meet_with(misspelled) fails json.Error(e) and "{e}".contains("uper")
 }
+
+// A standard for 100 free, with these limits in the meet's pool and in each that it lists.
+fn grade(own: Str, pools: [(Str, Str)]) -> Text {
+  listed = pools.map(((course, limits)) => "\{\"course\": \"{course}\", {limits}}").join(", ")
+  "\{\"event\": \"100 free\", {own}, \"other_pools\": [{listed}]}"
+}
+
+test "grades list the same pools in any order, and are the same way round in each" {
+  a = `"upper": "1:00.00", "qualifying": "1:10.00"`
+  b = `"upper": "1:10.00", "qualifying": "1:20.00"`
+  faster = grade(a, [("LCM", a), ("SCY", a)])
+  slower = grade(b, [("SCY", b), ("LCM", b)])
+  expect meet_with(each("{faster}, {slower}", "{slower}, {faster}")) succeeds
+
+  (one, other) = each(
+    (faster, grade(b, [("LCM", b)])),
+    (grade(a, [("LCM", a)]), slower),
+    (grade(a, [("LCM", a)]), grade(b, [("SCY", b)])),
+    (grade(a, [("LCM", b)]), grade(b, [("LCM", a)])),
+    (grade(a, [("LCM", a), ("SCY", b)]), grade(b, [("LCM", b), ("SCY", a)])),
+  )
+  expect meet_with(each("{one}, {other}", "{other}, {one}")) fails json.Error {
+    path: "standards[1]",
+    ..,
+  }
+}

@@ -384,3 +384,18 @@ test "a pool's pace is taken over its own distance" with scenarios {
   long_course([], free_400("2:30.00"))
     .expect_rows(["needs a time  400 free  5:00.00 or faster  no usable time"])
 }
+
+test "grades have to be grades in each pool" with scenarios {
+  faster = free_100([in_scm])
+  slower = standard("100 free", `"upper": "1:15.00"`, [`"course": "SCM", "upper": "1:13.00"`])
+  long_course([], "{faster}, {slower}").expect_rows([
+    "open          100 free  1:15.00 or slower  enter with no time",
+    "needs a time  100 free  1:15.00 or faster  no usable time",
+  ])
+
+  wrong = each(slower.replace("1:13.00", "1:12.99"), `{"event": "100 free", "upper": "1:15.00"}`)
+  long_course([], each("{faster}, {wrong}", "{wrong}, {faster}")).expect_refusal(
+    `meet.json: "standards[1]": there are two standards for "100 free" with the same category `
+      + "and ages, and they aren't grades in every pool that either lists"
+  )
+}
