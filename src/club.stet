@@ -1,12 +1,18 @@
 // A club's swimmers and their races, and where each stands for a meet.
 import time { Date }
 import ./conversions {
-  Conversion, OutOfRange, PoolTime, is_earned, lacks_conversion, share_route, times_in_pool,
+  Conversion, OutOfRange, PoolTime, is_as_swum, is_earned, lacks_conversion, share_route,
+  times_in_pool,
 }
 import ./events { Event, are_paired }
-import ./meets { Age, Category, Meet, Standard, is_usable, is_usable_once_converted }
+import ./meets {
+  Age, Category, Limits, Meet, Standard, is_listed, is_usable, is_usable_once_converted,
+}
 import ./races { Race, Swim, are_same_race, are_splits_in_order, swims_in, was_timed }
-import ./verdicts { Unusable, Verdict, bars, could_bar, is_as_fresh, is_as_good, is_fast_enough }
+import ./verdicts {
+  Unusable, Verdict, bars, could_bar, is_as_fresh, is_as_good, is_fast_enough, is_preferred,
+  is_short_by, qualifies,
+}
 
 pub data Swimmer { born: Date, category: Category, races: List<Race> }
 
@@ -187,6 +193,7 @@ pub data Assessment {
 pub data Entry {
   standard: Standard,
   verdict: Verdict,
+  limits: Limits,  // Those of the pool that the verdict's time is for, or else the standard's own.
   passed_over: Unusable?,
   // If they need a time or an improvement, a swim that the meet would take if it had a conversion.
   awaiting_conversion: Swim? = none,
@@ -198,13 +205,33 @@ spec fn Club.has_time(self, name: Str, meet: Meet, found: PoolTime) -> Bool {
     and is_earned(found, swimmer.races, meet.course, @conversions)
 }
 
-// The swimmer's recorded races hold this swim of the event or of its paired distance, and it has no
-// conversion to the event in the meet's pool.
-spec fn Club.has_unconverted(self, name: Str, meet: Meet, event: Event, swim: Swim) -> Bool {
-  @swimmers.get(name) is some(swimmer)
-    and swimmer.races.has(swim.race)
-    and was_timed(swim)
-    and lacks_conversion(swim, event, meet.course, @conversions)
+// The swimmer's recorded races hold this swim.
+spec fn Club.has_swim(self, name: Str, swim: Swim) -> Bool {
+  @swimmers.get(name) is some(swimmer) and swimmer.races.has(swim.race) and was_timed(swim)
+}
+
+// The swimmer's recorded races give this time for the standard: as swum if it lists the swim's pool
+// and event, and otherwise for its event in the meet's length of pool.
+spec fn Club.has_time_for(
+  self,
+  name: Str,
+  meet: Meet,
+  standard: Standard,
+  found: PoolTime,
+) -> Bool {
+  if is_listed(found.swim, standard, meet.course) {
+    @has_swim(name, found.swim) and is_as_swum(found)
+  } else {
+    @has_time(name, meet, found) and found.event == standard.event
+  }
+}
+
+// The swimmer's recorded races hold this swim of the standard's event or of its paired distance.
+// The standard doesn't list it, and it has no conversion to the event in the meet's pool.
+spec fn Club.has_unconverted(self, name: Str, meet: Meet, standard: Standard, swim: Swim) -> Bool {
+  @has_swim(name, swim)
+    and not is_listed(swim, standard, meet.course)
+    and lacks_conversion(swim, standard.event, meet.course, @conversions)
 }
 
 // The club has this swimmer, and no conversion makes an impossible time of a swim of theirs.
@@ -230,10 +257,9 @@ pub fn Club.assess(self, name: Str, meet: Meet) -> Assessment fails Refusal | Ou
   claim if succeeds {
     every entry in result.entries {
       if entry.verdict is :open(some(found)) {
-        @has_time(name, meet, found)
+        @has_time_for(name, meet, entry.standard, found)
           and not found.swim.race.is_disqualified
           and is_usable(found, meet)
-          and found.event == entry.standard.event
       }
     }
   }
@@ -252,7 +278,10 @@ pub fn Club.assess(self, name: Str, meet: Meet) -> Assessment fails Refusal | Ou
     every entry in result.entries {
       if entry.verdict is :open(some(found)) {
         race = found.swim.race
-        (race.course, race.event, race.time) == (meet.course, entry.standard.event, found.time)
+        event = entry.standard.event_in(race.course, meet.course)
+        (race.course, race.event, race.time) == (found.course, event, found.time)
+          and (race.course == meet.course
+            or any pool in entry.standard.other_pools { pool.course == race.course })
       }
     }
   }
@@ -262,23 +291,21 @@ pub fn Club.assess(self, name: Str, meet: Meet) -> Assessment fails Refusal | Ou
   claim if succeeds {
     every entry in result.entries {
       match (entry.verdict, entry.standard.qualifying) {
-        (:open(entry_time), some(limit)) =>
-          entry_time is some(found) and found.time.hundredths <= limit.hundredths
+        (:open(entry_time), some(_)) =>
+          entry_time is some(found) and is_fast_enough(found, entry.standard)
         (:no_time | :too_slow(_, _), none) => false
         else => true
       }
     }
   }
 
-  // The improvement is exactly what takes a usable time of theirs to the qualifying time.
+  // The improvement is exactly what takes a usable time of theirs to its pool's qualifying time.
   claim if succeeds {
     every entry in result.entries {
       if entry.verdict is :too_slow(best, improvement) {
-        @has_time(name, meet, best)
+        @has_time_for(name, meet, entry.standard, best)
           and is_usable(best, meet)
-          and best.event == entry.standard.event
-          and entry.standard.qualifying is some(limit)
-          and best.time.hundredths - improvement.hundredths == limit.hundredths
+          and is_short_by(best, improvement, entry.standard)
       }
     }
   }
@@ -287,10 +314,10 @@ pub fn Club.assess(self, name: Str, meet: Meet) -> Assessment fails Refusal | Ou
   claim if succeeds {
     every entry in result.entries {
       if entry.verdict is :barred(found) {
-        @has_time(name, meet, found) and bars(found, entry.standard)
+        @has_time_for(name, meet, entry.standard, found) and bars(found, entry.standard)
       } else {
         every found: PoolTime {
-          not (@has_time(name, meet, found) and bars(found, entry.standard))
+          not (@has_time_for(name, meet, entry.standard, found) and bars(found, entry.standard))
         }
       }
     }
@@ -299,34 +326,35 @@ pub fn Club.assess(self, name: Str, meet: Meet) -> Assessment fails Refusal | Ou
   // Short of a bar, an event is undecided exactly when a swim that could bar has no conversion.
   claim if succeeds {
     every entry in result.entries {
-      event = entry.standard.event
       match entry.verdict {
         :barred(_) => true
         :undecided(swim) =>
-          @has_unconverted(name, meet, event, swim) and could_bar(swim, entry.standard)
+          @has_unconverted(name, meet, entry.standard, swim) and could_bar(swim, entry.standard)
         :open(_) | :too_slow(_, _) | :no_time => every swim: Swim {
-          not (@has_unconverted(name, meet, event, swim) and could_bar(swim, entry.standard))
+          not (@has_unconverted(name, meet, entry.standard, swim)
+            and could_bar(swim, entry.standard))
         }
       }
     }
   }
 
   // A fast swimmer never slips into a novice event: before it's open, each of their legal swims of
-  // it or of its paired distance, from any length of pool, has been compared with the upper
+  // it or of its paired distance, from any length of pool, has been compared with an upper
   // standard.
   claim if succeeds {
     every entry in result.entries {
       every swim: Swim {
         if entry.verdict is :open(_)
-            and entry.standard.upper is some(upper)
+            and entry.standard.upper is not none
             and @swimmers[name].races.has(swim.race)
             and was_timed(swim)
             and races.counts(swim.race)
             and (swim.event == entry.standard.event
               or are_paired(swim.event, swim.race.course, entry.standard.event, meet.course)) {
           any found: PoolTime {
-            @has_time(name, meet, found)
-              and (found.swim, found.event) == (swim, entry.standard.event)
+            @has_time_for(name, meet, entry.standard, found)
+              and found.swim == swim
+              and entry.standard.limits_in(found.course).upper is some(upper)
               and found.time.hundredths >= upper.hundredths
           }
         }
@@ -356,7 +384,7 @@ pub fn Club.assess(self, name: Str, meet: Meet) -> Assessment fails Refusal | Ou
   claim if succeeds {
     every entry in result.entries {
       every found: PoolTime {
-        if @has_time(name, meet, found)
+        if @has_time_for(name, meet, entry.standard, found)
             and is_usable(found, meet)
             and is_fast_enough(found, entry.standard) {
           entry.verdict is :open(some(_)) | :barred(_) | :undecided(_)
@@ -365,15 +393,17 @@ pub fn Club.assess(self, name: Str, meet: Meet) -> Assessment fails Refusal | Ou
     }
   }
 
-  // No usable time is overlooked: the verdict rests on one that's at least as good.
+  // No usable time is overlooked. An entry is on the best that qualifies from the first pool that
+  // has one, and an improvement is on the best in its pool.
   claim if succeeds {
     every entry in result.entries {
       every found: PoolTime {
-        if @has_time(name, meet, found)
-            and is_usable(found, meet)
-            and found.event == entry.standard.event {
+        if @has_time_for(name, meet, entry.standard, found) and is_usable(found, meet) {
           match entry.verdict {
-            :open(some(best)) | :too_slow(best, _) => is_as_good(best, found)
+            :open(some(best)) => if qualifies(found, entry.standard, meet) {
+              is_preferred(best, found, entry.standard)
+            }
+            :too_slow(best, _) => if best.course == found.course { is_as_good(best, found) }
             :open(none) | :no_time => false
             :barred(_) | :undecided(_) => entry.standard.upper is not none
           }
@@ -389,11 +419,13 @@ pub fn Club.assess(self, name: Str, meet: Meet) -> Assessment fails Refusal | Ou
       is_missed = entry.verdict is :too_slow(_, _) | :no_time
       match entry.passed_over {
         some(unusable) => is_missed
-          and @has_time(name, meet, unusable.time)
+          and @has_time_for(name, meet, entry.standard, unusable.time)
           and is_fast_enough(unusable.time, entry.standard)
           and meets.applies(unusable.objection, unusable.time, meet)
         none => every found: PoolTime {
-          not (is_missed and @has_time(name, meet, found) and is_fast_enough(found, entry.standard))
+          not (is_missed
+            and @has_time_for(name, meet, entry.standard, found)
+            and is_fast_enough(found, entry.standard))
         }
       }
     }
@@ -405,7 +437,7 @@ pub fn Club.assess(self, name: Str, meet: Meet) -> Assessment fails Refusal | Ou
     every entry in result.entries {
       if entry.awaiting_conversion is some(named) {
         entry.verdict is :too_slow(_, _) | :no_time
-          and @has_unconverted(name, meet, entry.standard.event, named)
+          and @has_unconverted(name, meet, entry.standard, named)
           and is_usable_once_converted(named, meet)
       }
     }
@@ -415,7 +447,7 @@ pub fn Club.assess(self, name: Str, meet: Meet) -> Assessment fails Refusal | Ou
     every entry in result.entries {
       every swim: Swim {
         if entry.verdict is :too_slow(_, _) | :no_time
-            and @has_unconverted(name, meet, entry.standard.event, swim)
+            and @has_unconverted(name, meet, entry.standard, swim)
             and is_usable_once_converted(swim, meet) {
           entry.awaiting_conversion is some(named) and is_as_fresh(named, swim)
         }
@@ -425,15 +457,18 @@ pub fn Club.assess(self, name: Str, meet: Meet) -> Assessment fails Refusal | Ou
 
   swimmer = @swimmers.get(name) else fail Refusal.unknown_swimmer(name)
   age = meets.age_on(swimmer.born, meet.age_on) else fail Refusal.not_born(name, meet.age_on)
-  times = times_in_pool(swimmer.races, meet.course, @conversions)
+  in_pool = times_in_pool(swimmer.races, meet.course, @conversions)
   swims = swims_in(swimmer.races)
   standards = meet.standards.filter(standard => standard.is_for(swimmer.category, age))
   entries = standards.map(standard => {
+    times = verdicts.times_for(standard, meet.course, swims, in_pool)
     unconverted = conversions.unconverted_swims(swims, standard.event, meet.course, @conversions)
+      .filter(swim => not standard.lists(swim, meet.course))
     verdict = verdicts.judge(standard, meet, times, unconverted)
     Entry {
       standard,
       verdict,
+      limits: verdict.limits(standard, meet),
       passed_over: verdict.passed_over(standard, meet, times),
       awaiting_conversion: verdict.awaiting_conversion(meet, unconverted),
     }
@@ -478,7 +513,7 @@ pub fn Club.usable_bests(self, name: Str, meet: Meet) -> List<PoolTime> fails Re
   swimmer = @swimmers.get(name) else fail Refusal.unknown_swimmer(name)
   times = times_in_pool(swimmer.races, meet.course, @conversions)
   by_event = times.group_by(found => found.event)
-  bests = by_event.filter_map((event, group) => verdicts.usable_best(group, event, meet))
+  bests = by_event.filter_map((_, group) => verdicts.usable_best(group, meet.course, meet))
   prove bests.all_distinct(best => best.event)
   spec unsorted = bests
   listed = bests.sorted_by(best => (Int(best.event.stroke), best.event.distance))

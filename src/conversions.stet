@@ -30,6 +30,12 @@ pub data PoolTime {
   conversion: Conversion?,
 }
 
+pub spec fn is_as_swum(found: PoolTime) -> Bool {
+  swim = found.swim
+  found.conversion is none
+    and (found.course, found.event, found.time) == (swim.race.course, swim.event, swim.time)
+}
+
 pub fn as_swum(swim: Swim) -> PoolTime {
   PoolTime { course: swim.race.course, event: swim.event, time: swim.time, swim, conversion: none }
 }

@@ -35,6 +35,44 @@ pub fn Standard.event_in(self, course: Course, meet_course: Course) -> Event {
   @event.paired(meet_course, course) else @event
 }
 
+// The limits for a time that counts in this length of pool, which is the meet's or a listed one.
+internal fn Standard.limits_in(self, course: Course) -> Limits {
+  claim result.course == course
+  claim if any pool in @other_pools { pool.course == course } {
+    @other_pools.has(result)
+  } else {
+    (result.qualifying, result.upper) == (@qualifying, @upper)
+  }
+
+  listed = @other_pools.first_where(pool => pool.course == course)
+  listed else Limits { course, qualifying: @qualifying, upper: @upper }
+}
+
+// A pool's place in the order of preference: 0 for the meet's own, and from 1 for those listed.
+internal fn Standard.rank(self, course: Course) -> Int {
+  claim if any pool in @other_pools { pool.course == course } {
+    1 <= result <= @other_pools.size and @other_pools[result - 1].course == course
+  } else {
+    result == 0
+  }
+
+  if @other_pools.find_where(pool => pool.course == course) is some(at) { at + 1 } else { 0 }
+}
+
+// One of the standard's other pools has limits for this swim's pool and event.
+pub spec fn is_listed(swim: Swim, standard: Standard, meet_course: Course) -> Bool {
+  any pool in standard.other_pools {
+    (swim.race.course, swim.event) == (pool.course, standard.event_in(pool.course, meet_course))
+  }
+}
+
+internal fn Standard.lists(self, swim: Swim, meet_course: Course) -> Bool {
+  claim result == is_listed(swim, self, meet_course)
+
+  course = swim.race.course
+  @other_pools.any(pool => pool.course == course) and swim.event == @event_in(course, meet_course)
+}
+
 // Which times a meet takes besides those of whole, individual races in its own length of pool.
 pub data Accepts { opening_legs: Bool = false, splits: Bool = false, conversions: Bool = false }
 

@@ -3,19 +3,21 @@ import printf
 import unicode
 import ./club { Assessment, Club, Entry }
 import ./conversions { PoolTime }
-import ./meets { Meet, Standard }
+import ./events { Course, Event }
+import ./meets { Limits, Meet, Standard }
 import ./races { Swim }
 
 // For each of these swimmers, the events that are open and then the rest.
 pub fn entries(club: Club, names: [Text], meet: Meet) -> Text {
-  sections = names.map(name => entries_section(club.assess(name, meet)))
+  sections = names.map(name => entries_section(club.assess(name, meet), meet.course))
   ([title(meet)] + sections).join("\n")
 }
 
 // For each of these swimmers, their best times that the meet accepts.
 pub fn bests(club: Club, names: [Text], meet: Meet) -> Text {
   sections = names.map(name => {
-    section(name, club.usable_bests(name, meet).map(best_row), if_empty: "no usable times")
+    rows = club.usable_bests(name, meet).map(best => best_row(best, meet.course))
+    section(name, rows, if_empty: "no usable times")
   })
 
   ([title(meet)] + sections).join("\n")
@@ -26,8 +28,9 @@ fn title(meet: Meet) -> Text {
   safe_line("{meet.name} ({meet.course}): ages on {meet.age_on}, {period}")
 }
 
-fn entries_section(assessment: Assessment) -> Text {
-  rows = assessment.entries.sorted_by(entry => entry.verdict is not :open(_)).flat_map(entry_rows)
+fn entries_section(assessment: Assessment, meet_course: Course) -> Text {
+  open_first = assessment.entries.sorted_by(entry => entry.verdict is not :open(_))
+  rows = open_first.flat_map(entry => entry_rows(entry, meet_course))
   heading = "{assessment.name}, age {assessment.age}"
   section(heading, rows, if_empty: "no events for this age and category")
 }
@@ -40,12 +43,15 @@ fn section(heading: Str, rows: [List<Text>], if_empty: Str) -> Text {
 // Names come from other people's files, so they mustn't be able to control the terminal.
 fn safe_line(text: Str) -> Text { "{printf.replace_control_chars(text)}\n" }
 
-fn best_row(best: PoolTime) -> List<Text> { ["{best.event}", describe_time(best)] }
+fn best_row(best: PoolTime, meet_course: Course) -> List<Text> {
+  ["{best.event}", describe_time(best, best.event, meet_course)]
+}
 
-fn entry_rows(entry: Entry) -> List<List<Text>> {
-  var rows: List<List<Text>> = [verdict_row(entry)]
+fn entry_rows(entry: Entry, meet_course: Course) -> List<List<Text>> {
+  var rows: List<List<Text>> = [verdict_row(entry, meet_course)]
   if entry.passed_over is some(unusable) {
-    rows.push(reason_row("{unusable.objection.reason}: {describe_time(unusable.time)}"))
+    time = describe_time(unusable.time, entry.standard.event, meet_course)
+    rows.push(reason_row("{unusable.objection.reason}: {time}"))
   }
 
   if entry.awaiting_conversion is some(swim) {
@@ -57,17 +63,18 @@ fn entry_rows(entry: Entry) -> List<List<Text>> {
 
 fn reason_row(reason: Str) -> List<Text> { ["", "", "", "({reason})"] }
 
-fn verdict_row(entry: Entry) -> List<Text> {
+fn verdict_row(entry: Entry, meet_course: Course) -> List<Text> {
+  event = entry.standard.event
   (status, detail): (Text, Text) = match entry.verdict {
-    :open(some(proof)) => ("open", describe_time(proof))
+    :open(some(proof)) => ("open", describe_time(proof, event, meet_course))
     :open(none) => ("open", "enter with no time")
-    :too_slow(best, improvement) => ("needs {improvement}", describe_time(best))
+    :too_slow(best, improvement) => ("needs {improvement}", describe_time(best, event, meet_course))
     :no_time => ("needs a time", "no usable time")
-    :barred(fastest) => ("barred", describe_time(fastest))
+    :barred(fastest) => ("barred", describe_time(fastest, event, meet_course))
     :undecided(swim) => ("undecided", describe_unconverted(swim, entry.standard))
   }
 
-  [status, describe_event(entry.standard), describe_limits(entry.standard), detail]
+  [status, describe_event(entry.standard), describe_limits(entry.limits, meet_course), detail]
 }
 
 // A swimmer may fit two standards for one event, so each says who it's for.
@@ -84,17 +91,21 @@ fn describe_event(standard: Standard) -> Text {
   "{standard.event}{category}{ages}"
 }
 
-fn describe_limits(standard: Standard) -> Text {
-  match (standard.upper, standard.qualifying) {
+fn describe_limits(limits: Limits, meet_course: Course) -> Text {
+  times: Text = match (limits.upper, limits.qualifying) {
     (none, none) => "any time"
     (none, some(slowest)) => "{slowest} or faster"
     (some(fastest), none) => "{fastest} or slower"
     (some(fastest), some(slowest)) => "{fastest} to {slowest}"
   }
+
+  if limits.course == meet_course { times } else { "{times} in {limits.course}" }
 }
 
-fn describe_time(found: PoolTime) -> Text {
+fn describe_time(found: PoolTime, row_event: Event, meet_course: Course) -> Text {
   swim = found.swim
+  if found.course != meet_course { return describe_swim(swim, row_event) }
+
   var text = "{found.time} {origin(swim)}"
   if found.conversion is not none {
     text += ", converted from {swim.time} for {swim.event} {swim.race.course}"
@@ -104,8 +115,13 @@ fn describe_time(found: PoolTime) -> Text {
 }
 
 fn describe_unconverted(swim: Swim, standard: Standard) -> Text {
-  paired: Text = if swim.event == standard.event { "" } else { " for {swim.event}" }
-  "no conversion for {swim.time}{paired} {swim.race.course} {origin(swim)}"
+  "no conversion for {describe_swim(swim, standard.event)}"
+}
+
+// A swim from another length of pool, as it was swum.
+fn describe_swim(swim: Swim, row_event: Event) -> Text {
+  paired: Text = if swim.event == row_event { "" } else { " for {swim.event}" }
+  "{swim.time}{paired} {swim.race.course} {origin(swim)}"
 }
 
 // Enough for a meet's secretary to find the swim in the published results.

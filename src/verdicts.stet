@@ -1,10 +1,11 @@
 // Whether a swimmer's times let them enter an event.
-import ./conversions { PoolTime }
-import ./events { Event }
-import ./meets { Meet, Objection, Standard, is_usable, is_usable_once_converted }
+import ./conversions { PoolTime, as_swum, is_as_swum }
+import ./events { Course }
+import ./meets { Limits, Meet, Objection, Standard, is_listed, is_usable, is_usable_once_converted }
 import ./races { Swim, counts }
 import ./swim_time { SwimTime }
 
+// A time's `course` says which pool's limits it was compared with.
 pub type Verdict =
   | open(entry_time: PoolTime?)  // It can only be none if the event has no qualifying time.
   | too_slow(best: PoolTime, improvement: SwimTime)
@@ -20,30 +21,46 @@ pub spec fn is_as_good(one: PoolTime, other: PoolTime) -> Bool {
   one.swim.race.date >= other.swim.race.date
 }
 
-// No time for the event that the meet accepts is better than `best`, which is one of them. If
-// `best` is none, there aren't any.
-pub spec fn is_usable_best(best: PoolTime?, times: [PoolTime], event: Event, meet: Meet) -> Bool {
+// It's from a pool that the standard prefers, or it's from the same one and as good.
+pub spec fn is_preferred(one: PoolTime, other: PoolTime, standard: Standard) -> Bool {
+  (rank, other_rank) = (standard.rank(one.course), standard.rank(other.course))
+  if rank == other_rank { is_as_good(one, other) } else { rank < other_rank }
+}
+
+// No time in this length of pool that the meet accepts is better than `best`, which is one of them.
+// If `best` is none, there aren't any.
+pub spec fn is_usable_best(best: PoolTime?, times: [PoolTime], course: Course, meet: Meet) -> Bool {
   (best is not some(found)
-      or (times.has(found) and found.event == event and is_usable(found, meet)))
+      or (times.has(found) and found.course == course and is_usable(found, meet)))
     and every other in times {
-      if other.event == event and is_usable(other, meet) {
+      if other.course == course and is_usable(other, meet) {
         best is some(found) and is_as_good(found, other)
       }
     }
 }
 
 pub spec fn bars(found: PoolTime, standard: Standard) -> Bool {
-  found.event == standard.event
-    and counts(found.swim.race)
-    and standard.upper is some(upper)
+  counts(found.swim.race)
+    and standard.limits_in(found.course).upper is some(upper)
     and found.time.hundredths < upper.hundredths
 }
 
-// The time is as fast as the standard asks, whether or not the meet accepts it.
+// The time is as fast as the standard asks in its pool, whether or not the meet accepts it.
 pub spec fn is_fast_enough(found: PoolTime, standard: Standard) -> Bool {
-  found.event == standard.event
-    and standard.qualifying is some(limit)
+  standard.limits_in(found.course).qualifying is some(limit)
     and found.time.hundredths <= limit.hundredths
+}
+
+// The time would do as an entry time.
+pub spec fn qualifies(found: PoolTime, standard: Standard, meet: Meet) -> Bool {
+  is_usable(found, meet)
+    and (standard.limits_in(found.course).qualifying is none or is_fast_enough(found, standard))
+}
+
+// Taking this much off the time gives the qualifying time of its pool.
+pub spec fn is_short_by(found: PoolTime, gap: SwimTime, standard: Standard) -> Bool {
+  standard.limits_in(found.course).qualifying is some(limit)
+    and found.time.hundredths - gap.hundredths == limit.hundredths
 }
 
 // The swim would bar a novice if it converted to a time that's fast enough.
@@ -51,32 +68,78 @@ pub spec fn could_bar(swim: Swim, standard: Standard) -> Bool {
   counts(swim.race) and standard.upper is not none
 }
 
-// The fastest time for an event that the meet accepts.
-pub fn usable_best(times: [PoolTime], event: Event, meet: Meet) -> PoolTime? {
-  claim is_usable_best(result, times, event, meet)
-
-  fastest(times.filter(time => time.event == event and meet.objection_to(time) is none))
-}
-
-// The fastest time for an event from a legal race, however old it is and whoever would accept it.
-fn lifetime_best(times: [PoolTime], event: Event) -> PoolTime? {
-  fastest(times.filter(time => time.event == event and time.swim.race.is_legal()))
-}
-
-// Of equal times, one that needed no conversion is preferred, and then the most recent.
-fn fastest(times: [PoolTime]) -> PoolTime? {
-  claim (result is none) == times.is_empty()
-  claim if result is some(found) {
-    times.has(found) and every other in times { is_as_good(found, other) }
+// Lists the times that a standard judges, from a swimmer's swims and their times in the meet's
+// length of pool. A swim of a listed pool's event counts only as it was swum.
+pub fn times_for(
+  standard: Standard,
+  meet_course: Course,
+  swims: [Swim],
+  in_pool: [PoolTime],
+) -> List<PoolTime> {
+  claim every found: PoolTime {
+    result.has(found)
+      == if is_listed(found.swim, standard, meet_course) {
+        swims.has(found.swim) and is_as_swum(found)
+      } else {
+        in_pool.has(found) and found.event == standard.event
+      }
   }
 
-  times.min_by(found => {
-    (found.time.hundredths, found.conversion is not none, -found.swim.race.date.day_number())
+  own = in_pool.filter(found => {
+    found.event == standard.event and not standard.lists(found.swim, meet_course)
+  })
+
+  own + swims.filter(swim => standard.lists(swim, meet_course)).map(as_swum)
+}
+
+// The fastest of one event's times in a length of pool that the meet accepts.
+pub fn usable_best(times: [PoolTime], course: Course, meet: Meet) -> PoolTime? {
+  claim is_usable_best(result, times, course, meet)
+
+  usable = times.filter(found => found.course == course and meet.objection_to(found) is none)
+  usable.min_by(speed_order)
+}
+
+// The fastest time from the first pool, in the standard's order, that has any.
+fn preferred(times: [PoolTime], standard: Standard) -> PoolTime? {
+  claim (result is none) == times.is_empty()
+  claim if result is some(found) {
+    times.has(found) and every other in times { is_preferred(found, other, standard) }
+  }
+
+  times.min_by(found => (standard.rank(found.course), speed_order(found)))
+}
+
+// Of equal times, one that needed no conversion comes first, and then the most recent.
+fn speed_order(found: PoolTime) -> (Int, Bool, Int) {
+  (found.time.hundredths, found.conversion is not none, -found.swim.race.date.day_number())
+}
+
+// A legal swim can bar, however old it is and whoever would accept it.
+fn is_barred_by(standard: Standard, found: PoolTime) -> Bool {
+  upper = standard.limits_in(found.course).upper else return false
+  found.swim.race.is_legal() and found.time.beats(upper)
+}
+
+// How much slower a time is than its pool's qualifying time, or none if nothing more is asked.
+fn shortfall(standard: Standard, found: PoolTime) -> SwimTime? {
+  found.time.behind(try standard.limits_in(found.course).qualifying)
+}
+
+// What a swimmer has to take off their best usable time in one length of pool, `best.course`.
+pub data Improvement { best: PoolTime, needed: SwimTime }
+
+// Lists one for each pool, in order, whose best usable time is too slow.
+fn improvements(standard: Standard, meet: Meet, times: [PoolTime]) -> List<Improvement> {
+  courses = [meet.course] + standard.other_pools.map(pool => pool.course)
+  courses.filter_map(course => {
+    best = try usable_best(times, course, meet)
+    Improvement { best, needed: try shortfall(standard, best) }
   })
 }
 
-// `times` are all of one swimmer's times in the meet's length of pool, and `unconverted` are the
-// swims of theirs, of this event or its paired distance, that give no time there for this event.
+// `times` are one swimmer's, from `times_for`. `unconverted` are the swims of theirs, of this event
+// or its paired distance, that give none of those times.
 pub fn judge(standard: Standard, meet: Meet, times: [PoolTime], unconverted: [Swim]) -> Verdict {
   claim (result is :barred(_)) == any found in times { bars(found, standard) }
   claim if result is :barred(found) { times.has(found) and bars(found, standard) }
@@ -86,57 +149,63 @@ pub fn judge(standard: Standard, meet: Meet, times: [PoolTime], unconverted: [Sw
 
   claim if result is :undecided(swim) { unconverted.has(swim) and could_bar(swim, standard) }
 
-  claim if result is :open(best) {
-    is_usable_best(best, times, standard.event, meet)
-      and if standard.qualifying is some(limit) {
-        best is some(found) and found.time.hundredths <= limit.hundredths
-      }
+  claim if result is :open(some(best)) {
+    times.has(best) and qualifies(best, standard, meet) and every other in times {
+      if qualifies(other, standard, meet) { is_preferred(best, other, standard) }
+    }
+  }
+
+  claim if result is :open(none) | :too_slow(_, _) | :no_time {
+    (result is :open(_)) == (standard.qualifying is none)
+      and every found in times { not qualifies(found, standard, meet) }
   }
 
   claim if result is :too_slow(best, improvement) {
-    is_usable_best(best, times, standard.event, meet)
-      and standard.qualifying is some(limit)
-      and best.time.hundredths - improvement.hundredths == limit.hundredths
+    is_usable_best(best, times, best.course, meet) and is_short_by(best, improvement, standard)
   }
 
-  claim if result is :no_time {
-    is_usable_best(none, times, standard.event, meet) and standard.qualifying is not none
-  }
+  barring = times.filter(found => is_barred_by(standard, found))
+  if preferred(barring, standard) is some(found) { return :barred(found) }
 
-  event = standard.event
-  if standard.upper is some(upper) {
-    if lifetime_best(times, event) is some(found) and found.time.beats(upper) {
-      return :barred(found)
-    }
+  doubtful = unconverted.first_where(swim => swim.race.is_legal())
+  if standard.upper is not none and doubtful is some(swim) { return :undecided(swim) }
 
-    doubtful = unconverted.first_where(swim => swim.race.is_legal())
-    if doubtful is some(swim) { return :undecided(swim) }
-  }
+  qualifying = times.filter(found => {
+    meet.objection_to(found) is none and shortfall(standard, found) is none
+  })
 
-  usable = usable_best(times, event, meet)
-  qualifying = standard.qualifying else return :open(usable)
-  best = usable else return :no_time
-  if best.time.behind(qualifying) is some(gap) { :too_slow(best, gap) } else { :open(best) }
+  entry_time = preferred(qualifying, standard)
+  if entry_time is not none or standard.qualifying is none { return :open(entry_time) }
+
+  nearest = improvements(standard, meet, times).min_by(one => one.needed.hundredths)
+  if nearest is some(one) { :too_slow(one.best, one.needed) } else { :no_time }
+}
+
+// The limits of the pool that the verdict's time is for, or the standard's own if it has no time.
+pub fn Verdict.limits(self, standard: Standard, meet: Meet) -> Limits {
+  standard.limits_in(match self {
+    :open(some(found)) | :too_slow(found, _) | :barred(found) => found.course
+    :open(none) | :no_time | :undecided(_) => meet.course
+  })
 }
 
 // A time that's fast enough to qualify, but that the meet won't take.
 pub data Unusable { time: PoolTime, objection: Objection }
 
 // Explains a missed entry to a swimmer who remembers making the time. It's none for any other
-// verdict, or if they've never been fast enough.
+// verdict, or if they've never been fast enough. `times` are as for `judge`.
 pub fn Verdict.passed_over(self, standard: Standard, meet: Meet, times: [PoolTime]) -> Unusable? {
   // If they've been fast enough, there's a reason unless such a time can be used.
   claim if result is none and self is :too_slow(_, _) | :no_time {
     every found in times {
       if is_fast_enough(found, standard) {
-        any usable in times { is_fast_enough(usable, standard) and is_usable(usable, meet) }
+        any usable in times { qualifies(usable, standard, meet) }
       }
     }
   }
 
   if self is not :too_slow(_, _) | :no_time { return none }
-  found = try fastest(times.filter(time => time.event == standard.event))
-  if (try standard.qualifying).beats(found.time) { return none }
+  found = try preferred(times.filter(time => shortfall(standard, time) is none), standard)
   Unusable { time: found, objection: try meet.objection_to(found) }
 }
 

@@ -10,8 +10,9 @@ fn novice(time: Str) -> Standard { Standard { event: named("100 free"), upper: c
 fn free(time: Str, on: Str = "2026-11-01") -> Race { swum("100 free", time, on) }
 
 fn verdict(standard: Standard, history: [Race]) -> Text {
-  times = conversions.times_in_pool(history, :scm, [long_to_short()])
   swims = races.swims_in(history)
+  in_pool = conversions.times_in_pool(history, :scm, [long_to_short()])
+  times = times_for(standard, :scm, swims, in_pool)
   unconverted = conversions.unconverted_swims(swims, standard.event, :scm, [long_to_short()])
   match judge(standard, county(), times, unconverted) {
     :open(some(found)) => "open on {found.time}"
@@ -80,7 +81,7 @@ test "of equal times, the latest that needed no conversion is the proof" {
   history = [converted, free("1:08.60", on: "2026-03-01"), free("1:08.60", on: "2026-06-01")]
   times = conversions.times_in_pool(history, :scm, [long_to_short()])
   meet = Meet { ..county(), accepts: Accepts { conversions: true } }
-  expect usable_best(times, named("100 free"), meet)?.swim.race.date == day("2026-06-01")
+  expect usable_best(times, :scm, meet)?.swim.race.date == day("2026-06-01")
 }
 
 fn why_not(history: [Race]) -> Objection? {

@@ -399,3 +399,109 @@ test "grades have to be grades in each pool" with scenarios {
       + "and ages, and they aren't grades in every pool that either lists"
   )
 }
+
+// Ada's 100 free at the gala, and at one that's too old to give an entry time.
+fn swum(time: Str, course: Str) -> Text { "{gala},{course},100 free,{time},,," }
+fn expired(time: Str, course: Str) -> Text { "Ada,2025-11-15,Old Gala,{course},100 free,{time},,," }
+
+const at_gala = "at Gala on 2026-11-14"
+
+test "an event is open on the first pool, in order, whose time qualifies" with scenarios {
+  (yards, metres) = (swum("1:00.00", "SCY"), swum("1:13.00", "SCM"))
+  on_metres = "1:13.00 or faster in SCM  1:13.00 SCM"
+  (setting, row) = each(
+    (long_course([yards]), "1:06.00 or faster in SCY  1:00.00 SCY"),
+    (long_course([yards, metres]), on_metres),
+    (long_course([yards, metres, swum("1:15.00", "LCM")]), "1:15.00 or faster  1:15.00"),
+    (long_course([yards, metres, swum("1:15.01", "LCM")]), on_metres),
+  )
+  setting.expect_rows(["open  100 free  {row} {at_gala}"])
+}
+
+test "with no qualifying time, any usable time from the first pool is the entry time"
+    with scenarios {
+  setting = long_course(
+    [swum("1:00.00", "SCY"), swum("1:30.00", "SCM"), expired("1:10.00", "LCM")],
+    `{"event": "100 free", "other_pools": [{"course": "SCM"}, {"course": "SCY"}]}`,
+  )
+  setting.expect_rows(["open  100 free  any time in SCM  1:30.00 SCM {at_gala}"])
+}
+
+test "a listed pool's swim is never converted, and never lacks a conversion" with scenarios {
+  both = Setting {
+    ..long_course([swum("1:13.20", "SCM"), swum("1:05.00", "SCY")], free_100([in_scm])),
+    conversions: ["SCM,100 free,LCM,100 free,1,1.60", "SCY,100 free,LCM,100 free,1.14,0"],
+    accepts: takes_conversions,
+  }
+
+  needs = "needs 0.20  100 free  1:13.00 or faster in SCM  1:13.20 SCM {at_gala}"
+  Setting { ..both, results: both.results[..1] }.expect_rows([needs])
+  both.expect_rows([
+    "open  100 free  1:15.00 or faster  1:14.10 {at_gala}, converted from 1:05.00 for 100 free SCY",
+  ])
+  Setting { ..both, conversions: [] }.expect_rows([
+    needs,
+    "                                                (no conversion for 1:05.00 SCY {at_gala})",
+  ])
+}
+
+test "a listed pool's swim is held to the rules on races, legs and splits" with scenarios {
+  split = long_course(["{gala},SCY,200 free,2:20.00,,100=1:05.00,"])
+  (setting, reason) = each(
+    (long_course(["{gala},SCY,100 free,1:05.00,,,yes"]), "disqualified: 1:05.00 SCY {at_gala}"),
+    (
+      Setting {
+        ..long_course(["{gala},SCY,100 free,1:05.00,2,,"]),
+        accepts: `"opening_legs": true`,
+      },
+      "flying start: 1:05.00 SCY {at_gala}, relay leg 2",
+    ),
+    (split, "splits not accepted: 1:05.00 SCY {at_gala}, split of 200 free"),
+  )
+  setting.expect_rows([needs_a_time, "                                           ({reason})"])
+
+  Setting { ..split, accepts: `"splits": true` }.expect_rows([
+    "open  100 free  1:06.00 or faster in SCY  1:05.00 SCY {at_gala}, split of 200 free",
+  ])
+}
+
+test "beating a listed pool's upper standard bars, though another time qualifies" with scenarios {
+  novice_100 = standard("100 free", `"upper": "1:20.00", "qualifying": "1:40.00"`, [
+    `"course": "SCM", "upper": "1:18.00", "qualifying": "1:38.00"`,
+  ])
+  own = swum("1:25.00", "LCM")
+  long_course([own, expired("1:17.99", "SCM")], novice_100).expect_rows([
+    "barred  100 free  1:18.00 to 1:38.00 in SCM  1:17.99 SCM at Old Gala on 2025-11-15",
+  ])
+  long_course([own, expired("1:18.00", "SCM")], novice_100)
+    .expect_rows(["open  100 free  1:20.00 to 1:40.00  1:25.00 {at_gala}"])
+  long_course([own, expired("1:18.00", "SCM"), swum("1:30.00", "SCY")], novice_100).expect_rows([
+    "undecided  100 free  1:20.00 to 1:40.00  no conversion for 1:30.00 SCY {at_gala}",
+  ])
+}
+
+test "a listed pool's limits are for the paired distance" with scenarios {
+  long_course(["{gala},SCY,500 free,5:30.00,,,"], free_400())
+    .expect_rows(["open  400 free  5:35.00 or faster in SCY  5:30.00 for 500 free SCY {at_gala}"])
+
+  split = long_course(["{gala},SCY,500 free,5:40.00,,400=4:31.00,"], free_400())
+  Setting { ..split, accepts: `"splits": true` }.expect_rows([
+    "needs 5.00  400 free  5:35.00 or faster in SCY  5:40.00 for 500 free SCY {at_gala}",
+  ])
+
+  Setting {
+    results: ["{gala},LCM,400 free,4:59.00,,,"],
+    standards: standard("500 free", `"qualifying": "5:35.00"`, [
+      `"course": "LCM", "qualifying": "5:00.00"`,
+    ]),
+    course: "SCY",
+  }.expect_rows(["open  500 free  5:00.00 or faster in LCM  4:59.00 for 400 free LCM {at_gala}"])
+}
+
+test "the 400 split of a listed 500 yards still needs a conversion of its own" with scenarios {
+  novice_400 = standard("400 free", `"upper": "5:00.00"`, [`"course": "SCY", "upper": "5:35.00"`])
+  long_course(["{gala},SCY,500 free,5:40.00,,400=4:31.00,"], novice_400).expect_rows([
+    "undecided  400 free  5:00.00 or slower  "
+      + "no conversion for 4:31.00 SCY {at_gala}, split of 500 free",
+  ])
+}
