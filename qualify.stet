@@ -40,6 +40,7 @@ pub type Age = meets.Age
 pub type Assessment = club.Assessment
 pub type Entry = club.Entry
 pub type Verdict = verdicts.Verdict
+pub type Improvement = verdicts.Improvement
 pub type Unusable = verdicts.Unusable
 pub type Objection = meets.Objection
 pub type PoolTime = conversions.PoolTime

@@ -10,8 +10,8 @@ import ./meets {
 }
 import ./races { Race, Swim, are_same_race, are_splits_in_order, swims_in, was_timed }
 import ./verdicts {
-  Unusable, Verdict, bars, could_bar, is_as_fresh, is_as_good, is_fast_enough, is_preferred,
-  is_short_by, qualifies,
+  Improvement, Unusable, Verdict, bars, could_bar, is_as_fresh, is_as_good, is_fast_enough,
+  is_preferred, is_short_by, qualifies,
 }
 
 pub data Swimmer { born: Date, category: Category, races: List<Race> }
@@ -194,6 +194,8 @@ pub data Entry {
   standard: Standard,
   verdict: Verdict,
   limits: Limits,  // Those of the pool that the verdict's time is for, or else the standard's own.
+  // If they need an improvement, what would do instead in each other pool, in the standard's order.
+  other_improvements: List<Improvement> = [],
   passed_over: Unusable?,
   // If they need a time or an improvement, a swim that the meet would take if it had a conversion.
   awaiting_conversion: Swim? = none,
@@ -469,6 +471,7 @@ pub fn Club.assess(self, name: Str, meet: Meet) -> Assessment fails Refusal | Ou
       standard,
       verdict,
       limits: verdict.limits(standard, meet),
+      other_improvements: verdict.other_improvements(standard, meet, times),
       passed_over: verdict.passed_over(standard, meet, times),
       awaiting_conversion: verdict.awaiting_conversion(meet, unconverted),
     }

@@ -49,6 +49,11 @@ fn best_row(best: PoolTime, meet_course: Course) -> List<Text> {
 
 fn entry_rows(entry: Entry, meet_course: Course) -> List<List<Text>> {
   var rows: List<List<Text>> = [verdict_row(entry, meet_course)]
+  for other in entry.other_improvements {
+    time = describe_time(other.best, entry.standard.event, meet_course)
+    rows.push(reason_row("or needs {other.needed}: {time}"))
+  }
+
   if entry.passed_over is some(unusable) {
     time = describe_time(unusable.time, entry.standard.event, meet_course)
     rows.push(reason_row("{unusable.objection.reason}: {time}"))

@@ -181,6 +181,18 @@ pub fn judge(standard: Standard, meet: Meet, times: [PoolTime], unconverted: [Sw
   if nearest is some(one) { :too_slow(one.best, one.needed) } else { :no_time }
 }
 
+// The improvements that would do instead of the verdict's, in the standard's order. There are none
+// unless the verdict is an improvement. `times` are as for `judge`.
+pub fn Verdict.other_improvements(
+  self,
+  standard: Standard,
+  meet: Meet,
+  times: [PoolTime],
+) -> List<Improvement> {
+  :too_slow(nearest, _) = self else return []
+  improvements(standard, meet, times).filter(other => other.best.course != nearest.course)
+}
+
 // The limits of the pool that the verdict's time is for, or the standard's own if it has no time.
 pub fn Verdict.limits(self, standard: Standard, meet: Meet) -> Limits {
   standard.limits_in(match self {

@@ -505,3 +505,29 @@ test "the 400 split of a listed 500 yards still needs a conversion of its own" w
       + "no conversion for 4:31.00 SCY {at_gala}, split of 500 free",
   ])
 }
+
+fn three_pools(long: Str = "1:17.30") -> List<Text> {
+  [swum(long, "LCM"), swum("1:16.00", "SCM"), swum("1:07.20", "SCY"), expired("1:05.00", "SCY")]
+}
+
+const expired_yards = "(expired: 1:05.00 SCY at Old Gala on 2025-11-15)"
+
+test "the row has the smallest improvement, and the other pools follow in order" with scenarios {
+  indent = " ".repeat(48)
+  long_course(three_pools()).expect_rows([
+    "needs 1.20  100 free  1:06.00 or faster in SCY  1:07.20 SCY {at_gala}",
+    "{indent}(or needs 2.30: 1:17.30 {at_gala})",
+    "{indent}(or needs 3.00: 1:16.00 SCM {at_gala})",
+    indent + expired_yards,
+  ])
+}
+
+test "of equal improvements, the row has the first in order" with scenarios {
+  indent = " ".repeat(41)
+  long_course(three_pools(long: "1:16.20")).expect_rows([
+    "needs 1.20  100 free  1:15.00 or faster  1:16.20 {at_gala}",
+    "{indent}(or needs 3.00: 1:16.00 SCM {at_gala})",
+    "{indent}(or needs 1.20: 1:07.20 SCY {at_gala})",
+    indent + expired_yards,
+  ])
+}
