@@ -1,7 +1,7 @@
 // A club's swimmers and their races, and where each stands for a meet.
 import time { Date }
 import ./conversions {
-  Conversion, OutOfRange, PoolTime, is_as_swum, is_earned, lacks_conversion, share_route,
+  Conversion, OutOfRange, PoolTime, as_swum, is_as_swum, is_earned, lacks_conversion, share_route,
   times_in_pool,
 }
 import ./events { Event, are_paired }
@@ -481,48 +481,70 @@ pub fn Club.assess(self, name: Str, meet: Meet) -> Assessment fails Refusal | Ou
   Assessment { name, age, entries }
 }
 
-spec fn is_listed_before(one: Event, other: Event) -> Bool {
-  Int(one.stroke) < Int(other.stroke)
-    or (one.stroke == other.stroke and one.distance < other.distance)
+// The swimmer's recorded races give this time in the meet's length of pool, or as swum in a pool
+// and event that one of its standards lists.
+spec fn Club.has_time_at(self, name: Str, meet: Meet, found: PoolTime) -> Bool {
+  @has_time(name, meet, found)
+    or (@has_swim(name, found.swim)
+      and is_as_swum(found)
+      and any standard in meet.standards { is_listed(found.swim, standard, meet.course) })
+}
+
+spec fn comes_before(one: PoolTime, other: PoolTime, meet: Meet) -> Bool {
+  (event, next) = (one.event, other.event)
+  if event.stroke != next.stroke { return Int(event.stroke) < Int(next.stroke) }
+  if event.distance != next.distance { return event.distance < next.distance }
+  other.course != meet.course
+    and (one.course == meet.course
+      or (one.course, other.course) is (:scy, :scm | :lcm) | (:scm, :lcm))
 }
 
 // The swimmer's best time that the meet accepts in each event, whether or not it's on the
-// programme, by stroke and then distance.
+// programme, and in each other pool and event that a standard lists. They go by stroke and then
+// distance, and then the meet's pool comes before SCY, SCM and LCM.
 pub fn Club.usable_bests(self, name: Str, meet: Meet) -> List<PoolTime> fails Refusal | OutOfRange {
   claim never panics
   claim succeeds == @can_list_times(name, meet)
 
   // Each is a time of their own that the meet accepts.
   claim if succeeds {
-    every best in result { @has_time(name, meet, best) and is_usable(best, meet) }
+    every best in result { @has_time_at(name, meet, best) and is_usable(best, meet) }
   }
 
-  // No event is left out, and no better time is overlooked.
+  // No event or pool is left out, and no better time is overlooked.
   claim if succeeds {
     every found: PoolTime {
-      if @has_time(name, meet, found) and is_usable(found, meet) {
-        any best in result { best.event == found.event and is_as_good(best, found) }
+      if @has_time_at(name, meet, found) and is_usable(found, meet) {
+        any best in result {
+          (best.event, best.course) == (found.event, found.course) and is_as_good(best, found)
+        }
       }
     }
   }
 
-  // They're in order, and no event is listed twice.
+  // They're in order, and no event is listed twice for one pool.
   claim if succeeds {
     every later in 0..result.size {
-      every earlier in 0..later { is_listed_before(result[earlier].event, result[later].event) }
+      every earlier in 0..later { comes_before(result[earlier], result[later], meet) }
     }
   }
 
   swimmer = @swimmers.get(name) else fail Refusal.unknown_swimmer(name)
-  times = times_in_pool(swimmer.races, meet.course, @conversions)
-  by_event = times.group_by(found => found.event)
-  bests = by_event.filter_map((_, group) => verdicts.usable_best(group, meet.course, meet))
-  prove bests.all_distinct(best => best.event)
-  spec unsorted = bests
-  listed = bests.sorted_by(best => (Int(best.event.stroke), best.event.distance))
+  var times = times_in_pool(swimmer.races, meet.course, @conversions)
+  if meet.standards.any(standard => not standard.other_pools.is_empty()) {
+    times.append(swims_in(swimmer.races).filter(swim => meet.lists(swim)).map(as_swum))
+  }
 
-  // Sorting only reorders them, so still no event is listed twice.
-  proof permutation_distinct(listed, unsorted, best => best.event)
-  prove listed.all_distinct(best => best.event)
+  groups = times.group_by(found => (found.event, found.course))
+  bests = groups.filter_map((key, group) => verdicts.usable_best(group, key.1, meet))
+  prove bests.all_distinct(best => (best.event, best.course))
+  spec unsorted = bests
+  listed = bests.sorted_by(best => {
+    (Int(best.event.stroke), best.event.distance, best.course != meet.course, Int(best.course))
+  })
+
+  // Sorting only reorders them, so still no event is listed twice for one pool.
+  proof permutation_distinct(listed, unsorted, best => (best.event, best.course))
+  prove listed.all_distinct(best => (best.event, best.course))
   listed
 }

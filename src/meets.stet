@@ -91,6 +91,13 @@ pub data Meet {
     "a standard's other_pools are wrong",
     find_repeat(standards) is none, "two standards are for the same event, category and ages"
 
+// Whether any standard lists the swim's pool and event, whoever that standard is for.
+internal fn Meet.lists(self, swim: Swim) -> Bool {
+  claim result == any standard in @standards { is_listed(swim, standard, @course) }
+
+  swim.race.course != @course and @standards.any(standard => standard.lists(swim, @course))
+}
+
 // What's wrong with one of a standard's other pools.
 type PoolFault = own_course(Course) | repeated(Course) | other_kinds(Course) | upper_slower(Course)
 

@@ -135,6 +135,7 @@ data Setting {
   standards: Text = `{"event": "100 free", "qualifying": "1:15.00"}`,
   course: Text = "SCM",
   accepts: Text = "",
+  command: Text = "entries",
 }
 
 fn Setting.run(self, check: fn(CommandResult)) {
@@ -148,7 +149,7 @@ fn Setting.run(self, check: fn(CommandResult)) {
     write_file("club/results.csv", "{results.lines()[0]}\n{@results.join("\n")}")
     write_file("club/conversions.csv", "{conversions.lines()[0]}\n{@conversions.join("\n")}")
     write_file("meet.json", meet)
-    check(run_command("entries club meet.json"))
+    check(run_command("{@command} club meet.json"))
   })
 }
 
@@ -529,5 +530,29 @@ test "of equal improvements, the row has the first in order" with scenarios {
     "{indent}(or needs 3.00: 1:16.00 SCM {at_gala})",
     "{indent}(or needs 1.20: 1:07.20 SCY {at_gala})",
     indent + expired_yards,
+  ])
+}
+
+test "bests has each pool and event that a standard lists, as swum" with scenarios {
+  others: List<Text> = ["{gala},SCY,500 free,5:30.00,,,", "{gala},SCM,50 back,40.00,,,"]
+  setting = long_course(three_pools() + others, "{free_100([in_scm, in_scy])}, {free_400()}")
+  Setting { ..setting, command: "bests" }.expect_rows([
+    "100 free  1:17.30 {at_gala}",
+    "100 free  1:07.20 SCY {at_gala}",
+    "100 free  1:16.00 SCM {at_gala}",
+    "500 free  5:30.00 SCY {at_gala}",
+  ])
+}
+
+test "bests keeps a converted row, and counts a standard that's for others" with scenarios {
+  for_boys = standard("100 free", `"category": "male", "qualifying": "1:15.00"`, [in_scm])
+  Setting {
+    ..long_course([swum("1:13.20", "SCM")], for_boys),
+    conversions: ["SCM,100 free,LCM,100 free,1,1.60"],
+    accepts: takes_conversions,
+    command: "bests",
+  }.expect_rows([
+    "100 free  1:14.80 {at_gala}, converted from 1:13.20 for 100 free SCM",
+    "100 free  1:13.20 SCM {at_gala}",
   ])
 }
