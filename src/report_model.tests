@@ -126,8 +126,13 @@ table includes(group: Group, member: Member, age: Int) -> Bool {
   _           | _     | _       => false
 }
 
+// Another pool for a standard, which takes just the kinds of limit that it has itself.
+data Offer { pool: Pool, qualifying: Ticks, upper: Ticks } where upper <= qualifying
+
+type Offers = List<Offer> where it.size <= 3
+
 // A standard on the programme.
-data Item { event: Event, group: Group, qualifying: Ticks?, upper: Ticks? }
+data Item { event: Event, group: Group, qualifying: Ticks?, upper: Ticks?, offers: Offers }
   where (upper else -2) <= (qualifying else 2)
 
 type Programme = List<Item> where it.size <= 8
@@ -191,18 +196,53 @@ fn Season.club(self) -> Club {
   club
 }
 
-fn Item.slowest(self) -> Int? { hundredths(@event.distance, try @qualifying) }
-fn Item.fastest(self) -> Int? { hundredths(@event.distance, try @upper) }
+// What a standard asks in one pool.
+data Terms { pool: Pool, is_listed: Bool, event: Event, slowest: Int?, fastest: Int? }
 
-fn Item.json(self) -> Text {
-  var fields = "\"event\": \"{@event.label}\"{@group.fields}"
-  if @slowest() is some(time) { fields += ", \"qualifying\": \"{clock(time)}\"" }
-  if @fastest() is some(time) { fields += ", \"upper\": \"{clock(time)}\"" }
+// The meet's pool, and then the standard's list, which has neither that nor any pool twice.
+fn Gala.terms(self, item: Item) -> List<Terms> {
+  own = Terms {
+    pool: @pool,
+    is_listed: false,
+    event: item.event,
+    slowest: item.qualifying.map(ticks => hundredths(item.event.distance, ticks)),
+    fastest: item.upper.map(ticks => hundredths(item.event.distance, ticks)),
+  }
+
+  var all: List<Terms> = [own]
+  for offer in item.offers {
+    if all.any(terms => terms.pool == offer.pool) { continue }
+    paired = Event.all.first_where(swum => is_paired(swum, offer.pool, item.event, @pool))
+    event = paired else item.event
+    all.push(Terms {
+      pool: offer.pool,
+      is_listed: true,
+      event,
+      slowest: item.qualifying.map(_ => hundredths(event.distance, offer.qualifying)),
+      fastest: item.upper.map(_ => hundredths(event.distance, offer.upper)),
+    })
+  }
+
+  all
+}
+
+fn Terms.fields(self) -> Text {
+  var fields = ""
+  if @slowest is some(time) { fields += ", \"qualifying\": \"{clock(time)}\"" }
+  if @fastest is some(time) { fields += ", \"upper\": \"{clock(time)}\"" }
+  fields
+}
+
+fn Gala.json(self, item: Item) -> Text {
+  all = @terms(item)
+  var fields = "\"event\": \"{item.event.label}\"{item.group.fields}{all[0].fields()}"
+  listed = all[1..].map(terms => "\{\"course\": \"{terms.pool.code}\"{terms.fields()}}")
+  if not listed.is_empty() { fields += ", \"other_pools\": [{listed.join(", ")}]" }
   "\{{fields}}"
 }
 
 fn Gala.meet(self) -> Meet {
-  standards = @programme.map(item => item.json()).join(", ")
+  standards = @programme.map(item => @json(item)).join(", ")
   Meet.from_json("""
     \{"name": "Gala", "course": "{@pool.code}", "age_on": "{@age_date.date}",
     "times_from": "2026-01-01", "times_until": "2026-12-31", "standards": [{standards}],
@@ -211,18 +251,29 @@ fn Gala.meet(self) -> Meet {
     """)
 }
 
-fn Item.clashes_with(self, other: Item) -> Bool {
-  are_grades = [(@upper, other.qualifying), (other.upper, @qualifying)].any(
-    pair => pair is (some(upper), some(qualifying)) and upper >= qualifying
-  )
-  (@event, @group) == (other.event, other.group) and not are_grades
+fn Gala.is_slower_grade(self, one: Item, other: Item) -> Bool {
+  Pool.all.all(pool => {
+    ours = @terms(one).filter(terms => terms.pool == pool)
+    theirs = @terms(other).filter(terms => terms.pool == pool)
+    match (ours.first(), theirs.first()) {
+      (some(slow), some(fast)) =>
+        slow.fastest is some(upper) and fast.slowest is some(qualifying) and upper >= qualifying
+      (none, none) => true
+      else => false
+    }
+  })
+}
+
+fn Gala.clash(self, one: Item, other: Item) -> Bool {
+  are_grades = @is_slower_grade(one, other) or @is_slower_grade(other, one)
+  (one.event, one.group) == (other.event, other.group) and not are_grades
 }
 
 // Takes out each standard that clashes with one above it, once the meet has been refused for it.
 fn Gala.corrected(self) -> Gala {
   var kept = List<Item>()
   for item in @programme {
-    if kept.any(above => above.clashes_with(item)) {
+    if kept.any(above => @clash(above, item)) {
       expect Gala { ..self, programme: kept + [item] }.meet() fails json.Error(e)
         and "{e}".contains("two standards for \"{item.event.label}\"")
     } else {
@@ -236,6 +287,7 @@ fn Gala.corrected(self) -> Gala {
 // A time for an event, with the words that a report uses for where it came from.
 data Mark {
   result: Result,
+  swum: Event,
   event: Event,
   time: Int,
   is_split: Bool,
@@ -254,6 +306,7 @@ fn Season.swims(self, member: Member) -> List<Mark> {
     leg: Text = if result.kind.leg == "" { "" } else { ", relay leg {result.kind.leg}" }
     whole = Mark {
       result,
+      swum: result.event,
       event: result.event,
       time: hundredths(result.event.distance, result.finish),
       is_split: false,
@@ -265,7 +318,7 @@ fn Season.swims(self, member: Member) -> List<Mark> {
     for (distance, time) in result.splits() {
       event = split_event(result.event, distance) else continue
       origin = "{place}, split of {result.event.label}{leg}"
-      swims.push(Mark { ..whole, event, time, is_split: true, origin })
+      swims.push(Mark { ..whole, swum: event, event, time, is_split: true, origin })
     }
   }
 
@@ -288,6 +341,18 @@ fn Season.marks(self, member: Member, pool: Pool) -> List<Mark> {
 
   marks.sort_with((one, other) => one.result.when.date > other.result.when.date)
   marks.sorted_by(mark => (mark.time, mark.is_converted))
+}
+
+fn Terms.lists(self, swim: Mark) -> Bool {
+  @is_listed and (swim.result.pool, swim.swum) == (@pool, @event)
+}
+
+// A member's times as they were swum in a listed pool, best first, worded for a row's event.
+fn Season.listed_marks(self, member: Member, terms: Terms, row: Event) -> List<Mark> {
+  distance: Text = if terms.event == row { "" } else { "for {terms.event.label} " }
+  @marks(member, terms.pool)
+    .filter(mark => not mark.is_converted and mark.event == terms.event)
+    .map(mark => Mark { ..mark, origin: "{distance}{terms.pool.code} {mark.origin}" })
 }
 
 fn Gala.objection(self, mark: Mark) -> Text? {
@@ -313,7 +378,17 @@ fn names() -> List<Text> { Member.all.map(member => "{member.full_name}") }
 
 fn expected_bests(season: Season, gala: Gala, member: Member) -> List<Text> {
   usable = season.marks(member, gala.pool).filter(mark => gala.objection(mark) is none)
-  bests = Event.all.filter_map(event => usable.first_where(mark => mark.event == event))
+  listed = gala.programme.flat_map(item => gala.terms(item)).filter(terms => terms.is_listed)
+  var bests = List<Mark>()
+  for event in Event.all {
+    if usable.first_where(mark => mark.event == event) is some(best) { bests.push(best) }
+    for pool in [Pool.scy, Pool.scm, Pool.lcm] {
+      terms = listed.first_where(one => (one.pool, one.event) == (pool, event)) else continue
+      marks = season.listed_marks(member, terms, event)
+      if marks.first_where(mark => gala.objection(mark) is none) is some(best) { bests.push(best) }
+    }
+  }
+
   var rows: List<Text> = [member.full_name]
   for best in bests { rows.push("{best.event.label} | {best.proof()}") }
   if bests.is_empty() { rows.push("no usable times") }
@@ -326,14 +401,16 @@ test "the printed bests match the model" (season: Season, drawn: Gala) {
     == Member.all.flat_map(member => expected_bests(season, gala, member))
 }
 
-fn Item.row(self, status: Str, detail: Str) -> Text {
-  limits: Text = match (@fastest().map(time => clock(time)), @slowest().map(time => clock(time))) {
+fn Item.row(self, status: Str, terms: Terms, detail: Str) -> Text {
+  fastest = terms.fastest.map(time => clock(time))
+  var limits: Text = match (fastest, terms.slowest.map(time => clock(time))) {
     (some(upper), some(qualifying)) => "{upper} to {qualifying}"
     (some(upper), none) => "{upper} or slower"
     (none, some(qualifying)) => "{qualifying} or faster"
     (none, none) => "any time"
   }
 
+  if terms.is_listed { limits += " in {terms.pool.code}" }
   "{status} | {@event.label}{@group.label} | {limits} | {detail}"
 }
 
@@ -357,30 +434,47 @@ fn Mark.doubt(self, item: Item) -> Text {
 
 // The row for one standard, and any notes under it.
 fn expected_verdict(season: Season, gala: Gala, member: Member, item: Item) -> List<Text> {
-  marks = season.marks(member, gala.pool).filter(mark => mark.event == item.event)
+  all = gala.terms(item)
+  own = all[0]
+  own_marks = season.marks(member, gala.pool)
+    .filter(mark => mark.event == item.event and not all.any(terms => terms.lists(mark)))
+  pools = [(own, own_marks)]
+    + all[1..].map(terms => (terms, season.listed_marks(member, terms, item.event)))
   unconverted = season.unconverted(member, item.event, gala.pool)
-  if item.fastest() is some(upper) {
+    .filter(swim => not all.any(terms => terms.lists(swim)))
+  for (terms, marks) in pools {
+    upper = terms.fastest else continue
     if marks.first_where(mark => mark.is_legal() and mark.time < upper) is some(mark) {
-      return [item.row("barred", mark.proof())]
-    }
-
-    if unconverted.first_where(swim => swim.is_legal()) is some(swim) {
-      return [item.row("undecided", swim.doubt(item))]
+      return [item.row("barred", terms, mark.proof())]
     }
   }
 
-  usable = marks.first_where(mark => gala.objection(mark) is none)
-  var rows: List<Text> = match (usable, item.slowest()) {
-    (none, none) => return [item.row("open", "enter with no time")]
-    (none, some(_)) => [item.row("needs a time", "no usable time")]
-    (some(best), some(limit)) if best.time > limit => [
-      item.row("needs {clock(best.time - limit)}", best.proof()),
-    ]
-    (some(best), _) => return [item.row("open", best.proof())]
+  if own.fastest is not none and unconverted.first_where(swim => swim.is_legal()) is some(swim) {
+    return [item.row("undecided", own, swim.doubt(item))]
   }
 
-  if marks.first() is some(best) and item.slowest() is some(limit) and best.time <= limit {
-    rows.push("({gala.objection(best) else panic("it would have qualified")}: {best.proof()})")
+  var gaps = List<(Int, Terms, Mark)>()
+  for (terms, marks) in pools {
+    best = marks.first_where(mark => gala.objection(mark) is none) else continue
+    gap = best.time - (terms.slowest else best.time)
+    if gap <= 0 { return [item.row("open", terms, best.proof())] }
+    gaps.push((gap, terms, best))
+  }
+
+  if own.slowest is none { return [item.row("open", own, "enter with no time")] }
+
+  var rows: List<Text> = [item.row("needs a time", own, "no usable time")]
+  if gaps.find_min_by(one => one.0) is some(at) {
+    (gap, terms, best) = gaps.remove(at)
+    rows = [item.row("needs {clock(gap)}", terms, best.proof())]
+  }
+
+  for (gap, _, best) in gaps { rows.push("(or needs {clock(gap)}: {best.proof()})") }
+  for (terms, marks) in pools {
+    if marks.first() is some(best) and terms.slowest is some(limit) and best.time <= limit {
+      rows.push("({gala.objection(best) else panic("it would have qualified")}: {best.proof()})")
+      break
+    }
   }
 
   var wanted = unconverted
@@ -414,4 +508,34 @@ test "the printed entries match the model" (season: Season, drawn: Gala) {
   gala = drawn.corrected()
   expect rows_of(report.entries(season.club(), names(), gala.meet()))
     == Member.all.flat_map(member => expected_entries(season, gala, member))
+}
+
+// Spread over every event, one swimmer's races in several pools would seldom meet one standard. So
+// here they're all Ada's, and of the paired freestyles or of the butterflies that convert.
+test "both reports match the model when the races crowd one event" (
+  spread: Season,
+  drawn: Gala,
+  is_freestyle: Bool,
+) {
+  (one, other): (Event, Event) = if is_freestyle {
+    (:free_400, :free_500)
+  } else {
+    (:fly_100, :fly_200)
+  }
+
+  results = spread.results.map(result => {
+    Result { ..result, member: :ada, event: if Int(result.event) % 2 == 0 { one } else { other } }
+  })
+
+  programme = drawn.programme.map(item => {
+    Item { ..item, event: if Int(item.event) % 2 == 0 { one } else { other } }
+  })
+
+  season = Season { ..spread, results }
+  gala = Gala { ..drawn, programme }.corrected()
+  (club, meet) = (season.club(), gala.meet())
+  expect rows_of(report.entries(club, names(), meet))
+    == Member.all.flat_map(member => expected_entries(season, gala, member))
+  expect rows_of(report.bests(club, names(), meet))
+    == Member.all.flat_map(member => expected_bests(season, gala, member))
 }
