@@ -6,7 +6,8 @@ import ./conversions {
 }
 import ./events { Event, are_paired }
 import ./meets {
-  Age, Category, Limits, Meet, Standard, is_listed, is_usable, is_usable_once_converted,
+  Age, Category, Limits, Meet, Standard, has_sound_pools, is_listed, is_usable,
+  is_usable_once_converted,
 }
 import ./races { Race, Swim, are_same_race, are_splits_in_order, swims_in, was_timed }
 import ./verdicts {
@@ -221,6 +222,7 @@ spec fn Club.has_time_for(
   standard: Standard,
   found: PoolTime,
 ) -> Bool {
+  opaque
   if is_listed(found.swim, standard, meet.course) {
     @has_swim(name, found.swim) and is_as_swum(found)
   } else {
@@ -231,6 +233,7 @@ spec fn Club.has_time_for(
 // The swimmer's recorded races hold this swim of the standard's event or of its paired distance.
 // The standard doesn't list it, and it has no conversion to the event in the meet's pool.
 spec fn Club.has_unconverted(self, name: Str, meet: Meet, standard: Standard, swim: Swim) -> Bool {
+  opaque
   @has_swim(name, swim)
     and not is_listed(swim, standard, meet.course)
     and lacks_conversion(swim, standard.event, meet.course, @conversions)
@@ -240,6 +243,21 @@ spec fn Club.has_unconverted(self, name: Str, meet: Meet, standard: Standard, sw
 spec fn Club.can_list_times(self, name: Str, meet: Meet) -> Bool {
   @swimmers.get(name) is some(swimmer)
     and not conversions.has_impossible_time(swimmer.races, meet.course, @conversions)
+}
+
+spec fn are_own(limits: Limits, standard: Standard, meet: Meet) -> Bool {
+  limits == Limits { course: meet.course, qualifying: standard.qualifying, upper: standard.upper }
+}
+
+// It's fair to compare this time with these limits of the standard's.
+spec fn are_limits_for(limits: Limits, found: PoolTime, standard: Standard, meet: Meet) -> Bool {
+  swim = found.swim
+  if is_listed(swim, standard, meet.course) {
+    standard.other_pools.has(limits) and limits.course == swim.race.course and is_as_swum(found)
+  } else {
+    are_own(limits, standard, meet)
+      and (swim.race.course == meet.course or found.conversion is not none)
+  }
 }
 
 pub fn Club.assess(self, name: Str, meet: Meet) -> Assessment fails Refusal | OutOfRange {
@@ -325,6 +343,50 @@ pub fn Club.assess(self, name: Str, meet: Meet) -> Assessment fails Refusal | Ou
     }
   }
 
+  // The swim that's named is the fastest from the first pool that has one.
+  claim if succeeds {
+    every entry in result.entries {
+      every found: PoolTime {
+        if entry.verdict is :barred(named)
+            and @has_time_for(name, meet, entry.standard, found)
+            and bars(found, entry.standard) {
+          is_preferred(named, found, entry.standard)
+        }
+      }
+    }
+  }
+
+  // A swimmer who has beaten the upper standard in a listed pool never gets in by another pool.
+  claim if succeeds {
+    every entry in result.entries {
+      every pool in entry.standard.other_pools {
+        every swim: Swim {
+          if @has_swim(name, swim)
+              and races.counts(swim.race)
+              and swim.race.course == pool.course
+              and swim.event == entry.standard.event_in(pool.course, meet.course)
+              and pool.upper is some(upper)
+              and swim.time.hundredths < upper.hundredths {
+            entry.verdict is :barred(_)
+          }
+        }
+      }
+    }
+  }
+
+  // Yards are never held to a limit in metres, nor a short course time to a long course one, and a
+  // conversion never overrules a pool's own limits.
+  claim if succeeds {
+    every entry in result.entries {
+      match entry.verdict {
+        :open(some(found)) | :too_slow(found, _) | :barred(found) => entry.limits
+            == entry.standard.limits_in(found.course)
+          and are_limits_for(entry.limits, found, entry.standard, meet)
+        :open(none) | :no_time | :undecided(_) => are_own(entry.limits, entry.standard, meet)
+      }
+    }
+  }
+
   // Short of a bar, an event is undecided exactly when a swim that could bar has no conversion.
   claim if succeeds {
     every entry in result.entries {
@@ -365,7 +427,7 @@ pub fn Club.assess(self, name: Str, meet: Meet) -> Assessment fails Refusal | Ou
   }
 
   // Nobody is both let into a race and barred from it. For one event, category and ages, a bar only
-  // stands beside an entry if it's from a slower grade.
+  // stands beside an entry if it's from a grade that's slower in every pool.
   claim if succeeds {
     every entry in result.entries {
       every other in result.entries {
@@ -374,9 +436,7 @@ pub fn Club.assess(self, name: Str, meet: Meet) -> Assessment fails Refusal | Ou
             and other.verdict is :barred(_)
             and (entered.event, entered.category) == (closed.event, closed.category)
             and (entered.min_age, entered.max_age) == (closed.min_age, closed.max_age) {
-          entered.qualifying is some(limit)
-            and closed.upper is some(upper)
-            and limit.hundredths <= upper.hundredths
+          meets.is_slower_grade(closed, entered)
         }
       }
     }
@@ -414,6 +474,37 @@ pub fn Club.assess(self, name: Str, meet: Meet) -> Assessment fails Refusal | Ou
     }
   }
 
+  // No smaller improvement would do in any pool, and none as small in an earlier one. Every other
+  // pool with a usable time is given its own.
+  claim if succeeds {
+    every entry in result.entries {
+      every found: PoolTime {
+        if entry.verdict is :too_slow(best, improvement)
+            and @has_time_for(name, meet, entry.standard, found)
+            and is_usable(found, meet) {
+          verdicts.is_as_near(best, improvement, found, entry.standard)
+            and (found.course == best.course or any other in entry.other_improvements {
+              other.best.course == found.course and is_as_good(other.best, found)
+            })
+        }
+      }
+    }
+  }
+
+  // Those are exact too, and in order, and only go with an improvement.
+  claim if succeeds {
+    every entry in result.entries {
+      verdicts.are_in_order(entry.other_improvements, entry.standard)
+        and every other in entry.other_improvements {
+          entry.verdict is :too_slow(best, _)
+            and other.best.course != best.course
+            and @has_time_for(name, meet, entry.standard, other.best)
+            and is_usable(other.best, meet)
+            and is_short_by(other.best, other.needed, entry.standard)
+        }
+    }
+  }
+
   // A swimmer who misses an entry though they've been fast enough is given a true reason, and
   // nobody else is given one.
   claim if succeeds {
@@ -428,6 +519,19 @@ pub fn Club.assess(self, name: Str, meet: Meet) -> Assessment fails Refusal | Ou
           not (is_missed
             and @has_time_for(name, meet, entry.standard, found)
             and is_fast_enough(found, entry.standard))
+        }
+      }
+    }
+  }
+
+  // The reason is for the fastest such swim from the first pool that has one.
+  claim if succeeds {
+    every entry in result.entries {
+      every found: PoolTime {
+        if entry.passed_over is some(unusable)
+            and @has_time_for(name, meet, entry.standard, found)
+            and is_fast_enough(found, entry.standard) {
+          is_preferred(unusable.time, found, entry.standard)
         }
       }
     }
@@ -466,6 +570,28 @@ pub fn Club.assess(self, name: Str, meet: Meet) -> Assessment fails Refusal | Ou
     times = verdicts.times_for(standard, meet.course, swims, in_pool)
     unconverted = conversions.unconverted_swims(swims, standard.event, meet.course, @conversions)
       .filter(swim => not standard.lists(swim, meet.course))
+    prove has_sound_pools(standard, meet.course)
+    prove every found: PoolTime {
+      times.has(found) == @has_time_for(name, meet, standard, found)
+    }
+
+    prove every swim: Swim {
+      unconverted.has(swim) == @has_unconverted(name, meet, standard, swim)
+    }
+
+    prove every found in times {
+      verdicts.has_limits(found, standard, meet)
+        and are_limits_for(standard.limits_in(found.course), found, standard, meet)
+    }
+
+    prove every swim: Swim {
+      if @has_swim(name, swim) and is_listed(swim, standard, meet.course) {
+        times.has(as_swum(swim))
+      }
+    }
+
+    // Without this step, the claim on strokes takes a long search.
+    prove every found in times { found.swim.event.stroke == standard.event.stroke }
     verdict = verdicts.judge(standard, meet, times, unconverted)
     Entry {
       standard,
@@ -478,7 +604,25 @@ pub fn Club.assess(self, name: Str, meet: Meet) -> Assessment fails Refusal | Ou
   })
 
   proof meets.has_no_repeats(meet)
+  proof bars_slower_grades(self, name, meet)
+  prove every entry in entries { meet.standards.has(entry.standard) }
   Assessment { name, age, entries }
+}
+
+// A time that bars a swimmer from a grade bars them from each slower one too.
+proof fn bars_slower_grades(club: Club, name: Str, meet: Meet) {
+  claim every slower in meet.standards {
+    every faster in meet.standards {
+      every found: PoolTime {
+        if slower.event == faster.event
+            and meets.is_slower_grade(slower, faster)
+            and club.has_time_for(name, meet, faster, found)
+            and bars(found, faster) {
+          club.has_time_for(name, meet, slower, found) and bars(found, slower)
+        }
+      }
+    }
+  }
 }
 
 // The swimmer's recorded races give this time in the meet's length of pool, or as swum in a pool
@@ -535,8 +679,31 @@ pub fn Club.usable_bests(self, name: Str, meet: Meet) -> List<PoolTime> fails Re
     times.append(swims_in(swimmer.races).filter(swim => meet.lists(swim)).map(as_swum))
   }
 
+  prove every found: PoolTime { times.has(found) == @has_time_at(name, meet, found) }
+  list_bests(times, meet)
+}
+
+// The best usable time of each event and pool among these, in the order of `usable_bests`.
+fn list_bests(times: [PoolTime], meet: Meet) -> List<PoolTime> {
+  claim every best in result { times.has(best) and is_usable(best, meet) }
+  claim every found in times {
+    if is_usable(found, meet) {
+      any best in result {
+        (best.event, best.course) == (found.event, found.course) and is_as_good(best, found)
+      }
+    }
+  }
+
+  claim every later in 0..result.size {
+    every earlier in 0..later { comes_before(result[earlier], result[later], meet) }
+  }
+
   groups = times.group_by(found => (found.event, found.course))
   bests = groups.filter_map((key, group) => verdicts.usable_best(group, key.1, meet))
+  prove every key, group in groups {
+    every found in group { (found.event, found.course) == key }
+  }
+
   prove bests.all_distinct(best => (best.event, best.course))
   spec unsorted = bests
   listed = bests.sorted_by(best => {

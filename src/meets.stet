@@ -155,10 +155,26 @@ fn find_repeat(standards: [Standard]) -> Size? {
   none
 }
 
+// Nobody who is too fast for `slower` in one of its pools is too slow there for `faster`.
+pub spec fn is_slower_grade(slower: Standard, faster: Standard) -> Bool {
+  opaque
+  every course: Course {
+    (slower.rank(course) == 0) == (faster.rank(course) == 0)
+      and slower.limits_in(course).upper is some(upper)
+      and faster.limits_in(course).qualifying is some(limit)
+      and limit.hundredths <= upper.hundredths
+  }
+}
+
 // Meet's rule, for any two of its standards, wherever they are on the programme.
 pub proof fn has_no_repeats(meet: Meet) {
   claim every one in meet.standards {
-    every other in meet.standards { one == other or not one.repeats(other) }
+    every other in meet.standards {
+      if (one.event, one.category) == (other.event, other.category)
+          and (one.min_age, one.max_age) == (other.min_age, other.max_age) {
+        one == other or is_slower_grade(one, other) or is_slower_grade(other, one)
+      }
+    }
   }
 }
 
@@ -172,6 +188,12 @@ fn Standard.repeats(self, other: Standard) -> Bool {
 
 // As at an A and B meet, where this is the B. Both list the same pools, and it's the B in each.
 fn Standard.is_grade_below(self, other: Standard) -> Bool {
+  claim every course: Course {
+    if has_sound_pools(self, course) and has_sound_pools(other, course) {
+      result == is_slower_grade(self, other)
+    }
+  }
+
   is_no_faster(@upper, other.qualifying)
     and @other_pools.all(ours => other.other_pools.any(theirs => {
       ours.course == theirs.course and is_no_faster(ours.upper, theirs.qualifying)
@@ -242,6 +264,15 @@ fn bad_standard(at: Int, take reason: LogLine) -> json.Error {
 
 // Says which of a standard's limits nobody could swim, if any.
 fn Standard.pace_fault(self, meet_course: Course) -> LogLine? {
+  claim if result is none and has_sound_pools(self, meet_course) {
+    is_believable(@qualifying, @event)
+      and is_believable(@upper, @event)
+      and every pool in @other_pools {
+        swum = @event_in(pool.course, meet_course)
+        is_believable(pool.qualifying, swum) and is_believable(pool.upper, swum)
+      }
+  }
+
   // An upper standard is never the slower of the two.
   if (@upper else @qualifying) is some(time) and time.is_too_fast_for(@event.distance) {
     return "the time {time} for {@event} is under {fastest_pace} seconds for each metre or yard"

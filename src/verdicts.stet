@@ -1,7 +1,10 @@
 // Whether a swimmer's times let them enter an event.
 import ./conversions { PoolTime, as_swum, is_as_swum }
 import ./events { Course }
-import ./meets { Limits, Meet, Objection, Standard, is_listed, is_usable, is_usable_once_converted }
+import ./meets {
+  Limits, Meet, Objection, Standard, has_sound_pools, is_listed, is_usable,
+  is_usable_once_converted,
+}
 import ./races { Swim, counts }
 import ./swim_time { SwimTime }
 
@@ -63,6 +66,20 @@ pub spec fn is_short_by(found: PoolTime, gap: SwimTime, standard: Standard) -> B
     and found.time.hundredths - gap.hundredths == limit.hundredths
 }
 
+// `other` needs a larger improvement than `gap`, which is what `one` needs, or the same and isn't
+// from an earlier pool.
+pub spec fn is_as_near(one: PoolTime, gap: SwimTime, other: PoolTime, standard: Standard) -> Bool {
+  limit = standard.limits_in(other.course).qualifying else return false
+  other_gap = other.time.hundredths - limit.hundredths
+  gap.hundredths < other_gap
+    or (gap.hundredths == other_gap and standard.rank(one.course) <= standard.rank(other.course))
+}
+
+// The standard has limits for the pool that the time counts in.
+pub spec fn has_limits(found: PoolTime, standard: Standard, meet: Meet) -> Bool {
+  found.course == meet.course or any pool in standard.other_pools { pool.course == found.course }
+}
+
 // The swim would bar a novice if it converted to a time that's fast enough.
 pub spec fn could_bar(swim: Swim, standard: Standard) -> Bool {
   counts(swim.race) and standard.upper is not none
@@ -83,6 +100,10 @@ pub fn times_for(
       } else {
         in_pool.has(found) and found.event == standard.event
       }
+  }
+
+  claim every swim in swims {
+    if is_listed(swim, standard, meet_course) { result.has(as_swum(swim)) }
   }
 
   own = in_pool.filter(found => {
@@ -129,20 +150,74 @@ fn shortfall(standard: Standard, found: PoolTime) -> SwimTime? {
 // What a swimmer has to take off their best usable time in one length of pool, `best.course`.
 pub data Improvement { best: PoolTime, needed: SwimTime }
 
+// It's from the best usable time in its pool, and it's exact.
+spec fn is_needed(one: Improvement, standard: Standard, meet: Meet, times: [PoolTime]) -> Bool {
+  is_usable_best(one.best, times, one.best.course, meet)
+    and is_short_by(one.best, one.needed, standard)
+}
+
+// They're in the standard's order, and no pool has two.
+pub spec fn are_in_order(listed: [Improvement], standard: Standard) -> Bool {
+  every later in 0..listed.size {
+    every earlier in 0..later {
+      standard.rank(listed[earlier].best.course) < standard.rank(listed[later].best.course)
+    }
+  }
+}
+
+spec fn is_none_qualifying(times: [PoolTime], standard: Standard, meet: Meet) -> Bool {
+  every found in times { not qualifies(found, standard, meet) }
+}
+
 // Lists one for each pool, in order, whose best usable time is too slow.
 fn improvements(standard: Standard, meet: Meet, times: [PoolTime]) -> List<Improvement> {
+  claim every one in result { is_needed(one, standard, meet, times) }
+  claim if has_sound_pools(standard, meet.course) { are_in_order(result, standard) }
+  claim if is_none_qualifying(times, standard, meet) {
+    every found in times {
+      if is_usable(found, meet) and has_limits(found, standard, meet) {
+        any one in result { one.best.course == found.course }
+      }
+    }
+  }
+
   courses = [meet.course] + standard.other_pools.map(pool => pool.course)
-  courses.filter_map(course => {
-    best = try usable_best(times, course, meet)
-    Improvement { best, needed: try shortfall(standard, best) }
-  })
+  prove if has_sound_pools(standard, meet.course) {
+    every at, course in courses { standard.rank(course) == at }
+  }
+
+  prove every pool in standard.other_pools { courses.has(pool.course) }
+  var listed = List<Improvement>()
+  for at, course in courses {
+    invariant if has_sound_pools(standard, meet.course) {
+      are_in_order(listed, standard) and every one in listed { standard.rank(one.best.course) < at }
+    }
+
+    invariant if is_none_qualifying(times, standard, meet) {
+      every found in times {
+        if is_usable(found, meet) and courses[..at].has(found.course) {
+          any one in listed { one.best.course == found.course }
+        }
+      }
+    }
+
+    best = usable_best(times, course, meet) else continue
+    listed.push(Improvement { best, needed: shortfall(standard, best) else continue })
+  }
+
+  listed
 }
 
 // `times` are one swimmer's, from `times_for`. `unconverted` are the swims of theirs, of this event
 // or its paired distance, that give none of those times.
 pub fn judge(standard: Standard, meet: Meet, times: [PoolTime], unconverted: [Swim]) -> Verdict {
   claim (result is :barred(_)) == any found in times { bars(found, standard) }
-  claim if result is :barred(found) { times.has(found) and bars(found, standard) }
+  claim if result is :barred(found) {
+    times.has(found) and bars(found, standard) and every other in times {
+      if bars(other, standard) { is_preferred(found, other, standard) }
+    }
+  }
+
   claim if result is not :barred(_) {
     (result is :undecided(_)) == any swim in unconverted { could_bar(swim, standard) }
   }
@@ -157,11 +232,19 @@ pub fn judge(standard: Standard, meet: Meet, times: [PoolTime], unconverted: [Sw
 
   claim if result is :open(none) | :too_slow(_, _) | :no_time {
     (result is :open(_)) == (standard.qualifying is none)
-      and every found in times { not qualifies(found, standard, meet) }
+      and is_none_qualifying(times, standard, meet)
   }
 
   claim if result is :too_slow(best, improvement) {
     is_usable_best(best, times, best.course, meet) and is_short_by(best, improvement, standard)
+  }
+
+  claim if result is :too_slow(_, _) | :no_time {
+    every found in times {
+      if is_usable(found, meet) and has_limits(found, standard, meet) {
+        result is :too_slow(best, improvement) and is_as_near(best, improvement, found, standard)
+      }
+    }
   }
 
   barring = times.filter(found => is_barred_by(standard, found))
@@ -177,8 +260,10 @@ pub fn judge(standard: Standard, meet: Meet, times: [PoolTime], unconverted: [Sw
   entry_time = preferred(qualifying, standard)
   if entry_time is not none or standard.qualifying is none { return :open(entry_time) }
 
-  nearest = improvements(standard, meet, times).min_by(one => one.needed.hundredths)
-  if nearest is some(one) { :too_slow(one.best, one.needed) } else { :no_time }
+  gaps = improvements(standard, meet, times)
+  nearest =
+    gaps.min_by(gap => (gap.needed.hundredths, standard.rank(gap.best.course))) else return :no_time
+  :too_slow(nearest.best, nearest.needed)
 }
 
 // The improvements that would do instead of the verdict's, in the standard's order. There are none
@@ -189,6 +274,21 @@ pub fn Verdict.other_improvements(
   meet: Meet,
   times: [PoolTime],
 ) -> List<Improvement> {
+  claim every other in result {
+    self is :too_slow(best, _)
+      and other.best.course != best.course
+      and is_needed(other, standard, meet, times)
+  }
+
+  claim if has_sound_pools(standard, meet.course) { are_in_order(result, standard) }
+  claim if self is :too_slow(best, _) and is_none_qualifying(times, standard, meet) {
+    every found in times {
+      if is_usable(found, meet) and has_limits(found, standard, meet) {
+        found.course == best.course or any other in result { other.best.course == found.course }
+      }
+    }
+  }
+
   :too_slow(nearest, _) = self else return []
   improvements(standard, meet, times).filter(other => other.best.course != nearest.course)
 }
@@ -216,8 +316,22 @@ pub fn Verdict.passed_over(self, standard: Standard, meet: Meet, times: [PoolTim
     }
   }
 
+  claim if result is some(unusable) {
+    self is :too_slow(_, _) | :no_time
+      and times.has(unusable.time)
+      and is_fast_enough(unusable.time, standard)
+      and meets.applies(unusable.objection, unusable.time, meet)
+      and every found in times {
+        if is_fast_enough(found, standard) { is_preferred(unusable.time, found, standard) }
+      }
+  }
+
   if self is not :too_slow(_, _) | :no_time { return none }
-  found = try preferred(times.filter(time => shortfall(standard, time) is none), standard)
+  fast_enough = times.filter(found => {
+    standard.limits_in(found.course).qualifying is some(limit) and not limit.beats(found.time)
+  })
+
+  found = try preferred(fast_enough, standard)
   Unusable { time: found, objection: try meet.objection_to(found) }
 }
 
