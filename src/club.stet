@@ -570,6 +570,8 @@ pub fn Club.assess(self, name: Str, meet: Meet) -> Assessment fails Refusal | Ou
     times = verdicts.times_for(standard, meet.course, swims, in_pool)
     unconverted = conversions.unconverted_swims(swims, standard.event, meet.course, @conversions)
       .filter(swim => not standard.lists(swim, meet.course))
+
+    // These steps turn the claims on those two lists into claims on the club's races.
     prove has_sound_pools(standard, meet.course)
     prove every found: PoolTime {
       times.has(found) == @has_time_for(name, meet, standard, found)
@@ -712,6 +714,5 @@ fn list_bests(times: [PoolTime], meet: Meet) -> List<PoolTime> {
 
   // Sorting only reorders them, so still no event is listed twice for one pool.
   proof permutation_distinct(listed, unsorted, best => (best.event, best.course))
-  prove listed.all_distinct(best => (best.event, best.course))
   listed
 }

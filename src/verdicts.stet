@@ -182,11 +182,12 @@ fn improvements(standard: Standard, meet: Meet, times: [PoolTime]) -> List<Impro
   }
 
   courses = [meet.course] + standard.other_pools.map(pool => pool.course)
+
+  // No pool is listed twice, so each one's position here is its rank.
   prove if has_sound_pools(standard, meet.course) {
     every at, course in courses { standard.rank(course) == at }
   }
 
-  prove every pool in standard.other_pools { courses.has(pool.course) }
   var listed = List<Improvement>()
   for at, course in courses {
     invariant if has_sound_pools(standard, meet.course) {
