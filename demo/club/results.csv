@@ -10,3 +10,4 @@ Cal Moreno,2026-10-03,League Round 1,SCM,100 free,1:19.40,3,,
 Cal Moreno,2026-11-14,Autumn Gala,SCM,100 free,1:23.75,,,
 Cal Moreno,2026-11-14,Autumn Gala,SCM,50 fly,,,,yes
 Cal Moreno,2026-12-05,School Sprints,SCY,50 back,39.80,,,
+Ada Okafor,2026-07-11,Summer Open,LCM,200 IM,2:58.10,,,

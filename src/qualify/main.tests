@@ -6,9 +6,12 @@ const results: Str = embed "../../demo/club/results.csv"
 const conversions: Str = embed "../../demo/club/conversions.csv"
 const county: Str = embed "../../demo/county.json"
 const novice: Str = embed "../../demo/novice.json"
+const regional: Str = embed "../../demo/regional.json"
 const county_entries: Str = embed "../../test/expected/county-entries.txt"
 const county_bests: Str = embed "../../test/expected/county-bests.txt"
 const novice_entries: Str = embed "../../test/expected/novice-entries.txt"
+const regional_entries: Str = embed "../../test/expected/regional-entries.txt"
+const regional_bests: Str = embed "../../test/expected/regional-bests.txt"
 
 fn with_demo(scene: fn()) {
   files = [
@@ -19,6 +22,7 @@ fn with_demo(scene: fn()) {
     ("unconverted/results.csv", results),
     ("county.json", county),
     ("novice.json", novice),
+    ("regional.json", regional),
   ]
   scenarios.run(
     main,
@@ -37,6 +41,8 @@ test "the demo's reports" with scenarios {
     expect run_command("entries club county.json") == CommandResult { stdout: county_entries }
     expect run_command("entries club novice.json") == CommandResult { stdout: novice_entries }
     expect run_command("bests club county.json") == CommandResult { stdout: county_bests }
+    expect run_command("entries club regional.json") == CommandResult { stdout: regional_entries }
+    expect run_command("bests club regional.json") == CommandResult { stdout: regional_bests }
   })
 }
 
