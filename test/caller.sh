@@ -12,7 +12,7 @@ stet add "$library" swim/qualify
 
 cat > src/main.tests <<'END'
 import time { Date }
-import swim/qualify { Club, Event, Meet, Race, Refusal, Standard, SwimTime }
+import swim/qualify { Club, Course, Event, Limits, Meet, Race, Refusal, Standard, SwimTime }
 
 test "a race opens an event until it's disqualified" {
   meet = Meet.from_json("""
@@ -61,6 +61,32 @@ test "a caller's own times are trusted, and it's told of a swim with no conversi
 
   _ = club.record("Ada", Race { ..race, course: :scm })
   expect club.assess("Ada", meet).entries[0].verdict is :open(some(_))
+}
+
+test "a caller is given the pool that each time and improvement is for" {
+  day = Date { year: 2026, month: 11, day: 1 }
+  event = Event { distance: 100, stroke: :free }
+  yards = Limits { course: :scy, qualifying: SwimTime { hundredths: 6600 } }
+  standard = Standard { event, qualifying: SwimTime { hundredths: 7500 }, other_pools: [yards] }
+  meet = Meet {
+    name: "Regional",
+    course: :lcm,
+    age_on: day,
+    times_from: day,
+    times_until: day,
+    standards: [standard],
+  }
+
+  var club = Club()
+  club.add_swimmer("Ada", Date { year: 2015, month: 2, day: 6 }, :female)
+  race = Race { date: day, meet: "Gala", course: :lcm, event, time: SwimTime { hundredths: 7730 } }
+  _ = club.record("Ada", race)
+  _ = club.record("Ada", Race { ..race, course: :scy, time: SwimTime { hundredths: 6720 } })
+  entry = club.assess("Ada", meet).entries[0]
+  expect entry.limits == yards
+  expect entry.verdict is :too_slow(best, gap) and best.course == :scy and gap.hundredths == 120
+  expect entry.other_improvements.map(other => "{other.needed} {other.best.course}") == ["2.30 LCM"]
+  expect club.usable_bests("Ada", meet).map(best => best.course) == [Course.lcm, Course.scy]
 }
 END
 

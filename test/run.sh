@@ -49,3 +49,14 @@ expect_lines needs $((299 * 20))
 "$PROGRAM" bests club meet.json > out
 expect_lines '[1-4]00' $((1000 * 20))
 expect_lines '[1-4]00 [a-zIM]*  *1:59\.00' 20
+
+# With the same limits listed for LCM, the times count as swum, so each is a second slower.
+sed 's/\("upper":[^}]*\)}/\1,"other_pools":[{"course":"LCM",\1}]}/g' meet.json > pools.json
+"$PROGRAM" entries club pools.json > out
+expect_lines 'barred .* in LCM' $((100 * 20))
+expect_lines 'open .* in LCM' $((501 * 20))
+expect_lines 'needs .* in LCM' $((399 * 20))
+
+"$PROGRAM" bests club pools.json > out
+expect_lines '[1-4]00' $((2 * 1000 * 20))
+expect_lines '[1-4]00 [a-zIM]*  *2:00\.00 LCM' 20

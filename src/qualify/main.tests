@@ -372,7 +372,8 @@ test "a standard's wrong pool is refused, naming the event" with scenarios {
     (`"course": "SCM", "qualifying": "1:13.00", "upper": "1:00.00"`, other_kinds),
     (
       `"course": "SCM", "qualifying": "1.13"`,
-      `the time 1.13 for "100 free" in SCM is under 0.30 seconds for each of its 100 metres or yards`,
+      `the time 1.13 for "100 free" in SCM is under 0.30 seconds for each of its 100 metres `
+        + "or yards",
     ),
   )
   long_course([], free_100([in_scy, pool])).expect_refusal("meet.json: \"standards[0]\": {message}")
