@@ -13,20 +13,20 @@ Each has the answer that the program gives today.
 ## Rules that must always hold
 
 1. A disqualified swim never qualifies anyone, and nor does any split or copy of it.
-2. A swimmer who has beaten an event's upper standard in any of its pools is barred from it, whatever
-   they've swum since, and even if they qualify in another pool. Nobody else is barred.
+2. A swimmer who has beaten an event's upper standard in any of its pools is barred from it,
+   whatever they've swum since, and even if they qualify in another pool. Nobody else is barred.
 3. Every entry time comes from a swim of that swimmer's that the meet accepts: in date, from a
    standing start, and an opening leg, a split or a conversion only where the meet allows it.
 4. A swimmer with a usable time that meets the standard gets the entry, unless the upper standard
-   stands in the way. It's on their best such time from the first pool that has one: the meet's own,
-   and then those that the standard lists, in its order.
+   stands in the way. It's on their best such time from the first pool that has one: the meet's
+   own, and then those that the standard lists, in its order.
 5. The improvement needed is exact to the hundredth, and rounding a conversion never flatters a time.
 6. A swimmer is held to the standards for their category and their age on the meet's age date.
 7. A disqualification that's written down is never ignored in favour of the same race's result.
 8. A novice event isn't open until every legal swim of it, or of its paired distance, has been
    compared with the upper standard.
-9. Where a standard has limits for a swim's pool and event, those alone judge it. No unconverted time
-   is compared with another pool's limit.
+9. Where a standard has limits for a swim's pool and event, those alone judge it. No unconverted
+   time is compared with another pool's limit.
 
 ## Other rules
 
@@ -47,7 +47,7 @@ Each has the answer that the program gives today.
   swim of that event or its paired distance that the meet would accept, but that has no conversion
   to its pool and event, however slow. Of several, it's the most recent, then the fastest, then the
   first recorded. The fastest is the lowest time as it was swum, even if their pools or distances
-  differ. That changes no verdict.
+  differ. A swim that the standard has limits for is never named. That changes no verdict.
 - A swim from a listed pool that isn't of that pool's event counts only by a conversion, and its row
   shows the standard's own limits.
 - If a standard has no limits, an entry on a listed pool's time is under `any time in SCY`.

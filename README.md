@@ -6,6 +6,7 @@ it lists the open events, the swim that proves each entry, and the improvement n
     stet build src/qualify/main.stet -o tmp/qualify
     tmp/qualify entries demo/club demo/county.json
     tmp/qualify bests demo/club demo/county.json
+    tmp/qualify entries demo/club demo/regional.json
     tmp/qualify entries demo/club demo/novice.json --swimmer "Bea Lindqvist"
 
 The last of those prints:
@@ -67,6 +68,39 @@ and aren't held to that limit.
 
 NOTES.md has the finer rules.
 
+## Limits for other pools
+
+A standard may list `other_pools`, in the meet's order of preference, as demo/regional.json does:
+
+    {"event": "100 free", "qualifying": "1:15.00",
+     "other_pools": [{"course": "SCY", "qualifying": "1:06.00"}]}
+
+Each has a `course` other than the meet's, at most once, and just the kinds of limit that its
+standard has. Its limits are for the paired distance if there is one, and are checked as the
+standard's own are, with pace taken over that distance. Grades have to list the same pools, in any
+order, and be grades the same way round in each.
+
+A swim of a listed pool's event is compared, as swum, with that pool's limits, whether or not the
+meet accepts conversions. For that standard it's never converted, and never lacks a conversion. Any
+other swim that's converted counts as one in the meet's pool. The meet's pool comes first, and then
+the list:
+
+- Beating any pool's upper standard bars. The fastest such swim from the first pool is named.
+- The entry time is the best from the first pool where one qualifies, even if a later pool has a
+  lower time.
+- Otherwise the row has the smallest improvement, or the first on a tie, and the other pools' follow
+  in order. Then comes the reason for the fastest swim that was fast enough, from the first pool
+  that has one, and last any missing conversion.
+
+A listed pool's time is followed by its event if that isn't the row's, and by its course. A row on
+such a time shows that pool's limits:
+
+    needs 1.20  100 free  1:06.00 or faster in SCY  1:07.20 SCY at Gala on 2026-11-14
+                                                    (or needs 2.30: 1:17.30 at Gala on 2026-11-14)
+
+`bests` adds the best usable time, as swum, for each pool and event that any standard lists, whoever
+it's for. They go under the event that was swum, after the meet's pool, as SCY, SCM and LCM.
+
 ## The library
 
 Add it to a Stet project with `stet add DIR swim/qualify`, where DIR is this folder. qualify.stet
@@ -86,7 +120,9 @@ pub fn open_events(born: Date, season: [Race], meet: Meet) -> List<Text> {
 ```
 
 A Club also has `add_conversion`, `usable_bests`, and `disqualify` for a result that's overturned.
-An Entry has those two bracketed lines as `passed_over` and `awaiting_conversion`.
+An Entry has its row's `limits`, and its bracketed lines as `other_improvements`, `passed_over` and
+`awaiting_conversion`. Each PoolTime has the `course` that it counts in, which is also the pool that
+an improvement on it is for.
 
 ## What's proved, and what's tested
 
@@ -106,29 +142,37 @@ Proved of a club:
 Proved of every assessment, in terms of the races that the club holds:
 
 - The standards that are applied are those for the swimmer's category and age.
+- A swim of a listed pool's event is judged as swum, by that pool's limits alone. Any other is
+  judged by the standard's own, and only if it was swum in the meet's length of pool or is
+  converted to it. An entry's `limits` are those that judged its time, or else the standard's own.
 - Every entry time is from a swim of their own that wasn't disqualified, is in date and is of a kind
-  that the meet accepts. An event with a qualifying time is open only on one that's fast enough, and
-  an event without one never needs a time.
-- A swimmer is barred exactly when a legal swim of theirs, in the meet's length of pool or converted
-  to it, beats the upper standard.
+  that the meet accepts. An event with a qualifying time is open only on one that's fast enough for
+  its pool, and an event without one never needs a time.
+- A swimmer is barred exactly when a legal swim of theirs beats the upper standard that judges it,
+  whatever they've done in another pool. The fastest from the first pool that has one is named.
 - Short of that, a novice event is undecided exactly when they have a legal swim of it or of its
-  paired distance in another length of pool, and no conversion of that to the meet's pool and event.
-  So before it's open, each of their legal swims of either distance has been compared with the upper
-  standard. A swim of any other distance counts only if it converts to the event.
+  paired distance in another length of pool, which the standard has no limits for, and no conversion
+  of that to the meet's pool and event. So before it's open, each of their legal swims of either
+  distance has been compared with an upper standard. A swim of any other distance counts only if it
+  converts to the event.
 - Under standards for the same event, category and ages, they're both open and barred only if the
-  bar is from a slower grade.
-- Unless an event is barred or undecided, the verdict rests on their best usable time, with ties
-  broken as NOTES.md says. It's open if that meets the standard, and otherwise the improvement
-  needed is exact.
-- A swimmer who needs a time or an improvement, though they've been fast enough in the meet's length
-  of pool or by a conversion to it, is given a true reason why that swim can't be used.
+  bar is from a grade that's slower in every pool.
+- Unless an event is barred or undecided, it's open if any usable time qualifies, on the best from
+  the first pool that has one, with ties broken as NOTES.md says. Otherwise each pool with a usable
+  time has an exact improvement on its best. The verdict has the smallest, or the first on a tie,
+  and the rest are in order.
+- A swimmer who needs a time or an improvement, though they've been fast enough for the limit that
+  judges a swim, is given a true reason why it can't be used. That's for the fastest such swim from
+  the first pool that has one.
 - A swimmer who needs a time or an improvement is given a swim that lacks a conversion exactly when
-  they have one, of the event or its paired distance, that the meet would take once converted. It's
-  the most recent, and then the fastest. Nobody else is given one.
+  they have one, of the event or its paired distance, that the standard has no limits for and that
+  the meet would take once converted. It's the most recent, and then the fastest. Nobody else is
+  given one.
 - A converted time is the exact one, rounded up to a hundredth, and is for the stroke that was swum.
 
-Proved of the list of bests: it has the best usable time in each event that has one, and nothing
-else, in order of stroke and distance.
+Proved of the list of bests: it has the best usable time in each event that has one, in the meet's
+pool and in each pool that a standard lists for it, and nothing else, in order of stroke, distance
+and pool.
 
 Neither an assessment nor a list of bests can panic. They fail exactly when the swimmer is unknown,
 a conversion to the meet's pool takes one of their times to zero or less or overflows, or, for an
@@ -136,20 +180,21 @@ assessment, the age date is before their birth.
 
 Proved of reading files, once their text has been parsed:
 
-- A meet that `Meet.from_json` returns has no limit under 0.30 seconds for each metre or yard, and
-  nor has a race or a split that a row of results records.
+- A meet that `Meet.from_json` returns has no limit under 0.30 seconds for each metre or yard, in
+  any pool, and nor has a race or a split that a row of results records.
 - Reading a row of results remembers a disqualification that has no time, and never leaves a legal
   result standing against one that's remembered. Which cells make two rows match is only tested, and
   so is carrying that from row to row.
 
 Checked at run time: a time, a distance, a relay leg and a factor are positive, a standard's ages
-and times are in order, and so are a meet's dates. Any two of a meet's standards for one event,
-category and ages are grades. A file that breaks one of those is refused, and a caller that builds
-such a value panics.
+and times are in order, and so are a meet's dates. A standard's other pools differ from the meet's
+and from each other, and have its kinds of limit, in order. Any two of a meet's standards for one
+event, category and ages are grades in every pool. A file that breaks one of those is refused, and a
+caller that builds such a value panics.
 
 Only tested: the rest of reading times, sheets and meets, including that a good file isn't refused,
-the printed reports, which reason a refusal gives, and which swim is named when several bar an
-event, leave it undecided, or lack a conversion and tie on date and time.
+the printed reports, which reason a refusal gives, and which swim is named when several leave an
+event undecided, or tie on date and time.
 
 - src/report_model.tests writes generated clubs and meets as CSV and JSON, and compares the rows of
   both reports with a plain model. src/model.tests does so for one event's verdict, race by race.
