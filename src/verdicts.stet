@@ -110,6 +110,7 @@ pub fn times_for(
     found.event == standard.event and not standard.lists(found.swim, meet_course)
   })
 
+  if standard.other_pools.is_empty() { return own }
   own + swims.filter(swim => standard.lists(swim, meet_course)).map(as_swum)
 }
 
