@@ -189,9 +189,9 @@ fn Season.club(self) -> Club {
     conversions += "{route.to.code},{route.gives.label},{route.from.code},{route.swum.label}\n"
   }
 
-  var club = Club()
+  var club = Club(), untimed = Set<sheets.Start>()
   sheets.add_swimmers(edit club, swimmers)
-  sheets.add_results(edit club, results)
+  sheets.add_results(edit club, edit untimed, results)
   sheets.add_conversions(edit club, conversions)
   club
 }

@@ -37,7 +37,7 @@ data ResultRow {
 ResultRow is csv.Csv
 
 // What tells a row's race from others when it has no time. A heat and its final have the same one.
-data Start {
+pub data Start {
   swimmer: Name,
   date: Date,
   meet: Name,
@@ -89,8 +89,10 @@ pub fn add_conversions(edit club: Club, sheet: Str) {
   for_each_row<Conversion>(sheet, row => club.add_conversion(row))
 }
 
-pub fn add_results(edit club: Club, sheet: Str) {
-  var untimed = Set<Start>()
+// `untimed` has the disqualified rows that had no time, which a Club doesn't hold. Pass the same
+// one for all of a club's sheets, so that a result in one can't stand against such a row in
+// another.
+pub fn add_results(edit club: Club, edit untimed: Set<Start>, sheet: Str) {
   for_each_row<ResultRow>(sheet, row => add_result(edit club, edit untimed, row))
 }
 
@@ -103,7 +105,6 @@ spec fn heeds(club: Club, untimed: Set<Start>) -> Bool {
   }
 }
 
-// `untimed` has the disqualified rows above this one that had no time.
 fn add_result(edit club: Club, edit untimed: Set<Start>, row: ResultRow) {
   // A disqualification with no time is never forgotten, and no result stands against it.
   claim untimed.has_all(old untimed)

@@ -4,9 +4,9 @@ const results_header = "swimmer,date,meet,course,event,time,relay_leg,official_s
 const conversions_header = "from_course,from_event,to_course,to_event,factor,offset"
 
 fn races_in(sheet: Str) -> List<Race> {
-  var club = Club()
+  var club = Club(), untimed = Set<Start>()
   add_swimmers(edit club, "Name, Born, Category\r\nAda, 2015-02-06, female\r\n,,\r\n")
-  add_results(edit club, sheet)
+  add_results(edit club, edit untimed, sheet)
   club.swimmers["Ada"].races
 }
 
@@ -149,6 +149,10 @@ table Outcome  | time: Str | dq_cell: Str {
 data Line { occasion: Occasion, outcome: Outcome }
 type Lines = List<Line> where it.size <= 10
 
+fn Line.cells(self) -> Text {
+  "{@occasion.cells},{@outcome.time},{@occasion.leg},,{@outcome.dq_cell}"
+}
+
 // The sheet calls a race disqualified, and gives a legal result that could be the same race's.
 fn Line.is_belied_by(self, other: Line) -> Bool {
   @occasion == other.occasion
@@ -160,18 +164,35 @@ fn Line.is_belied_by(self, other: Line) -> Bool {
 test "a sheet is read up to the first row that would lose a disqualification" (lines: Lines) {
   var sheet: Text = results_header
   for at, line in lines {
-    Line { occasion, outcome } = line
-    sheet += "\n{occasion.cells},{outcome.time},{occasion.leg},,{outcome.dq_cell}"
-    var club = Club()
+    sheet += "\n{line.cells()}"
+    var club = Club(), untimed = Set<Start>()
     add_swimmers(edit club, "name,born,category\nAda,2015-02-06,female\nBo,2015-02-06,male")
-    if occasion is :stranger
+    if line.occasion is :stranger
         or lines[..at].any(above => above.is_belied_by(line) or line.is_belied_by(above)) {
-      expect add_results(edit club, sheet) fails BadSheet { message }
+      expect add_results(edit club, edit untimed, sheet) fails BadSheet { message }
         and message.ends_with(", on line {at + 2}")
       return
     }
 
-    add_results(edit club, sheet)
+    add_results(edit club, edit untimed, sheet)
+    expect club.swimmers.values().sum(swimmer => swimmer.races.size)
+      == lines[..at + 1].count(one => one.outcome is not :untimed)
+  }
+}
+
+test "a disqualification isn't lost when each row has a sheet of its own" (lines: Lines) {
+  var club = Club(), untimed = Set<Start>()
+  add_swimmers(edit club, "name,born,category\nAda,2015-02-06,female\nBo,2015-02-06,male")
+  for at, line in lines {
+    sheet = "{results_header}\n{line.cells()}"
+    if line.occasion is :stranger
+        or lines[..at].any(earlier => earlier.is_belied_by(line) or line.is_belied_by(earlier)) {
+      expect add_results(edit club, edit untimed, sheet) fails BadSheet { message }
+        and message.ends_with(", on line 2")
+      return
+    }
+
+    add_results(edit club, edit untimed, sheet)
     expect club.swimmers.values().sum(swimmer => swimmer.races.size)
       == lines[..at + 1].count(one => one.outcome is not :untimed)
   }

@@ -5,7 +5,7 @@ import system
 import ../club { Club }
 import ../meets { Meet }
 import ../report
-import ../sheets { BadSheet }
+import ../sheets { BadSheet, Start }
 
 // Works out who can enter what at a swim meet. CLUB is a folder with swimmers.csv, results.csv and,
 // if there are any, conversions.csv. MEET is a JSON file of the meet's standards.
@@ -32,9 +32,9 @@ fn read_sheet(folder: Path, name: Str, add: fn(Str) fails BadSheet) {
 }
 
 fn read_club(folder: Path) -> Club {
-  var club = Club()
+  var club = Club(), untimed = Set<Start>()
   read_sheet(folder, "swimmers.csv", sheet => sheets.add_swimmers(edit club, sheet))
-  read_sheet(folder, "results.csv", sheet => sheets.add_results(edit club, sheet))
+  read_sheet(folder, "results.csv", sheet => sheets.add_results(edit club, edit untimed, sheet))
   read_sheet(
     folder,
     "conversions.csv",
