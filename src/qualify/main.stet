@@ -26,15 +26,55 @@ BadFile is Shown {
   fn text(self) -> Text { "{@name}: {@message}" }
 }
 
+// `name` is the sheet's path within the club's folder.
 fn read_sheet(folder: Path, name: Str, add: fn(Str) fails BadSheet) {
-  sheet = io.read_text("{folder}/{name}")
+  sheet = io.read_text(path_in(folder, name))
   add(sheet) catch e { fail BadFile { name, message: e.message } }
 }
 
-fn read_club(folder: Path) -> Club {
-  var club = Club(), untimed = Set<Start>()
-  read_sheet(folder, "swimmers.csv", sheet => sheets.add_swimmers(edit club, sheet))
+fn path_in(folder: Path, name: Str) -> Path {
+  folder.inside(name) else panic("the folder is named, and a listed name is a valid one")
+}
+
+fn is_sheet_name(name: Str) -> Bool {
+  not name.starts_with(".") and name.lower_ascii().ends_with(".csv")
+}
+
+// The names in the club's `results` folder, in order of their character codes, if it has one.
+fn list_results(folder: Path) -> List<Text> {
+  path: Path = "{folder}/results"
+  io.list_names(path) catch e {
+    // A broken link may stand for a folder of sheets, so it isn't taken for no folder.
+    is_absent = e.reason is :not_folder or (e.reason is :missing and not io.exists(path))
+    if not is_absent { fail e }
+    []
+  }
+}
+
+// A broken link isn't a folder, so it goes on to fail as a sheet. Reading a pipe might never end.
+fn is_folder(path: Path) -> Bool {
+  match io.stat(path)?.kind {
+    some(:folder) => true
+    some(:file) | none => false
+    else => fail io.error(path, :not_file)
+  }
+}
+
+// Each sheet is looked at only in its turn, so that the first mistake is the one that's reported.
+fn read_results(edit club: Club, folder: Path) {
+  var untimed = Set<Start>()
   read_sheet(folder, "results.csv", sheet => sheets.add_results(edit club, edit untimed, sheet))
+  for listed in list_results(folder) {
+    name = "results/{listed}"
+    if not is_sheet_name(listed) or is_folder(path_in(folder, name)) { continue }
+    read_sheet(folder, name, sheet => sheets.add_results(edit club, edit untimed, sheet))
+  }
+}
+
+fn read_club(folder: Path) -> Club {
+  var club = Club()
+  read_sheet(folder, "swimmers.csv", sheet => sheets.add_swimmers(edit club, sheet))
+  read_results(edit club, folder)
   read_sheet(
     folder,
     "conversions.csv",

@@ -1,5 +1,5 @@
 // These tests run the real main on a simulated machine that holds the demo's files.
-import server/scenarios { CommandResult, run_command, write_file }
+import server/scenarios { CommandResult, main_host, remove_file, run_command, write_file }
 
 const swimmers: Str = embed "../../demo/club/swimmers.csv"
 const results: Str = embed "../../demo/club/results.csv"
@@ -145,6 +145,10 @@ data Setting {
 }
 
 fn Setting.run(self, check: fn(CommandResult)) {
+  @set_up(() => check(run_command("{@command} club meet.json")))
+}
+
+fn Setting.set_up(self, scene: fn()) {
   meet = """
     \{"name": "County", "course": "{@course}", "age_on": "2027-02-01",
     "times_from": "2026-01-01", "times_until": "2027-01-15",
@@ -155,7 +159,7 @@ fn Setting.run(self, check: fn(CommandResult)) {
     write_file("club/results.csv", "{results.lines()[0]}\n{@results.join("\n")}")
     write_file("club/conversions.csv", "{conversions.lines()[0]}\n{@conversions.join("\n")}")
     write_file("meet.json", meet)
-    check(run_command("{@command} club meet.json"))
+    scene()
   })
 }
 
@@ -163,12 +167,14 @@ fn Setting.expect_refusal(self, message: Str) {
   @run(outcome => { expect outcome == refusal(message) })
 }
 
-// `rows` are the lines under Ada's name, without their indent.
+// The lines under Ada's name, without their indent.
+fn rows_in(outcome: CommandResult) -> List<Text> {
+  expect (outcome.exit_code, outcome.stderr) == (0, "")
+  outcome.stdout.lines()[3..].map(line => "{line.trim_prefix("  ")}")
+}
+
 fn Setting.expect_rows(self, rows: [Text]) {
-  @run(outcome => {
-    expect (outcome.exit_code, outcome.stderr) == (0, "")
-    expect outcome.stdout.lines()[3..].map(line => "{line.trim_prefix("  ")}") == rows
-  })
+  @run(outcome => { expect rows_in(outcome) == rows })
 }
 
 const gala = "Ada,2026-11-14,Gala"
@@ -562,4 +568,144 @@ test "bests keeps a converted row, and counts a standard that's for others" with
     "100 free  1:14.80 {at_gala}, converted from 1:13.20 for 100 free SCM",
     "100 free  1:13.20 SCM {at_gala}",
   ])
+}
+
+// A results sheet with the demo's headings.
+fn sheet_of(rows: [Text]) -> Text { "{results.lines()[0]}\n{rows.join("\n")}" }
+
+const winter = """
+  time,swimmer,date,meet,course,event,relay_leg,official_splits,disqualified
+  1:14.50,Ada,2026-12-05,Winter Gala,SCM,100 free,,,
+  """
+const winter_with_bo = "{winter}\n1:15.50,Bo,2026-12-05,Winter Gala,SCM,100 free,,,"
+const open_on_winter = "open  100 free  1:15.00 or faster  1:14.50 at Winter Gala on 2026-12-05"
+const needs_a_second = "needs 1.00  100 free  1:15.00 or faster  1:16.00 at Gala on 2026-11-14"
+const novice_free = `{"event": "100 free", "upper": "1:20.00"}`
+
+fn with_slow_race(scene: fn()) { Setting { results: [swum("1:16.00", "SCM")] }.set_up(scene) }
+
+fn rows_from(command: Str) -> List<Text> { rows_in(run_command("{command} club meet.json")) }
+
+fn expect_both_refuse(message: Str) {
+  for command in ["entries", "bests", "entries --swimmer Ada"] {
+    expect run_command("{command} club meet.json") == refusal(message)
+  }
+}
+
+test "a sheet in the folder counts for both reports" with scenarios {
+  name = each("winter.csv", "WINTER.CSV", "Gala 1999.v2.Csv", "results.csv", "swimmers.csv")
+  with_slow_race(() => {
+    write_file("club/results/{name}", winter)
+    expect rows_from("entries") == [open_on_winter]
+    expect rows_from("bests") == ["100 free  1:14.50 at Winter Gala on 2026-12-05"]
+  })
+}
+
+test "other files, folders and hidden names are skipped" with scenarios {
+  path = each(
+    "results/winter.txt",
+    "results/.winter.csv",
+    "results/old.csv/winter.csv",
+    "results/.csv",
+    "results/wintercsv",
+    "results/winter.csv.bak",
+    "results",
+    "winter.csv",
+  )
+  with_slow_race(() => {
+    write_file("club/{path}", winter)
+    expect rows_from("entries") == [needs_a_second]
+
+    remove_file("club/{path}")  // This leaves its folder empty.
+    expect rows_from("entries") == [needs_a_second]
+  })
+}
+
+test "the folder's sheets are recorded by character code, after results.csv" with scenarios {
+  (first, second) = each(("10", "9"), ("Z", "a"), ("a b", "a"), ("z", "é"), ("ｚ", "🏊"))
+  undecided = "undecided  100 free  1:20.00 or slower  no conversion for"
+  Setting { standards: novice_free }.set_up(() => {
+    for (name, time) in each(
+      [(first, "1:32.00"), (second, "1:31.00")],
+      [(second, "1:31.00"), (first, "1:32.00")],
+    ) {
+      row = "Ada,2026-11-14,Gala {name},LCM,100 free,{time},,,"
+      write_file("club/results/{name}.csv", sheet_of([row]))
+    }
+
+    expect rows_from("entries") == ["{undecided} 1:32.00 LCM at Gala {first} on 2026-11-14"]
+
+    write_file("club/results.csv", sheet_of([swum("1:33.00", "LCM")]))
+    expect rows_from("entries") == ["{undecided} 1:33.00 LCM {at_gala}"]
+  })
+}
+
+test "an old swim in the folder bars a novice" with scenarios {
+  Setting { results: [swum("1:25.00", "SCM")], standards: novice_free }.set_up(() => {
+    write_file("club/results/2025.csv", sheet_of([expired("1:19.99", "SCM")]))
+    expect rows_from("entries")
+      == ["barred  100 free  1:20.00 or slower  1:19.99 at Old Gala on 2025-11-15"]
+  })
+}
+
+test "the first mistake is reported, with its sheet and its line there" with scenarios {
+  with_slow_race(() => {
+    write_file("club/conversions.csv", "")
+    write_file("club/results/winter.csv", winter_with_bo)
+    expect_both_refuse(`results/winter.csv: no swimmer is named "Bo", on line 3`)
+
+    write_file("club/results/autumn.csv", results.lines()[0].replace(",disqualified", ""))
+    expect_both_refuse("results/autumn.csv: there's no column named disqualified")
+
+    write_file("club/results.csv", "")
+    expect_both_refuse("results.csv: there's no column named swimmer")
+  })
+}
+
+test "another sheet can't hide a disqualification" with scenarios {
+  (disqualified, message) = each(
+    ("{legal_free}yes", "Ada's 1:10.00 at Gala is recorded as both disqualified and not"),
+    (
+      untimed_free,
+      "Ada's 100 free at Gala has both a legal result and a disqualified row with no time: mark "
+        + "the result itself, or name heats and finals as different meets",
+    ),
+  )
+  (first, second) = each((legal_free, disqualified), (disqualified, legal_free))
+  earlier_sheet = each("results.csv", "results/a.csv")
+  Setting {}.set_up(() => {
+    write_file("club/{earlier_sheet}", sheet_of([first]))
+    write_file("club/results/m.csv", winter)
+    write_file("club/results/z.csv", sheet_of([second]))
+    expect_both_refuse("results/z.csv: {message}, on line 2")
+  })
+}
+
+test "a race that's in both results.csv and the folder is one race" with scenarios {
+  with_slow_race(() => {
+    write_file("club/results/gala.csv", sheet_of([swum("1:16.00", "SCM")]))
+    expect rows_from("entries") == [needs_a_second]
+  })
+}
+
+test "a sheet that isn't text is reported in its turn" with scenarios {
+  with_slow_race(() => {
+    write_file("club/results/winter.csv", [0xff])
+    expect_both_refuse(`"club/results/winter.csv": it isn't UTF-8 text`)
+
+    write_file("club/results/autumn.csv", winter_with_bo)
+    expect_both_refuse(`results/autumn.csv: no swimmer is named "Bo", on line 3`)
+  })
+}
+
+test "a sheet or a folder that's off limits is reported in its turn" with scenarios {
+  path = each("club/results", "club/results/winter.csv")
+  with_slow_race(() => {
+    write_file("club/results/winter.csv", winter)
+    main_host().edit_disk(disk => { disk.denied = [path] })
+    expect_both_refuse("\"{path}\": access is denied")
+
+    write_file("club/results.csv", winter_with_bo)
+    expect_both_refuse(`results.csv: no swimmer is named "Bo", on line 3`)
+  })
 }
