@@ -71,6 +71,13 @@ rmdir club/results
 ln -s nowhere club/results
 expect_refusal '"club/results": no such file or folder'
 
+new_club
+mv club/archive/winter.csv club/results
+rm club/results.csv
+expect_best 1:14.50
+ln -s nowhere club/results.csv
+expect_refusal '"club/results.csv": no such file or folder'
+
 # A sheet's name needn't be UTF-8, though some disks insist on that.
 new_club
 if cp club/archive/winter.csv "club/results/$(printf 'f\352te').csv" 2> /dev/null; then

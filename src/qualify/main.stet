@@ -63,12 +63,20 @@ fn is_folder(path: Path) -> Bool {
 // Each sheet is looked at only in its turn, so that the first mistake is the one that's reported.
 fn read_results(edit club: Club, folder: Path) {
   var untimed = Set<Start>()
-  read_sheet(folder, "results.csv", sheet => sheets.add_results(edit club, edit untimed, sheet))
+  main_sheet = path_in(folder, "results.csv")
+  var has_sheet = io.exists(main_sheet)  // A broken link exists, and fails when it's read.
+  if has_sheet {
+    read_sheet(folder, "results.csv", sheet => sheets.add_results(edit club, edit untimed, sheet))
+  }
+
   for listed in list_results(folder) {
     name = "results/{listed}"
     if not is_sheet_name(listed) or is_folder(path_in(folder, name)) { continue }
     read_sheet(folder, name, sheet => sheets.add_results(edit club, edit untimed, sheet))
+    has_sheet = true
   }
+
+  if not has_sheet { fail io.error(main_sheet, :missing) }
 }
 
 fn read_club(folder: Path) -> Club {

@@ -594,7 +594,9 @@ fn expect_both_refuse(message: Str) {
 
 test "a sheet in the folder counts for both reports" with scenarios {
   name = each("winter.csv", "WINTER.CSV", "Gala 1999.v2.Csv", "results.csv", "swimmers.csv")
+  has_main_sheet = each(true, false)
   with_slow_race(() => {
+    if not has_main_sheet { remove_file("club/results.csv") }
     write_file("club/results/{name}", winter)
     expect rows_from("entries") == [open_on_winter]
     expect rows_from("bests") == ["100 free  1:14.50 at Winter Gala on 2026-12-05"]
@@ -621,10 +623,38 @@ test "other files, folders and hidden names are skipped" with scenarios {
   })
 }
 
+test "results.csv is missing only if the folder has no sheet" with scenarios {
+  missing = `"club/results.csv": no such file or folder`
+  with_slow_race(() => {
+    remove_file("club/results.csv")
+    expect_both_refuse(missing)
+
+    for name in ["notes.txt", ".winter.csv", "old.csv/winter.csv"] {
+      write_file("club/results/{name}", winter)
+      expect_both_refuse(missing)
+    }
+
+    write_file("club/results/new.csv", sheet_of([]))
+    expect rows_from("entries") == [needs_a_time]
+  })
+}
+
+test "a results.csv that can't be read isn't taken to be left out" with scenarios {
+  with_slow_race(() => {
+    write_file("club/results/winter.csv", winter)
+    write_file("club/results.csv", [0xff])
+    expect_both_refuse(`"club/results.csv": it isn't UTF-8 text`)
+
+    main_host().edit_disk(disk => { disk.denied = ["club/results.csv"] })
+    expect_both_refuse(`"club/results.csv": access is denied`)
+  })
+}
+
 test "the folder's sheets are recorded by character code, after results.csv" with scenarios {
   (first, second) = each(("10", "9"), ("Z", "a"), ("a b", "a"), ("z", "é"), ("ｚ", "🏊"))
   undecided = "undecided  100 free  1:20.00 or slower  no conversion for"
   Setting { standards: novice_free }.set_up(() => {
+    remove_file("club/results.csv")
     for (name, time) in each(
       [(first, "1:32.00"), (second, "1:31.00")],
       [(second, "1:31.00"), (first, "1:32.00")],
