@@ -48,6 +48,18 @@ A club is a folder of CSV sheets, each with all of its sample's columns:
     disqualified. Mark the result itself, or name heats and finals as different meets.
   - Rows with the same swimmer, date, meet, course, event, time and leg are copies of one race, and
     have to agree on `disqualified`. If a heat and a final really tied, name the meets differently.
+- **results/** is an optional folder, where you can drop each gala's sheet as it comes, like
+  demo/club/results/league-round-1.csv.
+  - Each file directly in it whose name ends in `.csv`, in capitals or not, is a results sheet.
+    Other files, folders and names that begin with a dot are skipped.
+  - A sheet has its own line of headings, with all of results.csv's columns in any order. It may
+    have no rows, and its name says nothing about its races.
+  - results.csv is read first, and may be left out if the folder has a sheet. The folder's follow in
+    order of name, by character code, so `10.csv` comes before `9.csv`.
+  - They're checked as results.csv is, and the rules on disqualified rows hold from one sheet to
+    another. So when a result is overturned, mark it in the sheet that has it.
+  - If any sheet has a mistake or can't be read, there's no report. The first mistake is named, as
+    in `results/winter.csv: no swimmer is named "Bo", on line 3`.
 - **conversions.csv** is optional. A time is multiplied by `factor` and rounded up to a hundredth,
   and then `offset` seconds are added (0 for none). A row converts one way, and rows aren't chained.
 

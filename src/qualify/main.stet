@@ -7,8 +7,9 @@ import ../meets { Meet }
 import ../report
 import ../sheets { BadSheet, Start }
 
-// Works out who can enter what at a swim meet. CLUB is a folder with swimmers.csv, results.csv and,
-// if there are any, conversions.csv. MEET is a JSON file of the meet's standards.
+// Works out who can enter what at a swim meet. CLUB is a folder with swimmers.csv, the results and,
+// if there are any, conversions.csv. The results are in results.csv, in .csv files in a folder
+// named results, or in both. MEET is a JSON file of the meet's standards.
 data Options {
   swimmer: List<Text>,  // list only this swimmer
   command: Command,

@@ -3,6 +3,7 @@ import server/scenarios { CommandResult, main_host, remove_file, run_command, wr
 
 const swimmers: Str = embed "../../demo/club/swimmers.csv"
 const results: Str = embed "../../demo/club/results.csv"
+const league: Str = embed "../../demo/club/results/league-round-1.csv"
 const conversions: Str = embed "../../demo/club/conversions.csv"
 const county: Str = embed "../../demo/county.json"
 const novice: Str = embed "../../demo/novice.json"
@@ -17,6 +18,7 @@ fn with_demo(scene: fn()) {
   files = [
     ("club/swimmers.csv", swimmers),
     ("club/results.csv", results),
+    ("club/results/league-round-1.csv", league),
     ("club/conversions.csv", conversions),
     ("unconverted/swimmers.csv", swimmers),
     ("unconverted/results.csv", results),
@@ -134,6 +136,9 @@ test "a name can't send control characters to the terminal" with scenarios {
   })
 }
 
+// A results sheet with the demo's headings.
+fn sheet_of(rows: [Text]) -> Text { "{results.lines()[0]}\n{rows.join("\n")}" }
+
 // A club that has only Ada, and a meet. The sheets are given without their headers.
 data Setting {
   results: List<Text> = [],
@@ -154,9 +159,9 @@ fn Setting.set_up(self, scene: fn()) {
     "times_from": "2026-01-01", "times_until": "2027-01-15",
     "accepts": \{{@accepts}}, "standards": [{@standards}]}
     """
-  with_demo(() => {
+  scenarios.run(main, autostart: false, () => {
     write_file("club/swimmers.csv", "name,born,category\nAda,2015-05-01,female\n")
-    write_file("club/results.csv", "{results.lines()[0]}\n{@results.join("\n")}")
+    write_file("club/results.csv", sheet_of(@results))
     write_file("club/conversions.csv", "{conversions.lines()[0]}\n{@conversions.join("\n")}")
     write_file("meet.json", meet)
     scene()
@@ -569,9 +574,6 @@ test "bests keeps a converted row, and counts a standard that's for others" with
     "100 free  1:13.20 SCM {at_gala}",
   ])
 }
-
-// A results sheet with the demo's headings.
-fn sheet_of(rows: [Text]) -> Text { "{results.lines()[0]}\n{rows.join("\n")}" }
 
 const winter = """
   time,swimmer,date,meet,course,event,relay_leg,official_splits,disqualified
