@@ -60,3 +60,15 @@ expect_lines 'needs .* in LCM' $((399 * 20))
 "$PROGRAM" bests club pools.json > out
 expect_lines '[1-4]00' $((2 * 1000 * 20))
 expect_lines '[1-4]00 [a-zIM]*  *2:00\.00 LCM' 20
+
+# The same races give the same reports from a folder of 3,000 sheets, with no results.csv.
+mkdir -p galas/results
+cp club/swimmers.csv club/conversions.csv galas
+awk 'NR == 1 { headings = $0; next }
+  (NR - 2) % 100 == 0 { close(sheet); sheet = "galas/results/" NR ".csv"; print headings > sheet }
+  { print > sheet }' club/results.csv
+for command in entries bests; do
+  "$PROGRAM" $command club meet.json > expected
+  "$PROGRAM" $command galas meet.json > out
+  cmp expected out
+done
