@@ -93,6 +93,10 @@ pub fn add_conversions(edit club: Club, sheet: Str) {
 // one for all of a club's sheets, so that a result in one can't stand against such a row in
 // another.
 pub fn add_results(edit club: Club, edit untimed: Set<Start>, sheet: Str) {
+  // A disqualification with no time, from this sheet or an earlier one, is kept and heeded.
+  claim untimed.has_all(old untimed)
+  claim if heeds(old club, old untimed) { heeds(club, untimed) }
+
   for_each_row<ResultRow>(sheet, row => add_result(edit club, edit untimed, row))
 }
 

@@ -43,6 +43,11 @@ fn is_sheet_name(name: Str) -> Bool {
 
 // The names in the club's `results` folder, in order of their character codes, if it has one.
 fn list_results(folder: Path) -> List<Text> {
+  // No name is left out, and a folder that can't be listed isn't taken for an empty one.
+  claim every io.list_names(_) returned names { succeeds and result == names }
+  claim every io.list_names(_) failed e { fails or e.reason is :missing | :not_folder }
+  claim io.list_names called
+
   path: Path = "{folder}/results"
   io.list_names(path) catch e {
     // A broken link may stand for a folder of sheets, so it isn't taken for no folder.
@@ -53,7 +58,12 @@ fn list_results(folder: Path) -> List<Text> {
 }
 
 // A broken link isn't a folder, so it goes on to fail as a sheet. Reading a pipe might never end.
-fn is_folder(path: Path) -> Bool {
+fn is_folder(folder: Path, name: Str) -> Bool {
+  claim if succeeds and result {
+    any io.stat(_) returned found { found?.kind == :folder }
+  }
+
+  path = path_in(folder, name)
   match io.stat(path)?.kind {
     some(:folder) => true
     some(:file) | none => false
@@ -61,19 +71,55 @@ fn is_folder(path: Path) -> Bool {
   }
 }
 
+fn read_results_sheet(edit club: Club, edit untimed: Set<Start>, folder: Path, name: Str) {
+  // The file's whole text is added to the club, with no mistake.
+  claim if succeeds {
+    any io.read_text(path, _) returned text {
+      path.bytes == path_in(folder, name).bytes and sheets.add_results(sheet: text) returned _
+    }
+  }
+
+  read_sheet(folder, name, sheet => sheets.add_results(edit club, edit untimed, sheet))
+}
+
+// This name from the `results` folder isn't a sheet's, or else that sheet has been read in full.
+spec fn was_read_or_skipped(folder: Path, listed: Str) -> Bool {
+  name = "results/{listed}"
+  not is_sheet_name(listed)
+    or is_folder(folder, name) returned true
+    or read_results_sheet(folder: folder, name: name) returned _
+}
+
 // Each sheet is looked at only in its turn, so that the first mistake is the one that's reported.
 fn read_results(edit club: Club, folder: Path) {
+  // No sheet is passed over, and there's at least one.
+  claim if succeeds {
+    io.exists(path_in(folder, "results.csv")) returned false
+      or read_results_sheet(folder: folder, name: "results.csv") returned _
+  }
+
+  claim if succeeds {
+    any list_results(_) returned names {
+      every listed in names { was_read_or_skipped(folder, listed) }
+    }
+  }
+
+  claim if succeeds { read_results_sheet returned _ }
+
   var untimed = Set<Start>()
   main_sheet = path_in(folder, "results.csv")
   var has_sheet = io.exists(main_sheet)  // A broken link exists, and fails when it's read.
   if has_sheet {
-    read_sheet(folder, "results.csv", sheet => sheets.add_results(edit club, edit untimed, sheet))
+    read_results_sheet(edit club, edit untimed, folder, "results.csv")
   }
 
-  for listed in list_results(folder) {
+  names = list_results(folder)
+  for at, listed in names {
+    invariant every done in names[..at] { was_read_or_skipped(folder, done) }
+
     name = "results/{listed}"
-    if not is_sheet_name(listed) or is_folder(path_in(folder, name)) { continue }
-    read_sheet(folder, name, sheet => sheets.add_results(edit club, edit untimed, sheet))
+    if not is_sheet_name(listed) or is_folder(folder, name) { continue }
+    read_results_sheet(edit club, edit untimed, folder, name)
     has_sheet = true
   }
 
@@ -109,6 +155,10 @@ fn run(options: Options) -> Text {
 }
 
 fn main() -> u8 {
+  // No report is printed until the results have been read. Only cli prints otherwise, for --help.
+  claim before io.with_stdout(_) { read_results returned _ }
+  claim never uses Stdout except [io.with_stdout, cli.read, cli.report]
+
   options = cli.read<Options>("qualify") catch e { return cli.report(e) }
   output = run(options) catch e {
     return io.report(1, "qualify: {system.unquoted_line("{e}")}")
