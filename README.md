@@ -195,8 +195,13 @@ Proved of reading files, once their text has been parsed:
 - A meet that `Meet.from_json` returns has no limit under 0.30 seconds for each metre or yard, in
   any pool, and nor has a race or a split that a row of results records.
 - Reading a row of results remembers a disqualification that has no time, and never leaves a legal
-  result standing against one that's remembered. Which cells make two rows match is only tested, and
-  so is carrying that from row to row.
+  result standing against one that's remembered. Reading a whole sheet keeps that so, and forgets
+  none. Which cells make two rows match is only tested, and so is carrying them from sheet to sheet.
+
+Proved of the command: no report is printed until at least one results sheet has been read, and the
+whole text of results.csv, if it's there, and of each sheet that was found in the folder has been
+parsed with no mistake. Finding the folder, telling its sheets from other names, their order, and
+that parsing takes in every row are only tested.
 
 Checked at run time: a time, a distance, a relay leg and a factor are positive, a standard's ages
 and times are in order, and so are a meet's dates. A standard's other pools differ from the meet's
@@ -211,6 +216,7 @@ event undecided, or tie on date and time.
 - src/report_model.tests writes generated clubs and meets as CSV and JSON, and compares the rows of
   both reports with a plain model. src/model.tests does so for one event's verdict, race by race.
 - src/sheets.tests generates sheets in which disqualified rows and results overlap, and checks at
-  which line each is refused.
-- src/qualify/main.tests runs the command on the demo and on bad files, and test/run.sh runs 300,000
-  races through the built command. test/caller.sh calls the library from another project.
+  which line each is refused, in one sheet and across several.
+- src/qualify/main.tests runs the command on the demo, on bad files and on a failing disk.
+  test/links.sh tries links and pipes among the sheets, and test/run.sh runs 300,000 races through
+  the built command, in one sheet and in 3,000. test/caller.sh calls the library from another project.

@@ -741,3 +741,23 @@ test "a sheet or a folder that's off limits is reported in its turn" with scenar
     expect_both_refuse(`results.csv: no swimmer is named "Bo", on line 3`)
   })
 }
+
+test "whichever call to the disk fails, there's a whole report or none" with scenarios {
+  with_demo(() => {
+    var messages = ""
+    for calls in 0..100 {
+      main_host().edit_disk(disk => { disk.failing_calls = [calls] })
+      outcome = run_command("entries club county.json")
+      if outcome == CommandResult { stdout: county_entries } { continue }
+      expect (outcome.exit_code, outcome.stdout) == (1, "")
+      messages += outcome.stderr
+    }
+
+    // The failures reached the listing, each results sheet, and the last file that's read.
+    for path in [
+      "club/results", "club/results.csv", "club/results/league-round-1.csv", "county.json",
+    ] {
+      expect messages.contains("qualify: \"{path}\": ")
+    }
+  })
+}
