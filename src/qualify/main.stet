@@ -33,7 +33,9 @@ fn read_sheet(folder: Path, name: Str, add: fn(Str) fails BadSheet) {
   add(sheet) catch e { fail BadFile { name, message: e.message } }
 }
 
+// `inside` drops a folder's trailing slash, which the messages about the club's own files keep.
 fn path_in(folder: Path, name: Str) -> Path {
+  if not name.contains("/") { return "{folder}/{name}" }
   folder.inside(name) else panic("the folder is named, and a listed name is a valid one")
 }
 

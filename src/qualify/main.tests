@@ -641,6 +641,17 @@ test "results.csv is missing only if the folder has no sheet" with scenarios {
   })
 }
 
+test "a club's folder may be given with a trailing slash" with scenarios {
+  with_slow_race(() => {
+    remove_file("club/results.csv")
+    expect run_command("entries club/ meet.json")
+      == refusal(`"club//results.csv": no such file or folder`)
+
+    write_file("club/results/winter.csv", winter)
+    expect rows_in(run_command("entries club/ meet.json")) == [open_on_winter]
+  })
+}
+
 test "a results.csv that can't be read isn't taken to be left out" with scenarios {
   with_slow_race(() => {
     write_file("club/results/winter.csv", winter)
