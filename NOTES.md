@@ -45,8 +45,8 @@ Each has the answer that the program gives today.
   was recorded is named. That includes a split, so the 400 split of a 500 free in yards needs a
   conversion of its own. A conversion to a different event doesn't settle it, and a bar comes first.
 - The 400 split of a 500 free in yards still counts for a 400 free that lists SCY. The listed limits
-  are for the 500, so the split goes as any other swim does. With no conversion of its own, it leaves
-  a novice 400 free undecided, though the 500 has been compared. With one, it can bar or qualify.
+  are for the 500, so the split goes as any other swim does. With no conversion of its own, it
+  leaves a novice 400 undecided, though the 500 has been compared. With one, it can bar or qualify.
 - A swimmer who needs a time or an improvement, at a meet that accepts conversions, is told of a
   swim of that event or its paired distance that the meet would accept, but that has no conversion
   to its pool and event, however slow. Of several, it's the most recent, then the fastest, then the
@@ -55,15 +55,16 @@ Each has the answer that the program gives today.
 - A swim from a listed pool that isn't of that pool's event counts only by a conversion, and its row
   shows the standard's own limits.
 - If a standard has no limits, an entry on a listed pool's time is under `any time in SCY`.
-- Results are recorded from results.csv, and then from the folder's sheets in order of name, by
-  character code. So `10.csv` comes before `9.csv`, and `Z.csv` before `a.csv`. The first mistake in
-  that order is reported, after any in swimmers.csv and before any in conversions.csv.
+- The order in which results sheets are read decides which swim was recorded first, and `Z.csv`
+  comes before `a.csv`. A mistake in them is reported after any in swimmers.csv, and before any in
+  conversions.csv.
 - Rows in different sheets have to agree on a disqualification, as rows in one sheet do. If they
   don't, the later row is the mistake.
 - A sheet that's a broken link can't be read, and that includes results.csv, even if the folder has
   a sheet. A `results` folder that can't be listed stops the report too.
 - A link is followed within the club's folder, and one that leads out of it can't be read. A link to
-  a folder is skipped as a folder is. A pipe or a device with a sheet's name in `results` is refused.
+  a folder is skipped as a folder is. A pipe or a device with a sheet's name in `results` is
+  refused.
 - A plain file named `results` is ignored, and so is a folder that's misnamed.
 - A conversions.csv that's misnamed, or is a broken link, counts as no conversions.
 - Someone born on 29 February has their birthday on 1 March in other years.

@@ -219,4 +219,5 @@ event undecided, or tie on date and time.
   which line each is refused, in one sheet and across several.
 - src/qualify/main.tests runs the command on the demo, on bad files and on a failing disk.
   test/links.sh tries links and pipes among the sheets, and test/run.sh runs 300,000 races through
-  the built command, in one sheet and in 3,000. test/caller.sh calls the library from another project.
+  the built command, in one sheet and in 3,000.
+- test/caller.sh calls the library from another project.

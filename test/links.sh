@@ -1,5 +1,5 @@
 #!/bin/sh
-# Runs the built program, $PROGRAM, on a real disk, with links, pipes and odd names among the sheets.
+# Runs the built program, $PROGRAM, on a real disk, with links, pipes and odd names as sheets.
 set -eu
 
 work=$(mktemp -d)
