@@ -139,7 +139,13 @@ an improvement on it is for.
 ## What's proved, and what's tested
 
 Most of the proofs are about the library. They begin at the values that a Club is given, and end at
-the values that it returns.
+the values that it returns. That a club holds just what your sheets say, down to each time and each
+`yes` under `disqualified`, is only tested. So is the printing of the reports.
+
+Here a *swim* is a whole race or an official split. It's *legal* if it wasn't disqualified and isn't
+from a relay leg after the first. A time is *usable* if its swim is legal, in date and of a kind
+that the meet accepts. A swim is *listed* if the standard's `other_pools` has limits for its pool
+and event. Pools go in order: the meet's own is *first*, and then those that the standard lists.
 
 Proved of a club:
 
@@ -154,33 +160,33 @@ Proved of a club:
 Proved of every assessment, in terms of the races that the club holds:
 
 - The standards that are applied are those for the swimmer's category and age.
-- A swim of a listed pool's event is judged as swum, by that pool's limits alone. Any other is
-  judged by the standard's own, and only if it was swum in the meet's length of pool or is
-  converted to it. An entry's `limits` are those that judged its time, or else the standard's own.
-- Every entry time is from a swim of their own that wasn't disqualified, is in date and is of a kind
-  that the meet accepts. An event with a qualifying time is open only on one that's fast enough for
-  its pool, and an event without one never needs a time.
+- A listed swim is judged as swum, by its pool's limits alone. Any other is judged by the standard's
+  own, and only if it was swum in the meet's length of pool or is converted to it. An entry's
+  `limits` are those that judged its time, or else the standard's own.
+- Every entry time is a usable time of the swimmer's own. An event with a qualifying time is open
+  only on one that's fast enough for its pool, and an event without one never needs a time.
 - A swimmer is barred exactly when a legal swim of theirs beats the upper standard that judges it,
-  whatever they've done in another pool. The fastest from the first pool that has one is named.
-- Short of that, a novice event is undecided exactly when they have a legal swim of it or of its
-  paired distance in another length of pool, which the standard has no limits for, and no conversion
-  of that to the meet's pool and event. So before it's open, each of their legal swims of either
-  distance has been compared with an upper standard. A swim of any other distance counts only if it
-  converts to the event.
-- Under standards for the same event, category and ages, they're both open and barred only if the
-  bar is from a grade that's slower in every pool.
+  however old it is. The fastest from the first pool that has one is named.
+- If they aren't barred, a novice event is undecided exactly when a legal swim of theirs lacks a
+  conversion. That means a swim of the event or its paired distance, in another length of pool, that
+  isn't listed and has no conversion to the meet's pool and event. So before a novice event is open,
+  each legal swim of it or its paired distance has been compared with an upper standard. A swim of
+  any other distance counts only if it converts to the event.
+- Under standards for exactly the same event, category and ages, a swimmer is both open and barred
+  only if the bar is from a grade that's slower in every pool. Where the category or ages only
+  overlap, they can be open under one standard and barred under the other.
 - Unless an event is barred or undecided, it's open if any usable time qualifies, on the best from
-  the first pool that has one, with ties broken as NOTES.md says. Otherwise each pool with a usable
-  time has an exact improvement on its best. The verdict has the smallest, or the first on a tie,
-  and the rest are in order.
-- A swimmer who needs a time or an improvement, though they've been fast enough for the limit that
-  judges a swim, is given a true reason why it can't be used. That's for the fastest such swim from
-  the first pool that has one.
-- A swimmer who needs a time or an improvement is given a swim that lacks a conversion exactly when
-  they have one, of the event or its paired distance, that the standard has no limits for and that
-  the meet would take once converted. It's the most recent, and then the fastest. Nobody else is
-  given one.
+  the first pool that has one. Of equal times, that's one with no conversion, and then the most
+  recent. If none qualifies, each pool with a usable time has the exact improvement on its best. The
+  verdict has the smallest, or the first on a tie, and the rest are in order.
+- A swimmer who needs a time or an improvement, though a swim of theirs met the limit that judges
+  it, is given a true reason why it can't be used. That's for the fastest such swim from the first
+  pool that has one.
+- A swimmer who needs a time or an improvement is told of a swim that lacks a conversion exactly
+  when they have one that the meet would take once converted. It's the most recent, and then the
+  fastest. No other verdict has that bracketed line.
 - A converted time is the exact one, rounded up to a hundredth, and is for the stroke that was swum.
+  Nothing checks that its factor and offset are believable.
 
 Proved of the list of bests: it has the best usable time in each event that has one, in the meet's
 pool and in each pool that a standard lists for it, and nothing else, in order of stroke, distance
@@ -194,14 +200,13 @@ Proved of reading files, once their text has been parsed:
 
 - A meet that `Meet.from_json` returns has no limit under 0.30 seconds for each metre or yard, in
   any pool, and nor has a race or a split that a row of results records.
-- Reading a row of results remembers a disqualification that has no time, and never leaves a legal
-  result standing against one that's remembered. Reading a whole sheet keeps that so, and forgets
-  none. Which cells make two rows match is only tested, and so is carrying them from sheet to sheet.
+- Once a disqualified row with no time has been read, it's never forgotten within that sheet, and
+  every result that matches it is disqualified too, or else the sheet is refused. Which cells make
+  two rows match is only tested, and so is carrying such a row from sheet to sheet.
 
-Proved of the command: no report is printed until at least one results sheet has been read, and the
-whole text of results.csv, if it's there, and of each sheet that was found in the folder has been
-parsed with no mistake. Finding the folder, telling its sheets from other names, their order, and
-that parsing takes in every row are only tested.
+Proved of the command: no report is printed until every results sheet that was found has been read
+whole and parsed with no mistake, and there's at least one. Finding results.csv and the folder's
+sheets is only tested. So is their order, and that every row of them counts in the report.
 
 Checked at run time: a time, a distance, a relay leg and a factor are positive, a standard's ages
 and times are in order, and so are a meet's dates. A standard's other pools differ from the meet's
@@ -209,9 +214,9 @@ and from each other, and have its kinds of limit, in order. Any two of a meet's 
 event, category and ages are grades in every pool. A file that breaks one of those is refused, and a
 caller that builds such a value panics.
 
-Only tested: the rest of reading times, sheets and meets, including that a good file isn't refused,
-the printed reports, which reason a refusal gives, and which swim is named when several leave an
-event undecided, or tie on date and time.
+Also only tested: the rest of reading times, sheets and meets, including that a good file isn't
+refused, which reason a refusal gives, and which swim is named when several leave an event
+undecided, or tie on date and time.
 
 - src/report_model.tests writes generated clubs and meets as CSV and JSON, and compares the rows of
   both reports with a plain model. src/model.tests does so for one event's verdict, race by race.
