@@ -61,3 +61,55 @@ exits with 0 and no warning.
    under, and a qualifying time of 1:30.00 for girls of 11 and under, 1:16.00 is both open and barred.
 7. **Should a sheet have to end with a line break?** One that's cut off just before its last `yes`
    is read as a legal swim, which qualifies.
+
+## 2027-01-08, a second look, at 75f6c0d
+
+No new bug was found. The code hasn't changed since the review above, and its bug is still there.
+
+### What was tried
+
+- The library, from another project: a known answer hidden among ties, a race that's recorded again
+  or given splits, disqualifying twice, a copy of a club, the largest times, every birthday of four
+  years, and writing times and a meet out and reading them back.
+- 1,000 generated seasons, with one thing changed. Shuffling or doubling the rows changed no
+  verdict, and a meet that accepts more, or older times, never gave a worse one.
+- Options, clubs and meets reached by links, `..` and pipes, and every byte in a sheet's name.
+- Meets with nulls, repeated names and wrong types, sheets as spreadsheets save them, and 12,000
+  damaged copies of the demo. None gave a panic, or part of a report.
+- 300,000 races with a split every 25, 150 conversions and 3,600 standards that list another pool.
+  `entries` took 10 seconds, and `bests` 23 to 29, against 3 with no pool listed. That's far more
+  than a real club has.
+
+### For the owner to decide
+
+Ada, her races and the meet are as above. Each case follows the written rules, and was seen to give
+its answer with no error.
+
+1. **Should a split that has a row of its own fall with its race?** Some lists of results give an
+   official split as a time of its own. With these rows, the 100 free is open on 1:14.00, though
+   that's the split of a disqualified race, and the meet accepts no splits.
+
+       Ada,2026-11-14,Gala,SCM,200 free,2:40.00,,100=1:14.00,yes
+       Ada,2026-11-14,Gala,SCM,100 free,1:14.00,,,
+
+2. **Should rows that differ only in `relay_leg` be noticed?** One sheet may give the leg and
+   another leave it blank. A 1:14.00 with a blank leg opens the 100 free, though another row has
+   1:14.00 on the same day, at the same meet, as a disqualified leg 1, or as leg 3.
+3. **Should a relay leg of an IM be refused?** It's how a medley relay is likely to be mistyped.
+   `200 IM,2:30.00,1,50=36.00` takes the opening backstroke for butterfly. If the meet accepts legs
+   and splits, it opens a 50 fly of 39.00, and doesn't bar her from a novice 50 back of 40.00.
+4. **Should the library offer a second, laxer way to read a meet?** A caller may use
+   `json.decode<Meet>` in place of `Meet.from_json`, and README.md doesn't warn against it. It takes
+   both `"uper": "1:20.00"` and `"upper": "1.20"`, and the novice event is then open on 1:10.00.
+5. **Should copies of a race have to agree on their splits?** If one copy of a 200 free has
+   `100=1:14.00` and a later one corrects it to `100=1:17.00`, she's open on 1:14.00, where splits
+   are accepted. A library caller can't correct a race either, except by disqualifying it.
+6. **Should distances be checked?** A 1:10.00 that's typed as `10 free` doesn't bar her from the
+   novice event, and a standard that's typed so bars nobody. A conversion from `LCM,50 free` to
+   `SCM,100 free`, with a factor of 1 and an offset of -0.80, opens the 100 free on 32.20.
+7. **Should an expired time leave a swimmer with no grade?** With an A grade of 1:15.00 and a B grade
+   of 1:15.00 to 1:25.00, an expired 1:14.00 and a current 1:20.00 are too slow for A and barred
+   from B, so she can't swim the event at all.
+8. **Should every pool that lacks a conversion be named?** At a meet that accepts conversions, with
+   1:06.00 LCM in March and 1:30.00 SCY in November, only the slow 1:30.00 is named, so the coach
+   has no reason to add the conversion that would enter her. `bests` names neither.
