@@ -772,3 +772,48 @@ test "whichever call to the disk fails, there's a whole report or none" with sce
     }
   })
 }
+
+const legal_114 = "{gala},SCM,100 free,1:14.00,,,"
+const open_as_usual = "open  100 free  1:15.00 or faster  1:14.00 {at_gala}"
+
+fn disputed_time(event: Str, time: Str) -> Text {
+  "Ada's {event} of {time} on 2026-11-14 is both a result and a disqualified row's time: mark "
+    + "both rows alike, or if they're different races, blank that disqualified time and name the "
+    + "meets differently"
+}
+
+const disputed_start = "Ada's 100 free at Gala on 2026-11-14 has both a legal result and a "
+  + "disqualified row with no time: mark the result itself, or name heats and finals as different "
+  + "meets"
+
+// Whichever row comes later is refused, whether they share a sheet or not.
+fn expect_dispute(one: Str, other: Str, message: Str) {
+  (first, second) = each((one, other), (other, one))
+  Setting { results: [first] }.set_up(() => {
+    write_file("club/results/a.csv", sheet_of([second]))
+    expect_both_refuse("results/a.csv: {message}, on line 2")
+
+    write_file("club/results.csv", sheet_of([first, second]))
+    expect_both_refuse("results.csv: {message}, on line 3")
+  })
+}
+
+test "a disqualified time can't stand as a result, whatever its meet and leg" with scenarios {
+  (meet, leg) = each(("gala", ""), ("Gala", "1"), ("Gala", "3"), ("Gala", ""))
+  disqualified = "Ada,2026-11-14,{meet},SCM,100 free,1:14.00,{leg},,yes"
+  expect_dispute(legal_114, disqualified, disputed_time("100 free", "1:14.00"))
+}
+
+test "a dispute with a row that has no time gives the date too" with scenarios {
+  expect_dispute(legal_114, untimed_free, disputed_start)
+}
+
+test "a disqualified row with another time, date or course is another race" with scenarios {
+  other = each(
+    "{gala},SCM,100 free,1:14.01,,,yes",
+    "Ada,2026-11-15,Gala,SCM,100 free,1:14.00,,,yes",
+    "{gala},LCM,100 free,1:14.00,,,yes",
+    "{gala} heats,SCM,100 free,,,,yes",
+  )
+  Setting { results: [legal_114, other] }.expect_rows([open_as_usual])
+}
