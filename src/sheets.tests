@@ -137,6 +137,12 @@ table Occasion  | cells: Str                               | leg: Str {
   other_course  | "Ada,2026-11-01,Gala,LCM,100 free"       | ""
   other_event   | "Ada,2026-11-01,Gala,SCM,100 fly"        | ""
   other_leg     | "Ada,2026-11-01,Gala,SCM,100 free"       | "1"
+  later_leg     | "Ada,2026-11-01,Gala,SCM,100 free"       | "2"
+}
+
+// A time is known by its swimmer, date, course and event alone.
+fn Occasion.without_meet_or_leg(self) -> Occasion {
+  if self is :other_meet | :other_leg | :later_leg { :usual } else { self }
 }
 
 table Outcome  | time: Str | dq_cell: Str {
@@ -155,10 +161,10 @@ fn Line.cells(self) -> Text {
 
 // The sheet calls a race disqualified, and gives a legal result that could be the same race's.
 fn Line.is_belied_by(self, other: Line) -> Bool {
-  @occasion == other.occasion
-    and @outcome.dq_cell == "yes"
-    and other.outcome.dq_cell != "yes"
-    and (@outcome.time == "" or @outcome.time == other.outcome.time)
+  if @outcome.dq_cell != "yes" or other.outcome.dq_cell == "yes" { return false }
+  if @outcome.time == "" { return @occasion == other.occasion }
+  @occasion.without_meet_or_leg() == other.occasion.without_meet_or_leg()
+    and @outcome.time == other.outcome.time
 }
 
 test "a sheet is read up to the first row that would lose a disqualification" (lines: Lines) {

@@ -4,6 +4,7 @@ import io
 import system
 import ../club { Club }
 import ../meets { Meet }
+import ../races { Race }
 import ../report
 import ../sheets { BadSheet, Start }
 
@@ -128,7 +129,23 @@ fn read_results(edit club: Club, folder: Path) {
   if not has_sheet { fail io.error(main_sheet, :missing) }
 }
 
+// Nobody could be entered on one of these races with a time that another says was disqualified.
+spec fn has_no_overturned_result(races: [Race]) -> Bool {
+  every overturned in races {
+    every race in races {
+      if overturned.is_disqualified and not race.is_disqualified {
+        (race.date, race.course, race.event, race.time)
+          != (overturned.date, overturned.course, overturned.event, overturned.time)
+      }
+    }
+  }
+}
+
 fn read_club(folder: Path) -> Club {
+  claim if succeeds {
+    every _, swimmer in result.swimmers { has_no_overturned_result(swimmer.races) }
+  }
+
   var club = Club()
   read_sheet(folder, "swimmers.csv", sheet => sheets.add_swimmers(edit club, sheet))
   read_results(edit club, folder)
