@@ -28,6 +28,8 @@ Each has the answer that the program gives today.
    time is compared with another pool's limit.
 10. No report is printed unless every results sheet has been read in full.
 11. A club with no `results` folder gets the answers and the messages that results.csv alone gives.
+12. No report is printed while a time on a disqualified row also stands as that swimmer's result for
+    that event, date and course.
 
 ## Other rules
 
@@ -37,10 +39,11 @@ Each has the answer that the program gives today.
 - A time equal to the upper standard doesn't bar. A time equal to the qualifying time qualifies.
 - No part of a disqualified race stands, not even a split from before the fault. To let an opening
   leg stand when a teammate is disqualified, record that leg as not disqualified.
-- Disqualifying one copy of a race disqualifies them all.
+- Disqualifying one copy of a race disqualifies them all. For a library caller, a copy has the same
+  meet and leg too, and nothing more is compared.
 - A disqualified row with a time and a legal row with another time are two races, as a heat and a
   final are. So if an overturned 1:10.00 is written again as a disqualified 1:10.01, or with another
-  date or meet, the 1:10.00 still counts.
+  date, the 1:10.00 still counts.
 - Only a swim of the same event or its paired distance leaves an event undecided, and the first that
   was recorded is named. That includes a split, so the 400 split of a 500 free in yards needs a
   conversion of its own. A conversion to a different event doesn't settle it, and a bar comes first.

@@ -46,8 +46,11 @@ A club is a folder of CSV sheets, each with all of its sample's columns:
   - Put `yes` under `disqualified` on the race's own row, which then needs no time. If it has none,
     the sheet is refused when a row with the same swimmer, date, meet, course, event and leg isn't
     disqualified. Mark the result itself, or name heats and finals as different meets.
-  - Rows with the same swimmer, date, meet, course, event, time and leg are copies of one race, and
-    have to agree on `disqualified`. If a heat and a final really tied, name the meets differently.
+  - Rows with the same swimmer, date, course, event and time have to agree on `disqualified`,
+    whatever their meets and legs. If a heat and a final really tied, blank the disqualified time,
+    and name the meets differently.
+  - A disqualified row with another time, or with no time and another meet's name or leg, is taken
+    for another race, so the result still counts.
 - **results/** is an optional folder, where you can drop each gala's sheet as it comes, like
   demo/club/results/league-round-1.csv.
   - Each file directly in it whose name ends in `.csv`, in capitals or not, is a results sheet.

@@ -189,11 +189,35 @@ fn Season.club(self) -> Club {
     conversions += "{route.to.code},{route.gives.label},{route.from.code},{route.swum.label}\n"
   }
 
-  var club = Club(), untimed = Set<sheets.Start>()
+  var club = Club(), known = sheets.Disqualifications {}
   sheets.add_swimmers(edit club, swimmers)
-  sheets.add_results(edit club, edit untimed, results)
+  sheets.add_results(edit club, edit known, results)
   sheets.add_conversions(edit club, conversions)
   club
+}
+
+// This row is disqualified, and the other gives its time as a result.
+fn Result.is_belied_by(self, other: Result) -> Bool {
+  @kind is :disqualified
+    and other.kind is not :disqualified
+    and (@member, @when, @pool) == (other.member, other.when, other.pool)
+    and (@event, @finish) == (other.event, other.finish)
+}
+
+// Takes out each row that disagrees with one above it, once the sheet has been refused for it.
+fn Season.corrected(self) -> Season {
+  var kept = List<Result>()
+  for result in @results {
+    if kept.any(above => above.is_belied_by(result) or result.is_belied_by(above)) {
+      expect Season { ..self, results: kept + [result] }.club() fails sheets.BadSheet { message }
+        and message.contains("disqualified")
+        and message.ends_with(", on line {kept.size + 2}")
+    } else {
+      kept.push(result)
+    }
+  }
+
+  Season { ..self, results: kept }
 }
 
 // What a standard asks in one pool.
@@ -395,8 +419,8 @@ fn expected_bests(season: Season, gala: Gala, member: Member) -> List<Text> {
   rows
 }
 
-test "the printed bests match the model" (season: Season, drawn: Gala) {
-  gala = drawn.corrected()
+test "the printed bests match the model" (written: Season, drawn: Gala) {
+  (season, gala) = (written.corrected(), drawn.corrected())
   expect rows_of(report.bests(season.club(), names(), gala.meet()))
     == Member.all.flat_map(member => expected_bests(season, gala, member))
 }
@@ -504,8 +528,8 @@ fn expected_entries(season: Season, gala: Gala, member: Member) -> List<Text> {
   rows
 }
 
-test "the printed entries match the model" (season: Season, drawn: Gala) {
-  gala = drawn.corrected()
+test "the printed entries match the model" (written: Season, drawn: Gala) {
+  (season, gala) = (written.corrected(), drawn.corrected())
   expect rows_of(report.entries(season.club(), names(), gala.meet()))
     == Member.all.flat_map(member => expected_entries(season, gala, member))
 }
@@ -531,7 +555,7 @@ test "both reports match the model when the races crowd one event" (
     Item { ..item, event: if Int(item.event) % 2 == 0 { one } else { other } }
   })
 
-  season = Season { ..spread, results }
+  season = Season { ..spread, results }.corrected()
   gala = Gala { ..drawn, programme }.corrected()
   (club, meet) = (season.club(), gala.meet())
   expect rows_of(report.entries(club, names(), meet))

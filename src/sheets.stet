@@ -65,7 +65,30 @@ fn Start.fits(self, race: Race) -> Bool {
     and @meet == race.meet
 }
 
-type BadResult = no_time | bad_split(Text) | too_fast(SwimTime, Distance) | disputed(Start)
+// What tells one time from another. The meet and the leg are left out, since two people may write
+// those differently for one swim.
+pub data Clocking { swimmer: Text, date: Date, course: Course, event: Event, time: SwimTime }
+
+fn ResultRow.clocking(self, event: Event, time: SwimTime) -> Clocking {
+  Clocking { swimmer: @swimmer, date: @date, course: @course, event, time }
+}
+
+fn Clocking.fits(self, race: Race) -> Bool {
+  @time == race.time and @date == race.date and @event == race.event and @course == race.course
+}
+
+// What the disqualified rows have said so far, which no result may go against.
+pub data Disqualifications {
+  untimed: Set<Start> = Set(),  // A Club doesn't hold the rows that had no time.
+  times: Set<Clocking> = Set(),
+}
+
+type BadResult =
+  | no_time
+  | bad_split(Text)
+  | too_fast(SwimTime, Distance)
+  | disputed_start(Start)
+  | disputed_time(Clocking)
 
 BadResult is Shown {
   fn text(self) -> Text {
@@ -74,30 +97,41 @@ BadResult is Shown {
       :bad_split(word) => "\"{word}\" isn't a split such as 50=31.20"
       :too_fast(time, distance) =>
         "{time} is under {fastest_pace} seconds for each of its {distance} metres or yards"
-      :disputed(start) => "{start.swimmer}'s {start.event} at {start.meet} has both a legal result "
-        + "and a disqualified row with no time: mark the result itself, or name heats and finals "
-        + "as different meets"
+      :disputed_start(start) => "{start.swimmer}'s {start.event} at {start.meet} on {start.date} "
+        + "has both a legal result and a disqualified row with no time: mark the result itself, or "
+        + "name heats and finals as different meets"
+      :disputed_time(swim) => "{swim.swimmer}'s {swim.event} of {swim.time} on {swim.date} is both "
+        + "a result and a disqualified row's time: mark both rows alike, or if they're different "
+        + "races, blank that disqualified time and name the meets differently"
     }
   }
 }
 
+pub spec fn has_no_races(club: Club) -> Bool {
+  every _, swimmer in club.swimmers { swimmer.races.is_empty() }
+}
+
 pub fn add_swimmers(edit club: Club, sheet: Str) {
+  claim if has_no_races(old club) { has_no_races(club) }
+
   for_each_row<SwimmerRow>(sheet, row => club.add_swimmer(row.name, row.born, row.category))
 }
 
 pub fn add_conversions(edit club: Club, sheet: Str) {
+  claim identical(club.swimmers, old club.swimmers)
+
   for_each_row<Conversion>(sheet, row => club.add_conversion(row))
 }
 
-// `untimed` has the disqualified rows that had no time, which a Club doesn't hold. Pass the same
-// one for all of a club's sheets, so that a result in one can't stand against such a row in
-// another.
-pub fn add_results(edit club: Club, edit untimed: Set<Start>, sheet: Str) {
-  // A disqualification with no time, from this sheet or an earlier one, is kept and heeded.
-  claim untimed.has_all(old untimed)
-  claim if heeds(old club, old untimed) { heeds(club, untimed) }
+// Pass the same `known` for all of a club's sheets, so that a result in one can't stand against a
+// disqualification in another.
+pub fn add_results(edit club: Club, edit known: Disqualifications, sheet: Str) {
+  // A disqualification, from this sheet or an earlier one, is kept and heeded.
+  claim known.untimed.has_all(old known.untimed) and known.times.has_all(old known.times)
+  claim if heeds(old club, old known.untimed) { heeds(club, known.untimed) }
+  claim if agrees_with(old club, old known.times) { agrees_with(club, known.times) }
 
-  for_each_row<ResultRow>(sheet, row => add_result(edit club, edit untimed, row))
+  for_each_row<ResultRow>(sheet, row => add_result(edit club, edit known, row))
 }
 
 // The club has no legal result that one of these disqualifications could be about.
@@ -109,11 +143,29 @@ spec fn heeds(club: Club, untimed: Set<Start>) -> Bool {
   }
 }
 
-fn add_result(edit club: Club, edit untimed: Set<Start>, row: ResultRow) {
-  // A disqualification with no time is never forgotten, and no result stands against it.
-  claim untimed.has_all(old untimed)
-  claim if succeeds and row.time is none { untimed.has(row.start()) }
-  claim if heeds(old club, old untimed) { heeds(club, untimed) }
+// These times include those of the club's disqualified races, and none of its other results.
+pub spec fn agrees_with(club: Club, times: Set<Clocking>) -> Bool {
+  every name, swimmer in club.swimmers {
+    every race in swimmer.races {
+      finish = Clocking {
+        swimmer: name,
+        date: race.date,
+        course: race.course,
+        event: race.event,
+        time: race.time,
+      }
+
+      times.has(finish) == race.is_disqualified
+    }
+  }
+}
+
+fn add_result(edit club: Club, edit known: Disqualifications, row: ResultRow) {
+  // A disqualification is never forgotten, and no result stands against it.
+  claim known.untimed.has_all(old known.untimed) and known.times.has_all(old known.times)
+  claim if succeeds and row.time is none { known.untimed.has(row.start()) }
+  claim if heeds(old club, old known.untimed) { heeds(club, known.untimed) }
+  claim if agrees_with(old club, old known.times) { agrees_with(club, known.times) }
 
   // No result or split that's recorded is faster than 0.30 seconds for each metre or yard.
   claim if succeeds and row.time is not none {
@@ -131,15 +183,17 @@ fn add_result(edit club: Club, edit untimed: Set<Start>, row: ResultRow) {
     swimmer = club.swimmers.get(row.swimmer) else fail Refusal.unknown_swimmer(row.swimmer)
     start = row.start()
     if swimmer.races.any(race => start.fits(race) and not race.is_disqualified) {
-      fail BadResult.disputed(start)
+      fail BadResult.disputed_start(start)
     }
 
     check_splits(row.official_splits.words().filter_map(word => read_split(word)))
-    untimed.add(start)
+    known.untimed.add(start)
     return
   }
 
-  if not is_disqualified and untimed.has(row.start()) { fail BadResult.disputed(row.start()) }
+  if not is_disqualified and known.untimed.has(row.start()) {
+    fail BadResult.disputed_start(row.start())
+  }
 
   race = Race {
     date: row.date,
@@ -155,7 +209,23 @@ fn add_result(edit club: Club, edit untimed: Set<Start>, row: ResultRow) {
 
   check_pace(time, row.event.distance)
   check_splits(race.official_splits)
+  finish = row.clocking(row.event, time)
+  if is_disqualified {
+    check_against_results(club, finish)
+  } else if known.times.has(finish) {
+    fail BadResult.disputed_time(finish)
+  }
+
   _ = club.record(row.swimmer, race)
+  if is_disqualified { known.times.add(finish) }
+}
+
+fn check_against_results(club: Club, disqualified: Clocking) {
+  name = disqualified.swimmer
+  swimmer = club.swimmers.get(name) else fail Refusal.unknown_swimmer(name)
+  if swimmer.races.any(race => not race.is_disqualified and disqualified.fits(race)) {
+    fail BadResult.disputed_time(disqualified)
+  }
 }
 
 fn check_pace(time: SwimTime, distance: Distance) {

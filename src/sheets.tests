@@ -4,9 +4,9 @@ const results_header = "swimmer,date,meet,course,event,time,relay_leg,official_s
 const conversions_header = "from_course,from_event,to_course,to_event,factor,offset"
 
 fn races_in(sheet: Str) -> List<Race> {
-  var club = Club(), untimed = Set<Start>()
+  var club = Club(), known = Disqualifications {}
   add_swimmers(edit club, "Name, Born, Category\r\nAda, 2015-02-06, female\r\n,,\r\n")
-  add_results(edit club, edit untimed, sheet)
+  add_results(edit club, edit known, sheet)
   club.swimmers["Ada"].races
 }
 
@@ -53,7 +53,11 @@ test "a second row can't hide a disqualification" {
   race = "Ada,2026-11-01,Gala,SCM,100 free,1:10.00,"
   expect races_in("{results_header}\n{race},{first}\n{race},{second}") fails BadSheet {
     message: found,
-  } and found == "Ada's 1:10.00 at Gala is recorded as both disqualified and not, on line 3"
+  }
+    and found
+      == "Ada's 100 free of 1:10.00 on 2026-11-01 is both a result and a disqualified "
+        + "row's time: mark both rows alike, or if they're different races, blank that disqualified "
+        + "time and name the meets differently, on line 3"
 }
 
 test "a bad result is refused, with its line" {
@@ -171,34 +175,34 @@ test "a sheet is read up to the first row that would lose a disqualification" (l
   var sheet: Text = results_header
   for at, line in lines {
     sheet += "\n{line.cells()}"
-    var club = Club(), untimed = Set<Start>()
+    var club = Club(), known = Disqualifications {}
     add_swimmers(edit club, "name,born,category\nAda,2015-02-06,female\nBo,2015-02-06,male")
     if line.occasion is :stranger
         or lines[..at].any(above => above.is_belied_by(line) or line.is_belied_by(above)) {
-      expect add_results(edit club, edit untimed, sheet) fails BadSheet { message }
+      expect add_results(edit club, edit known, sheet) fails BadSheet { message }
         and message.ends_with(", on line {at + 2}")
       return
     }
 
-    add_results(edit club, edit untimed, sheet)
+    add_results(edit club, edit known, sheet)
     expect club.swimmers.values().sum(swimmer => swimmer.races.size)
       == lines[..at + 1].count(one => one.outcome is not :untimed)
   }
 }
 
 test "a disqualification isn't lost when each row has a sheet of its own" (lines: Lines) {
-  var club = Club(), untimed = Set<Start>()
+  var club = Club(), known = Disqualifications {}
   add_swimmers(edit club, "name,born,category\nAda,2015-02-06,female\nBo,2015-02-06,male")
   for at, line in lines {
     sheet = "{results_header}\n{line.cells()}"
     if line.occasion is :stranger
         or lines[..at].any(earlier => earlier.is_belied_by(line) or line.is_belied_by(earlier)) {
-      expect add_results(edit club, edit untimed, sheet) fails BadSheet { message }
+      expect add_results(edit club, edit known, sheet) fails BadSheet { message }
         and message.ends_with(", on line 2")
       return
     }
 
-    add_results(edit club, edit untimed, sheet)
+    add_results(edit club, edit known, sheet)
     expect club.swimmers.values().sum(swimmer => swimmer.races.size)
       == lines[..at + 1].count(one => one.outcome is not :untimed)
   }

@@ -4,9 +4,8 @@ import io
 import system
 import ../club { Club }
 import ../meets { Meet }
-import ../races { Race }
 import ../report
-import ../sheets { BadSheet, Start }
+import ../sheets { BadSheet, Disqualifications, agrees_with, has_no_races }
 
 // Works out who can enter what at a swim meet. CLUB is a folder with swimmers.csv, the results and,
 // if there are any, conversions.csv. The results are in results.csv, in .csv files in a folder
@@ -74,7 +73,7 @@ fn is_folder(folder: Path, name: Str) -> Bool {
   }
 }
 
-fn read_results_sheet(edit club: Club, edit untimed: Set<Start>, folder: Path, name: Str) {
+fn read_results_sheet(edit club: Club, edit known: Disqualifications, folder: Path, name: Str) {
   // The file's whole text is added to the club, with no mistake.
   claim if succeeds {
     any io.read_text(path, _) returned text {
@@ -82,7 +81,9 @@ fn read_results_sheet(edit club: Club, edit untimed: Set<Start>, folder: Path, n
     }
   }
 
-  read_sheet(folder, name, sheet => sheets.add_results(edit club, edit untimed, sheet))
+  claim if agrees_with(old club, old known.times) { agrees_with(club, known.times) }
+
+  read_sheet(folder, name, sheet => sheets.add_results(edit club, edit known, sheet))
 }
 
 // This name from the `results` folder isn't a sheet's, or else that sheet has been read in full.
@@ -109,42 +110,45 @@ fn read_results(edit club: Club, folder: Path) {
 
   claim if succeeds { read_results_sheet returned _ }
 
-  var untimed = Set<Start>()
+  claim if has_no_races(old club) { has_no_overturned_result(club) }
+
+  var known = Disqualifications {}
   main_sheet = path_in(folder, "results.csv")
   var has_sheet = io.exists(main_sheet)  // A broken link exists, and fails when it's read.
   if has_sheet {
-    read_results_sheet(edit club, edit untimed, folder, "results.csv")
+    read_results_sheet(edit club, edit known, folder, "results.csv")
   }
 
   names = list_results(folder)
   for at, listed in names {
     invariant every done in names[..at] { was_read_or_skipped(folder, done) }
+    invariant if has_no_races(old club) { agrees_with(club, known.times) }
 
     name = "results/{listed}"
     if not is_sheet_name(listed) or is_folder(folder, name) { continue }
-    read_results_sheet(edit club, edit untimed, folder, name)
+    read_results_sheet(edit club, edit known, folder, name)
     has_sheet = true
   }
 
   if not has_sheet { fail io.error(main_sheet, :missing) }
 }
 
-// Nobody could be entered on one of these races with a time that another says was disqualified.
-spec fn has_no_overturned_result(races: [Race]) -> Bool {
-  every overturned in races {
-    every race in races {
-      if overturned.is_disqualified and not race.is_disqualified {
-        (race.date, race.course, race.event, race.time)
-          != (overturned.date, overturned.course, overturned.event, overturned.time)
+// Nobody could be entered on a result whose time another of their races says was disqualified.
+spec fn has_no_overturned_result(club: Club) -> Bool {
+  every _, swimmer in club.swimmers {
+    every overturned in swimmer.races {
+      every race in swimmer.races {
+        if overturned.is_disqualified and not race.is_disqualified {
+          (race.date, race.course, race.event, race.time)
+            != (overturned.date, overturned.course, overturned.event, overturned.time)
+        }
       }
     }
   }
 }
 
 fn read_club(folder: Path) -> Club {
-  claim if succeeds {
-    every _, swimmer in result.swimmers { has_no_overturned_result(swimmer.races) }
-  }
+  claim if succeeds { has_no_overturned_result(result) }
 
   var club = Club()
   read_sheet(folder, "swimmers.csv", sheet => sheets.add_swimmers(edit club, sheet))

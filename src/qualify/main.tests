@@ -188,10 +188,7 @@ const untimed_free = "{gala},SCM,100 free,,,,yes"
 
 test "a disqualified row with no time can't sit beside a legal result" with scenarios {
   (first, second) = each((legal_free, untimed_free), (untimed_free, legal_free))
-  Setting { results: [first, second] }.expect_refusal(
-    "results.csv: Ada's 100 free at Gala has both a legal result and a disqualified row with no "
-      + "time: mark the result itself, or name heats and finals as different meets, on line 3"
-  )
+  Setting { results: [first, second] }.expect_refusal("results.csv: {disputed_start}, on line 3")
 }
 
 test "a disqualified final with no time leaves the heat standing" with scenarios {
@@ -706,14 +703,8 @@ test "the first mistake is reported, with its sheet and its line there" with sce
 }
 
 test "another sheet can't hide a disqualification" with scenarios {
-  (disqualified, message) = each(
-    ("{legal_free}yes", "Ada's 1:10.00 at Gala is recorded as both disqualified and not"),
-    (
-      untimed_free,
-      "Ada's 100 free at Gala has both a legal result and a disqualified row with no time: mark "
-        + "the result itself, or name heats and finals as different meets",
-    ),
-  )
+  (disqualified, message) =
+    each(("{legal_free}yes", disputed_time("100 free", "1:10.00")), (untimed_free, disputed_start))
   (first, second) = each((legal_free, disqualified), (disqualified, legal_free))
   earlier_sheet = each("results.csv", "results/a.csv")
   Setting {}.set_up(() => {
