@@ -808,3 +808,28 @@ test "a disqualified row with another time, date or course is another race" with
   )
   Setting { results: [legal_114, other] }.expect_rows([open_as_usual])
 }
+
+test "a split of a disqualified race can't stand as a result" with scenarios {
+  (event, time, race) = each(
+    ("100 free", "1:14.00", "200 free,2:40.00,,100=1:14.00"),
+    ("100 free", "1:14.00", "200 free,,,100=1:14.00"),
+    ("100 free", "1:14.00", "200 free,,2,150=1:55.00 junk 100=1:14.00"),
+    ("50 fly", "36.00", "200 IM,2:50.00,,50=36.00"),
+    ("200 IM", "2:50.00", "200 IM,,1,200=2:50.00"),
+  )
+  result = "{gala},SCM,{event},{time},,,"
+  expect_dispute(result, "{gala},SCM,{race},yes", disputed_time(event, time))
+}
+
+test "a split is only compared if it's a disqualified swim of the result's event" with scenarios {
+  (splits, other) = each(
+    ("", "200 free,2:40.00,,100=1:14.01,yes"),
+    ("50=36.00", "200 free,2:40.00,,50=36.00,yes"),
+    ("50=36.00", "50 free,36.00,,,yes"),
+    ("", "200 free,,,100=1:14.0,yes"),
+    ("", "200 back,2:40.00,,100=1:14.00,yes"),
+    ("", "200 IM,2:40.00,,100=1:14.00,yes"),
+  )
+  rows: List<Text> = ["{gala},SCM,100 free,1:14.00,,{splits},", "{gala},SCM,{other}"]
+  Setting { results: each(rows, rows.reversed()) }.expect_rows([open_as_usual])
+}
