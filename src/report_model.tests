@@ -196,12 +196,14 @@ fn Season.club(self) -> Club {
   club
 }
 
-// This row is disqualified, and the other gives its time as a result.
+// This row is disqualified, and the other gives its time or one of its splits as a result.
 fn Result.is_belied_by(self, other: Result) -> Bool {
+  times = [(@event, hundredths(@event.distance, @finish))]
+    + @splits().filter_map(((distance, time)) => (try split_event(@event, distance), time))
   @kind is :disqualified
     and other.kind is not :disqualified
     and (@member, @when, @pool) == (other.member, other.when, other.pool)
-    and (@event, @finish) == (other.event, other.finish)
+    and times.has((other.event, hundredths(other.event.distance, other.finish)))
 }
 
 // Takes out each row that disagrees with one above it, once the sheet has been refused for it.

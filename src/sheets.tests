@@ -132,16 +132,16 @@ test "a bad swimmer is refused, with their line" {
 }
 
 // Who swam what, and where. Each differs from the first in one cell.
-table Occasion  | cells: Str                               | leg: Str {
-  usual         | "Ada,2026-11-01,Gala,SCM,100 free"       | ""
-  other_swimmer | "Bo,2026-11-01,Gala,SCM,100 free"        | ""
-  stranger      | "Adda,2026-11-01,Gala,SCM,100 free"      | ""
-  other_date    | "Ada,2026-11-02,Gala,SCM,100 free"       | ""
-  other_meet    | "Ada,2026-11-01,Gala final,SCM,100 free" | ""
-  other_course  | "Ada,2026-11-01,Gala,LCM,100 free"       | ""
-  other_event   | "Ada,2026-11-01,Gala,SCM,100 fly"        | ""
-  other_leg     | "Ada,2026-11-01,Gala,SCM,100 free"       | "1"
-  later_leg     | "Ada,2026-11-01,Gala,SCM,100 free"       | "2"
+table Occasion  | cells: Str                      | stroke: Str | leg: Str {
+  usual         | "Ada,2026-11-01,Gala,SCM"       | "free"      | ""
+  other_swimmer | "Bo,2026-11-01,Gala,SCM"        | "free"      | ""
+  stranger      | "Adda,2026-11-01,Gala,SCM"      | "free"      | ""
+  other_date    | "Ada,2026-11-02,Gala,SCM"       | "free"      | ""
+  other_meet    | "Ada,2026-11-01,Gala final,SCM" | "free"      | ""
+  other_course  | "Ada,2026-11-01,Gala,LCM"       | "free"      | ""
+  other_event   | "Ada,2026-11-01,Gala,SCM"       | "fly"       | ""
+  other_leg     | "Ada,2026-11-01,Gala,SCM"       | "free"      | "1"
+  later_leg     | "Ada,2026-11-01,Gala,SCM"       | "free"      | "2"
 }
 
 // A time is known by its swimmer, date, course and event alone.
@@ -149,26 +149,33 @@ fn Occasion.without_meet_or_leg(self) -> Occasion {
   if self is :other_meet | :other_leg | :later_leg { :usual } else { self }
 }
 
-table Outcome  | time: Str | dq_cell: Str {
-  legal        | "1:10.00" | ""
-  marked_legal | "1:11.00" | "no"
-  overturned   | "1:10.00" | "yes"
-  untimed      | ""        | "yes"
+table Outcome     | distance: Int | time: Str | splits: Str   | dq_cell: Str {
+  legal           | 100           | "1:10.00" | "50=33.00"    | ""
+  marked_legal    | 100           | "1:11.00" | ""            | "no"
+  overturned      | 100           | "1:10.00" | ""            | "yes"
+  untimed         | 100           | ""        | ""            | "yes"
+  long_legal      | 200           | "2:30.00" | "100=1:10.00" | ""
+  long_overturned | 200           | "2:31.00" | "100=1:10.00" | "yes"
+  long_untimed    | 200           | ""        | "100=1:11.00" | "yes"
 }
 
 data Line { occasion: Occasion, outcome: Outcome }
 type Lines = List<Line> where it.size <= 10
 
 fn Line.cells(self) -> Text {
-  "{@occasion.cells},{@outcome.time},{@occasion.leg},,{@outcome.dq_cell}"
+  "{@occasion.cells},{@outcome.distance} {@occasion.stroke},{@outcome.time},{@occasion.leg},"
+    + "{@outcome.splits},{@outcome.dq_cell}"
 }
 
 // The sheet calls a race disqualified, and gives a legal result that could be the same race's.
 fn Line.is_belied_by(self, other: Line) -> Bool {
   if @outcome.dq_cell != "yes" or other.outcome.dq_cell == "yes" { return false }
-  if @outcome.time == "" { return @occasion == other.occasion }
+  is_same_start = @occasion == other.occasion and @outcome.distance == other.outcome.distance
+  if @outcome.time == "" and is_same_start { return true }
+
+  times: List<Text> = ["{@outcome.distance}={@outcome.time}", @outcome.splits]
   @occasion.without_meet_or_leg() == other.occasion.without_meet_or_leg()
-    and @outcome.time == other.outcome.time
+    and times.has("{other.outcome.distance}={other.outcome.time}")
 }
 
 test "a sheet is read up to the first row that would lose a disqualification" (lines: Lines) {
@@ -186,7 +193,7 @@ test "a sheet is read up to the first row that would lose a disqualification" (l
 
     add_results(edit club, edit known, sheet)
     expect club.swimmers.values().sum(swimmer => swimmer.races.size)
-      == lines[..at + 1].count(one => one.outcome is not :untimed)
+      == lines[..at + 1].count(one => one.outcome.time != "")
   }
 }
 
@@ -204,6 +211,6 @@ test "a disqualification isn't lost when each row has a sheet of its own" (lines
 
     add_results(edit club, edit known, sheet)
     expect club.swimmers.values().sum(swimmer => swimmer.races.size)
-      == lines[..at + 1].count(one => one.outcome is not :untimed)
+      == lines[..at + 1].count(one => one.outcome.time != "")
   }
 }

@@ -4,6 +4,7 @@ import io
 import system
 import ../club { Club }
 import ../meets { Meet }
+import ../races { Swim, was_timed }
 import ../report
 import ../sheets { BadSheet, Disqualifications, agrees_with, has_no_races }
 
@@ -133,14 +134,15 @@ fn read_results(edit club: Club, folder: Path) {
   if not has_sheet { fail io.error(main_sheet, :missing) }
 }
 
-// Nobody could be entered on a result whose time another of their races says was disqualified.
+// Nobody could be entered on a result that's also the time or a split of a disqualified race.
 spec fn has_no_overturned_result(club: Club) -> Bool {
   every _, swimmer in club.swimmers {
     every overturned in swimmer.races {
       every race in swimmer.races {
-        if overturned.is_disqualified and not race.is_disqualified {
-          (race.date, race.course, race.event, race.time)
-            != (overturned.date, overturned.course, overturned.event, overturned.time)
+        if overturned.is_disqualified
+            and (race.date, race.course) == (overturned.date, overturned.course)
+            and was_timed(Swim { race: overturned, event: race.event, time: race.time }) {
+          race.is_disqualified
         }
       }
     }
