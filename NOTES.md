@@ -28,8 +28,8 @@ Each has the answer that the program gives today.
    time is compared with another pool's limit.
 10. No report is printed unless every results sheet has been read in full.
 11. A club with no `results` folder gets the answers and the messages that results.csv alone gives.
-12. No report is printed while a time on a disqualified row also stands as that swimmer's result for
-    that event, date and course.
+12. No report is printed while a time or split on a disqualified row also stands as that swimmer's
+    result for that event, date and course.
 
 ## Other rules
 
@@ -78,7 +78,7 @@ Each has the answer that the program gives today.
   that's encoded another way, makes a different name.
 - A disqualified row with no time records no race, so its date isn't checked against the swimmer's
   birth, and its splits needn't be readable or in order. Those that can be read are held to the
-  limit on pace.
+  limit on pace, and are disqualified times. One for the whole distance counts for the row's event.
 - These are refused: two swimmers with one name, a row for an unknown swimmer, a race or an age date
   before the swimmer's birth, a conversion that's given twice, changes the stroke or stays in one
   length of pool, a conversion that leaves a time at zero or less, and an upper standard slower than

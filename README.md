@@ -49,6 +49,8 @@ A club is a folder of CSV sheets, each with all of its sample's columns:
   - Rows with the same swimmer, date, course, event and time have to agree on `disqualified`,
     whatever their meets and legs. If a heat and a final really tied, blank the disqualified time,
     and name the meets differently.
+  - A split on a disqualified row counts there as a disqualified time for the event that it's a swim
+    of, even if the row has no finishing time. Splits on other rows aren't compared.
   - A disqualified row with another time, or with no time and another meet's name or leg, is taken
     for another race, so the result still counts.
 - **results/** is an optional folder, where you can drop each gala's sheet as it comes, like

@@ -65,7 +65,7 @@ fn Split.is_before(self, next: Split) -> Bool {
 
 // The event that the first `distance` of this one amounts to. A medley is butterfly for its first
 // quarter, and after that it's no event until it's finished.
-fn opening_event(event: Event, distance: Distance) -> Event? {
+pub fn opening_event(event: Event, distance: Distance) -> Event? {
   if event.stroke is not :medley { return Event { distance, stroke: event.stroke } }
   if distance <= event.distance / 4 { Event { distance, stroke: :fly } } else { none }
 }

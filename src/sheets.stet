@@ -5,7 +5,7 @@ import ./club { Club, Refusal }
 import ./conversions { Conversion }
 import ./events { Course, Distance, Event }
 import ./meets { Category }
-import ./races { Race, RelayLeg, Split }
+import ./races { Race, RelayLeg, Split, opening_event }
 import ./swim_time { SwimTime, fastest_pace }
 
 // The message says which line is at fault. The rows above it have already been added to the club.
@@ -73,14 +73,27 @@ fn ResultRow.clocking(self, event: Event, time: SwimTime) -> Clocking {
   Clocking { swimmer: @swimmer, date: @date, course: @course, event, time }
 }
 
+// The row's finishing time, if it has one, and each of these splits that's a swim of some event.
+fn ResultRow.clockings(self, splits: [Split]) -> List<Clocking> {
+  var clockings = splits.filter_map(split => {
+    // With no finishing time to check it against, a split may be for the whole distance.
+    is_whole = split.distance == @event.distance
+    event = if is_whole { @event } else { try opening_event(@event, split.distance) }
+    @clocking(event, split.time)
+  })
+
+  if @time is some(time) { clockings.push(@clocking(@event, time)) }
+  clockings
+}
+
 fn Clocking.fits(self, race: Race) -> Bool {
   @time == race.time and @date == race.date and @event == race.event and @course == race.course
 }
 
 // What the disqualified rows have said so far, which no result may go against.
 pub data Disqualifications {
-  untimed: Set<Start> = Set(),  // A Club doesn't hold the rows that had no time.
-  times: Set<Clocking> = Set(),
+  untimed: Set<Start> = Set(),   // A Club doesn't hold the rows that had no time.
+  times: Set<Clocking> = Set(),  // Finishing times and splits.
 }
 
 type BadResult =
@@ -101,8 +114,8 @@ BadResult is Shown {
         + "has both a legal result and a disqualified row with no time: mark the result itself, or "
         + "name heats and finals as different meets"
       :disputed_time(swim) => "{swim.swimmer}'s {swim.event} of {swim.time} on {swim.date} is both "
-        + "a result and a disqualified row's time: mark both rows alike, or if they're different "
-        + "races, blank that disqualified time and name the meets differently"
+        + "a result and a disqualified row's time or split: mark both rows alike, or if they're "
+        + "different races, blank that disqualified time or split and name the meets differently"
     }
   }
 }
@@ -143,19 +156,20 @@ spec fn heeds(club: Club, untimed: Set<Start>) -> Bool {
   }
 }
 
-// These times include those of the club's disqualified races, and none of its other results.
+spec fn clocking_of(name: Text, race: Race, event: Event, time: SwimTime) -> Clocking {
+  Clocking { swimmer: name, date: race.date, course: race.course, event, time }
+}
+
+// These times include every swim in the club's disqualified races, and none of its other results.
 pub spec fn agrees_with(club: Club, times: Set<Clocking>) -> Bool {
   every name, swimmer in club.swimmers {
     every race in swimmer.races {
-      finish = Clocking {
-        swimmer: name,
-        date: race.date,
-        course: race.course,
-        event: race.event,
-        time: race.time,
-      }
-
-      times.has(finish) == race.is_disqualified
+      times.has(clocking_of(name, race, race.event, race.time)) == race.is_disqualified
+        and every split in race.official_splits {
+          if race.is_disqualified and opening_event(race.event, split.distance) is some(event) {
+            times.has(clocking_of(name, race, event, split.time))
+          }
+        }
     }
   }
 }
@@ -166,6 +180,15 @@ fn add_result(edit club: Club, edit known: Disqualifications, row: ResultRow) {
   claim if succeeds and row.time is none { known.untimed.has(row.start()) }
   claim if heeds(old club, old known.untimed) { heeds(club, known.untimed) }
   claim if agrees_with(old club, old known.times) { agrees_with(club, known.times) }
+
+  // That goes for the splits of a row with no time too, though they're in none of the club's races.
+  claim if succeeds and row.time is none {
+    every split in row.readable_splits() {
+      if opening_event(row.event, split.distance) is some(event) {
+        known.times.has(row.clocking(event, split.time))
+      }
+    }
+  }
 
   // No result or split that's recorded is faster than 0.30 seconds for each metre or yard.
   claim if succeeds and row.time is not none {
@@ -186,7 +209,9 @@ fn add_result(edit club: Club, edit known: Disqualifications, row: ResultRow) {
       fail BadResult.disputed_start(start)
     }
 
-    check_splits(row.official_splits.words().filter_map(word => read_split(word)))
+    splits = row.readable_splits()
+    check_splits(splits)
+    add_disqualified_times(club, edit known.times, row, splits)
     known.untimed.add(start)
     return
   }
@@ -209,23 +234,37 @@ fn add_result(edit club: Club, edit known: Disqualifications, row: ResultRow) {
 
   check_pace(time, row.event.distance)
   check_splits(race.official_splits)
-  finish = row.clocking(row.event, time)
   if is_disqualified {
-    check_against_results(club, finish)
-  } else if known.times.has(finish) {
-    fail BadResult.disputed_time(finish)
+    add_disqualified_times(club, edit known.times, row, race.official_splits)
+  } else if known.times.has(row.clocking(row.event, time)) {
+    fail BadResult.disputed_time(row.clocking(row.event, time))
   }
 
   _ = club.record(row.swimmer, race)
-  if is_disqualified { known.times.add(finish) }
 }
 
-fn check_against_results(club: Club, disqualified: Clocking) {
-  name = disqualified.swimmer
-  swimmer = club.swimmers.get(name) else fail Refusal.unknown_swimmer(name)
-  if swimmer.races.any(race => not race.is_disqualified and disqualified.fits(race)) {
-    fail BadResult.disputed_time(disqualified)
+// Keeps a disqualified row's times for the rows that follow, unless one is already a result.
+fn add_disqualified_times(club: Club, edit times: Set<Clocking>, row: ResultRow, splits: [Split]) {
+  claim times.has_all(old times)
+  claim if agrees_with(club, old times) { agrees_with(club, times) }
+  claim if succeeds and row.time is some(time) { times.has(row.clocking(row.event, time)) }
+  claim if succeeds {
+    every split in splits {
+      if opening_event(row.event, split.distance) is some(event) {
+        times.has(row.clocking(event, split.time))
+      }
+    }
   }
+
+  swimmer = club.swimmers.get(row.swimmer) else fail Refusal.unknown_swimmer(row.swimmer)
+  clockings = row.clockings(splits)
+  for race in swimmer.races {
+    if not race.is_disqualified and clockings.first_where(one => one.fits(race)) is some(found) {
+      fail BadResult.disputed_time(found)
+    }
+  }
+
+  times.extend(clockings)
 }
 
 fn check_pace(time: SwimTime, distance: Distance) {
@@ -233,7 +272,13 @@ fn check_pace(time: SwimTime, distance: Distance) {
 }
 
 fn check_splits(splits: [Split]) {
+  claim succeeds == every split in splits { split.time.hundredths >= 30 * split.distance }
+
   for split in splits { check_pace(split.time, split.distance) }
+}
+
+fn ResultRow.readable_splits(self) -> List<Split> {
+  @official_splits.words().filter_map(word => read_split(word))
 }
 
 fn read_split(word: Str) -> Split? {

@@ -51,13 +51,11 @@ test "a second column can't hide a disqualification" {
 test "a second row can't hide a disqualification" {
   (first, second) = each((",yes", ","), (",", ",yes"), (",yes", "50=33.00,no"))
   race = "Ada,2026-11-01,Gala,SCM,100 free,1:10.00,"
-  expect races_in("{results_header}\n{race},{first}\n{race},{second}") fails BadSheet {
-    message: found,
-  }
-    and found
-      == "Ada's 100 free of 1:10.00 on 2026-11-01 is both a result and a disqualified "
-        + "row's time: mark both rows alike, or if they're different races, blank that disqualified "
-        + "time and name the meets differently, on line 3"
+  message = "Ada's 100 free of 1:10.00 on 2026-11-01 is both a result and a disqualified row's "
+    + "time or split: mark both rows alike, or if they're different races, blank that disqualified "
+    + "time or split and name the meets differently, on line 3"
+  sheet = "{results_header}\n{race},{first}\n{race},{second}"
+  expect races_in(sheet) fails BadSheet { message: found } and found == message
 }
 
 test "a bad result is refused, with its line" {

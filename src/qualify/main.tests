@@ -768,9 +768,9 @@ const legal_114 = "{gala},SCM,100 free,1:14.00,,,"
 const open_as_usual = "open  100 free  1:15.00 or faster  1:14.00 {at_gala}"
 
 fn disputed_time(event: Str, time: Str) -> Text {
-  "Ada's {event} of {time} on 2026-11-14 is both a result and a disqualified row's time: mark "
-    + "both rows alike, or if they're different races, blank that disqualified time and name the "
-    + "meets differently"
+  "Ada's {event} of {time} on 2026-11-14 is both a result and a disqualified row's time or "
+    + "split: mark both rows alike, or if they're different races, blank that disqualified time or "
+    + "split and name the meets differently"
 }
 
 const disputed_start = "Ada's 100 free at Gala on 2026-11-14 has both a legal result and a "
