@@ -612,6 +612,9 @@ test "other files, folders and hidden names are skipped" with scenarios {
     "results/winter.csv.bak",
     "results",
     "winter.csv",
+    "Results 2025.csv",
+    "Swimmers.csv",
+    "results/Results/winter.csv",
   )
   with_slow_race(() => {
     write_file("club/{path}", winter)
@@ -832,4 +835,39 @@ test "a split is only compared if it's a disqualified swim of the result's event
   )
   rows: List<Text> = ["{gala},SCM,100 free,1:14.00,,{splits},", "{gala},SCM,{other}"]
   Setting { results: each(rows, rows.reversed()) }.expect_rows([open_as_usual])
+}
+
+const barring_swim = "Ada,2026-11-14,Old Gala,SCM,100 free,1:19.99,,,"
+const barred_novice = "barred  100 free  1:20.00 or slower  1:19.99 at Old Gala on 2026-11-14"
+
+fn misnamed(name: Str, right: Str) -> Text {
+  "{name}: it has to be named {right}, with no capitals"
+}
+
+test "a misnamed results.csv isn't skipped for the folder's sheets" with scenarios {
+  Setting { standards: novice_free }.set_up(() => {
+    remove_file("club/results.csv")
+    write_file("club/Results.csv", sheet_of([barring_swim]))
+    write_file("club/results/w.csv", sheet_of([swum("1:25.00", "SCM")]))
+    expect_both_refuse(misnamed("Results.csv", "results.csv"))
+
+    remove_file("club/Results.csv")
+    write_file("club/results.csv", sheet_of([barring_swim]))
+    expect rows_from("entries") == [barred_novice]
+  })
+}
+
+test "the first misnamed file is reported, between the swimmers and the results" with scenarios {
+  with_slow_race(() => {
+    write_file("club/Results/w.csv", winter)
+    expect_both_refuse(misnamed("Results", "results"))
+
+    write_file("club/Conversions.csv", conversions)
+    write_file("club/rEsults.csv", winter)
+    write_file("club/results.csv", "")
+    expect_both_refuse(misnamed("Conversions.csv", "conversions.csv"))
+
+    write_file("club/swimmers.csv", "")
+    expect_both_refuse("swimmers.csv: there's no column named name")
+  })
 }
