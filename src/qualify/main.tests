@@ -758,9 +758,9 @@ test "whichever call to the disk fails, there's a whole report or none" with sce
       messages += outcome.stderr
     }
 
-    // The failures reached the listing, each results sheet, and the last file that's read.
+    // The failures reached both listings, each results sheet, and the last file that's read.
     for path in [
-      "club/results", "club/results.csv", "club/results/league-round-1.csv", "county.json",
+      "club", "club/results", "club/results.csv", "club/results/league-round-1.csv", "county.json",
     ] {
       expect messages.contains("qualify: \"{path}\": ")
     }
@@ -869,5 +869,49 @@ test "the first misnamed file is reported, between the swimmers and the results"
 
     write_file("club/swimmers.csv", "")
     expect_both_refuse("swimmers.csv: there's no column named name")
+  })
+}
+
+table ClubFile | right_name: Str   | sheet_within: Str {
+  main_sheet   | "results.csv"     | ""
+  folder       | "results"         | "/w.csv"
+  conversions  | "conversions.csv" | ""
+}
+
+// Each bit of `capitals` is for one letter.
+fn with_capitals(name: Str, capitals: u16) -> Text {
+  List
+    .filled_by(name.size, at => {
+      letter = name[at..at + 1]
+      if ((capitals >> at) & 1) == 1 { letter.upper_ascii() } else { copy letter }
+    })
+    .join("")
+}
+
+// The file holds all that bars her, so that the event would be open if it were passed over.
+test "however a club's file is capitalised, it's read or refused, on any disk" (
+  file: ClubFile,
+  capitals: u16,
+  ignores_case: Bool,
+) with scenarios {
+  name = with_capitals(file.right_name, capitals)
+  (contents, source) = if file is :conversions {
+    ("{conversions.lines()[0]}\nLCM,50 free,SCM,100 free,2,0", ", converted from")
+  } else {
+    (sheet_of([barring_swim]), "at Old Gala")
+  }
+
+  Setting { standards: novice_free }.set_up(() => {
+    main_host().edit_disk(disk => { disk.ignores_case = ignores_case })
+    remove_file("club/results.csv")
+    remove_file("club/conversions.csv")
+    other_sheet = if file is :main_sheet { "results/w.csv" } else { "results.csv" }
+    write_file("club/{other_sheet}", sheet_of(["{gala},LCM,50 free,39.00,,,"]))
+    write_file("club/{name}{file.sheet_within}", contents)
+    if name == file.right_name {
+      expect rows_from("entries") is [row] and row.starts_with("barred") and row.contains(source)
+    } else {
+      expect_both_refuse(misnamed(name, file.right_name))
+    }
   })
 }
