@@ -27,7 +27,8 @@ Each has the answer that the program gives today.
 9. Where a standard has limits for a swim's pool and event, those alone judge it. No unconverted
    time is compared with another pool's limit.
 10. No report is printed unless every results sheet has been read in full.
-11. A club with no `results` folder gets the answers and the messages that results.csv alone gives.
+11. A club with no `results` folder gets the answers and the messages that results.csv alone gives,
+    unless its own folder can't be listed or holds a name with the wrong capitals.
 12. No report is printed while a time or split on a disqualified row also stands as that swimmer's
     result for that event, date and course.
 
@@ -68,8 +69,11 @@ Each has the answer that the program gives today.
 - A link is followed within the club's folder, and one that leads out of it can't be read. A link to
   a folder is skipped as a folder is. A pipe or a device with a sheet's name in `results` is
   refused.
-- A plain file named `results` is ignored, and so is a folder that's misnamed.
-- A conversions.csv that's misnamed, or is a broken link, counts as no conversions.
+- A name with the wrong capitals is reported after any mistake in swimmers.csv, and before any in
+  the results. Of several, it's the first by character code. If the club's folder can't be listed,
+  there's no report.
+- A plain file named `results` is ignored.
+- A conversions.csv that's a broken link counts as no conversions.
 - Someone born on 29 February has their birthday on 1 March in other years.
 - Of equal best times, one that needed no conversion is the proof, and then the most recent.
 - With three or more standards for one event, category and ages, every two have to be grades.

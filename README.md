@@ -68,6 +68,9 @@ A club is a folder of CSV sheets, each with all of its sample's columns:
 - **conversions.csv** is optional. A time is multiplied by `factor` and rounded up to a hundredth,
   and then `offset` seconds are added (0 for none). A row converts one way, and rows aren't chained.
 
+A club is refused if its folder holds anything named `results.csv`, `results` or `conversions.csv`
+but for its capitals, such as `Results.csv`. Any other name is skipped.
+
 A meet is a JSON file. Ages are taken on `age_on`, and an entry time has to be swum from
 `times_from` to `times_until`, including both. `accepts` can turn on `opening_legs`, `splits` and
 `conversions`. Each standard has an `event`, and any of `category`, `min_age`, `max_age`,

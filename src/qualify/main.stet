@@ -40,6 +40,19 @@ fn path_in(folder: Path, name: Str) -> Path {
   folder.inside(name) else panic("the folder is named, and a listed name is a valid one")
 }
 
+const optional_names: List<Text> = ["results.csv", "results", "conversions.csv"]
+
+// With the wrong capitals, one of those would be read on some disks, and taken to be left out on
+// others. Only a listing shows how a name is really spelled.
+fn check_capitals(folder: Path) {
+  for name in io.list_names(folder) {
+    right = name.lower_ascii()
+    if name != right and optional_names.has(right) {
+      fail BadFile { name, message: "it has to be named {right}, with no capitals" }
+    }
+  }
+}
+
 fn is_sheet_name(name: Str) -> Bool {
   not name.starts_with(".") and name.lower_ascii().ends_with(".csv")
 }
@@ -154,6 +167,7 @@ fn read_club(folder: Path) -> Club {
 
   var club = Club()
   read_sheet(folder, "swimmers.csv", sheet => sheets.add_swimmers(edit club, sheet))
+  check_capitals(folder)
   read_results(edit club, folder)
   read_sheet(
     folder,
