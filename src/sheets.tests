@@ -212,3 +212,23 @@ test "a disqualification isn't lost when each row has a sheet of its own" (lines
       == lines[..at + 1].count(one => one.outcome.time != "")
   }
 }
+
+test "a line break in a cell is refused at the line where its row begins" {
+  (sheet, line) = each(
+    ("\n\n{results_header},\"my\nnotes\"", 3),
+    ("\u{feff}\"swim\nmer\",date,date", 1),
+    ("{results_header}\n\n,,\"\n\",,,,,,", 3),
+    ("{results_header}\n{row_before_dq},\"\r\"", 2),
+    ("{results_header}\n{row_before_dq},\"\r\n\"", 2),
+    ("{results_header}\nAda,\"\n{row_before_dq},\"", 2),
+    ("{results_header}\nAda,\"\n\nAda,\"Gala\"", 2),
+  )
+  expect races_in(sheet) fails BadSheet { message }
+    and message == "a cell has a line break in it, perhaps from a stray quote mark, on line {line}"
+}
+
+test "a mistake above a line break is reported first" {
+  expect races_in("{results_header}\n{row_before_dq},DQ\n{row_before_dq},\"\n\"") fails BadSheet {
+    message: "disqualified: must be true or false, on line 2",
+  }
+}

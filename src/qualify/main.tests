@@ -915,3 +915,35 @@ test "however a club's file is capitalised, it's read or refused, on any disk" (
     }
   })
 }
+
+const line_break = "a cell has a line break in it, perhaps from a stray quote mark"
+
+test "ditto marks can't join two rows of results" with scenarios {
+  (heading, meet, note) = each(("", `"`, ""), (",notes", "Gala", `,"`))
+  name = each("results.csv", "results/a.csv")
+  Setting {}.set_up(() => {
+    write_file("club/swimmers.csv", "name,born,category\nAda,2015-05-01,female\nBo,2015-05-01,male")
+    write_file(
+      "club/{name}",
+      """
+        {results.lines()[0]}{heading}
+        Ada,2026-11-14,{meet},SCM,100 free,1:25.00,,,{note}
+        Bo,2026-11-14,{meet},SCM,100 free,1:10.00,,,{note}
+        """,
+    )
+    expect_both_refuse("{name}: {line_break}, on line 2")
+  })
+}
+
+test "results may have quotes and CR LF, and other sheets a line break in a cell" with scenarios {
+  row = legal_114.replace("Gala", `"Gala, ""A"" final"`)
+  Setting {}.set_up(() => {
+    write_file("club/results.csv", "{results.lines()[0]}\r\n{row}\r\n")
+    write_file(
+      "club/swimmers.csv",
+      "name,born,category,address\nAda,2015-05-01,female,\"1 Pool Lane\nBath\"\n",
+    )
+    write_file("club/conversions.csv", "{conversions.lines()[0]},\"my\nnotes\"\n")
+    expect rows_from("entries") == [open_as_usual.replace("Gala", `Gala, "A" final`)]
+  })
+}
