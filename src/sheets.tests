@@ -232,3 +232,45 @@ test "a mistake above a line break is reported first" {
     message: "disqualified: must be true or false, on line 2",
   }
 }
+
+// How a cell is typed. Only the first two keep to one line, and leave no quote mark astray.
+table Typing | before: Str | keeps_text: Bool | after: Str {
+  plain      | ""          | true             | ""
+  quoted     | "\""        | true             | "\""
+  ditto      | "\""        | false            | ""
+  opened     | "\""        | true             | ""
+  closed     | ""          | true             | "\""
+  with_lf    | "\""        | true             | "\n\""
+  with_cr    | "\"\r"      | true             | "\""
+}
+
+type Column = Int where 0 <= it <= 9
+
+// A line of ten cells, the last of which is for the coach's own notes.
+data TypedLine { column: Column, typing: Typing, ends_in_cr_lf: Bool }
+type TypedLines = List<TypedLine> where 1 <= it.size <= 6
+
+fn TypedLine.written(self, line: Str) -> Text {
+  var cells = line.split(',').map(cell => "{cell}")
+  text = if @typing.keeps_text { cells[@column] } else { "" }
+  cells[@column] = "{@typing.before}{text}{@typing.after}"
+  cells.join(",") + if @ends_in_cr_lf { "\r\n" } else { "\n" }
+}
+
+test "each line gives one race, or the sheet is refused at the first that can't" (
+  lines: TypedLines,
+) {
+  var sheet = lines[0].written("{results_header},notes"), races = List<Race>()
+  for at, line in lines[1..] {
+    sheet += line.written("Ada,2026-11-01,Gala,SCM,100 free,1:1{at}.00,,,,good turns")
+    races.push(swum("100 free", "1:1{at}.00"))
+  }
+
+  if lines.find_where(line => line.typing is not :plain | :quoted) is some(at) {
+    expect races_in(sheet) fails BadSheet { message }
+      and message.contains("quote")
+      and message.contains(", on line {at + 1}")
+  } else {
+    expect races_in(sheet) == races
+  }
+}
