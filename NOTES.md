@@ -31,6 +31,7 @@ Each has the answer that the program gives today.
     unless its own folder can't be listed or holds a name with the wrong capitals.
 12. No report is printed while a time or split on a disqualified row also stands as that swimmer's
     result for that event, date and course.
+13. Each row of results comes from one line.
 
 ## Other rules
 
@@ -64,6 +65,8 @@ Each has the answer that the program gives today.
   conversions.csv.
 - Rows in different sheets have to agree on a disqualification, as rows in one sheet do. If they
   don't, the later row is the mistake.
+- A line break in a cell of results is a line feed or a carriage return, even in a row that's
+  otherwise blank. It's reported at the line where its row begins. The other sheets may have them.
 - A sheet that's a broken link can't be read, and that includes results.csv, even if the folder has
   a sheet. A `results` folder that can't be listed stops the report too.
 - A link is followed within the club's folder, and one that leads out of it can't be read. A link to

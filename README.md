@@ -40,6 +40,8 @@ A club is a folder of CSV sheets, each with all of its sample's columns:
 
 - **swimmers.csv** has each `name`, the date they were `born`, and a `category` of `female` or `male`.
 - **results.csv** has one row for each race, in any order.
+  - A line break inside any cell is refused, even in a heading or a column of your own. It usually
+    comes from a stray quote mark, such as a ditto.
   - For a relay, give the swimmer's own event and time, and their `relay_leg`. Only leg 1 can count.
   - `official_splits` are timed from the start, as in `50=35.10 100=1:19.85`. A medley's count as
     butterfly in its first quarter, and not after that.

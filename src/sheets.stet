@@ -127,13 +127,17 @@ pub spec fn has_no_races(club: Club) -> Bool {
 pub fn add_swimmers(edit club: Club, sheet: Str) {
   claim if has_no_races(old club) { has_no_races(club) }
 
-  for_each_row<SwimmerRow>(sheet, row => club.add_swimmer(row.name, row.born, row.category))
+  for_each_row<SwimmerRow>(
+    sheet,
+    :allowed,
+    row => club.add_swimmer(row.name, row.born, row.category),
+  )
 }
 
 pub fn add_conversions(edit club: Club, sheet: Str) {
   claim identical(club.swimmers, old club.swimmers)
 
-  for_each_row<Conversion>(sheet, row => club.add_conversion(row))
+  for_each_row<Conversion>(sheet, :allowed, row => club.add_conversion(row))
 }
 
 // Pass the same `known` for all of a club's sheets, so that a result in one can't stand against a
@@ -144,7 +148,7 @@ pub fn add_results(edit club: Club, edit known: Disqualifications, sheet: Str) {
   claim if heeds(old club, old known.untimed) { heeds(club, known.untimed) }
   claim if agrees_with(old club, old known.times) { agrees_with(club, known.times) }
 
-  for_each_row<ResultRow>(sheet, row => add_result(edit club, edit known, row))
+  for_each_row<ResultRow>(sheet, :refused, row => add_result(edit club, edit known, row))
 }
 
 // The club has no legal result that one of these disqualifications could be about.
@@ -286,16 +290,28 @@ fn read_split(word: Str) -> Split? {
   Split { distance: try events.read_distance(distance), time: try SwimTime.read(time) }
 }
 
-fn for_each_row<Row: csv.Csv + Owned, E: Shown>(sheet: Str, add: fn(Row) fails E) {
-  var reader = read_header(sheet, csv.column_names<Row>()) catch e { fail BadSheet("{e}") }
-  while (next_row<Row>(edit reader) catch e { fail BadSheet("{e}") }) is some(row) {
+// Whether a quoted cell may have a line break. Two stray quote marks, such as dittos, make one such
+// cell of all the rows between them.
+type LineBreaks = allowed | refused
+
+fn for_each_row<Row: csv.Csv + Owned, E: Shown>(
+  sheet: Str,
+  breaks: LineBreaks,
+  add: fn(Row) fails E,
+) {
+  var reader = read_header(sheet, breaks, csv.column_names<Row>()) catch e { fail BadSheet("{e}") }
+  while (next_row<Row>(edit reader, breaks) catch e { fail BadSheet("{e}") }) is some(row) {
     add(row) catch e { fail BadSheet("{e}, on line {reader.line}") }
   }
 }
 
 // Every column is needed, so that a misspelled heading can't hide the disqualifications.
-fn read_header(sheet: Str, columns: [Text]) -> csv.Reader {
+fn read_header(sheet: Str, breaks: LineBreaks, columns: [Text]) -> csv.Reader {
   from sheet
+
+  // The headings are first checked as any row is, before they're trimmed or compared.
+  var headings = csv.reader(sheet, ',')
+  _ = advance(edit headings, breaks)
 
   var reader = csv.named_reader(sheet, ',')
   reader.rename_columns(name => name.trim().lower_ascii())
@@ -306,11 +322,32 @@ fn read_header(sheet: Str, columns: [Text]) -> csv.Reader {
   reader
 }
 
-fn next_row<Row: csv.Csv + Owned>(edit reader: csv.Reader) -> Row? {
-  while reader.next() {
+fn next_row<Row: csv.Csv + Owned>(edit reader: csv.Reader, breaks: LineBreaks) -> Row? {
+  while advance(edit reader, breaks) {
     if reader.row.all(cell => cell.is_blank()) { continue }
     return reader.decode<Row>(csv.RecordOptions { trim_cells: true })
   }
 
   none
+}
+
+fn advance(edit reader: csv.Reader, breaks: LineBreaks) -> Bool {
+  if breaks is :allowed { return reader.next() }
+
+  // A line break among the cells that were read is the likely cause of any fault that follows it.
+  has_row = reader.next() catch e {
+    check_one_line(reader)
+    fail e
+  }
+
+  check_one_line(reader)
+  has_row
+}
+
+fn check_one_line(reader: csv.Reader) {
+  if reader.row.any(cell => cell.has('\n') or cell.has('\r')) {
+    fail BadSheet(
+      "a cell has a line break in it, perhaps from a stray quote mark, on line {reader.line}"
+    )
+  }
 }
