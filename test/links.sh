@@ -71,6 +71,13 @@ rmdir club/results
 ln -s nowhere club/results
 expect_refusal '"club/results": no such file or folder'
 
+# A link that's broken by a plain file on the way leads nowhere too. One to that file is ignored.
+touch club/drive
+ln -sfn drive/galas club/results
+expect_refusal "\"club/results\": it isn't a folder"
+ln -sfn drive club/results
+expect_best 1:16.00
+
 new_club
 mv club/archive/winter.csv club/results
 rm club/results.csv
