@@ -78,6 +78,28 @@ expect_refusal "\"club/results\": it isn't a folder"
 ln -sfn drive club/results
 expect_best 1:16.00
 
+# However a link is broken, as the system sees it, there's no report, and the link is named.
+ln -s drive club/to_file
+ln -s drive/galas club/to_nowhere
+for start in drive archive nowhere results to_file to_nowhere "$PWD/club/drive"; do
+  for rest in '' / /. /galas /../drive /../archive; do
+    ln -sfn "$start$rest" club/results
+    if [ -d club/results ]; then
+      expect_best 1:14.50
+    elif [ -e club/results ]; then
+      expect_best 1:16.00
+    else
+      # Another program gives the system's reason, which the message has to match.
+      case $(LC_ALL=C cat club/results 2>&1) in
+        *'No such file'*) reason='no such file or folder' ;;
+        *'Not a directory'*) reason="it isn't a folder" ;;
+        *) reason='the path or the operation is invalid' ;;
+      esac
+      expect_refusal "\"club/results\": $reason"
+    fi
+  done
+done
+
 new_club
 mv club/archive/winter.csv club/results
 rm club/results.csv

@@ -64,6 +64,11 @@ fn list_results(folder: Path) -> List<Text> {
   claim every io.list_names(_) failed e { fails or e.reason is :missing | :not_folder }
   claim io.list_names called
 
+  // It's only passed over if nothing has that name, or the name leads to something that's there.
+  claim if succeeds {
+    io.list_names(_) returned _ or io.exists(_) returned false or io.stat(_) returned some(_)
+  }
+
   path: Path = "{folder}/results"
   io.list_names(path) catch e {
     // A broken link may stand for a folder of sheets, so it isn't taken for no folder.
