@@ -2,11 +2,7 @@
 
 ## Open questions
 
-Each has the answer that the program gives today.
-
-- **Should a `results` that's a broken link stop the report?** Yes. It may lead to a drive that
-  isn't plugged in, and a sheet there could bar or disqualify someone. The alternative is to take it
-  for a club with no folder, as a broken link named conversions.csv is taken for no conversions.
+None.
 
 ## Rules that must always hold
 
@@ -68,14 +64,15 @@ Each has the answer that the program gives today.
 - A line break in a cell of results is a line feed or a carriage return, even in a row that's
   otherwise blank. It's reported at the line where its row begins. The other sheets may have them.
 - A sheet that's a broken link can't be read, and that includes results.csv, even if the folder has
-  a sheet. A `results` folder that can't be listed stops the report too.
+  a sheet. A `results` folder that can't be listed stops the report too, and so does a `results`
+  link that leads nowhere, however it's broken.
 - A link is followed within the club's folder, and one that leads out of it can't be read. A link to
   a folder is skipped as a folder is. A pipe or a device with a sheet's name in `results` is
   refused.
 - A name with the wrong capitals is reported after any mistake in swimmers.csv, and before any in
   the results. Of several, it's the first by character code. If the club's folder can't be listed,
   there's no report.
-- A plain file named `results` is ignored.
+- A plain file named `results` is ignored, and so is a link to one.
 - A conversions.csv that's a broken link counts as no conversions.
 - Someone born on 29 February has their birthday on 1 March in other years.
 - Of equal best times, one that needed no conversion is the proof, and then the most recent.

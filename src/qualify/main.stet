@@ -72,8 +72,14 @@ fn list_results(folder: Path) -> List<Text> {
   path: Path = "{folder}/results"
   io.list_names(path) catch e {
     // A broken link may stand for a folder of sheets, so it isn't taken for no folder.
-    is_absent = e.reason is :not_folder or (e.reason is :missing and not io.exists(path))
-    if not is_absent { fail e }
+    has_no_folder = match e.reason {
+      :missing => not io.exists(path)
+      // The file may be only on the way to a link's target.
+      :not_folder => io.stat(path) is not none
+      else => false
+    }
+
+    if not has_no_folder { fail e }
     []
   }
 }
