@@ -196,3 +196,17 @@ test "what's refused changes nothing" {
   expect club.assess("Ada", by_age("2014-01-01")) fails Refusal.not_born(_, _)
   expect club == before
 }
+
+test "a caller's disqualification isn't compared with other meets, legs or splits" {
+  var club = club_of_ada()
+  race = swum("100 free", "1:14.00")
+  _ = club.record("Ada", race)
+  other = each(
+    Race { ..race, meet: "gala" },
+    Race { ..race, relay_leg: 1 },
+    Race { ..swum("200 free", "2:40.00"), official_splits: [split_at(100, "1:14.00")] },
+  )
+  club.disqualify("Ada", club.record("Ada", other))
+  _ = club.record("Ada", Race { ..other, is_disqualified: true })
+  expect club.swimmers["Ada"].races.map(one => one.is_disqualified) == [false, true, true]
+}
