@@ -2,7 +2,11 @@
 
 ## Open questions
 
-None.
+Each has the answer that the program gives today.
+
+- **Should a conversions.csv that links to a missing file stop the report, as `results` does?** No,
+  it counts as no conversions. A novice event that needs one is then undecided, but a swim of an
+  unpaired distance that would have converted to it doesn't bar.
 
 ## Rules that must always hold
 
@@ -37,8 +41,7 @@ None.
 - A time equal to the upper standard doesn't bar. A time equal to the qualifying time qualifies.
 - No part of a disqualified race stands, not even a split from before the fault. To let an opening
   leg stand when a teammate is disqualified, record that leg as not disqualified.
-- Disqualifying one copy of a race disqualifies them all. For a library caller, a copy has the same
-  meet and leg too, and nothing more is compared.
+- Disqualifying one copy of a race disqualifies them all.
 - A disqualified row with a time and a legal row with another time are two races, as a heat and a
   final are. So if an overturned 1:10.00 is written again as a disqualified 1:10.01, or with another
   date, the 1:10.00 still counts.
@@ -73,7 +76,6 @@ None.
   the results. Of several, it's the first by character code. If the club's folder can't be listed,
   there's no report.
 - A plain file named `results` is ignored, and so is a link to one.
-- A conversions.csv that's a broken link counts as no conversions.
 - Someone born on 29 February has their birthday on 1 March in other years.
 - Of equal best times, one that needed no conversion is the proof, and then the most recent.
 - With three or more standards for one event, category and ages, every two have to be grades.

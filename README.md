@@ -53,8 +53,6 @@ A club is a folder of CSV sheets, each with all of its sample's columns:
     and name the meets differently.
   - A split on a disqualified row counts there as a disqualified time for the event that it's a swim
     of, even if the row has no finishing time. Splits on other rows aren't compared.
-  - A disqualified row with another time, or with no time and another meet's name or leg, is taken
-    for another race, so the result still counts.
 - **results/** is an optional folder, where you can drop each gala's sheet as it comes, like
   demo/club/results/league-round-1.csv.
   - Each file directly in it whose name ends in `.csv`, in capitals or not, is a results sheet.
@@ -71,7 +69,7 @@ A club is a folder of CSV sheets, each with all of its sample's columns:
   and then `offset` seconds are added (0 for none). A row converts one way, and rows aren't chained.
 
 A club is refused if its folder holds anything named `results.csv`, `results` or `conversions.csv`
-but for its capitals, such as `Results.csv`. Any other name is skipped.
+but for its capitals, such as `Results.csv`. Other files and folders there are skipped.
 
 A meet is a JSON file. Ages are taken on `age_on`, and an entry time has to be swum from
 `times_from` to `times_until`, including both. `accepts` can turn on `opening_legs`, `splits` and
@@ -89,6 +87,30 @@ each metre or yard of its distance, disqualified or not. So 30.00 is allowed for
 and aren't held to that limit.
 
 NOTES.md has the finer rules.
+
+## Mistakes that aren't noticed
+
+Each of these gives a report with no warning:
+
+- A disqualified row with another time, or with no time and another meet's name or leg, is taken for
+  another race, so the result still counts. So does a split on a row that isn't disqualified.
+- A corrected sheet doesn't replace the old one, and copies of a race needn't agree on their splits.
+  Every time counts, so correct a row where it stands.
+- A row with a blank `relay_leg` counts, though another gives the same time as a legal later leg.
+- A sheet under another name, or in a folder inside `results`, is skipped, and a report doesn't say
+  which sheets were read. One that's cut off just before its last `yes` is read as a legal swim.
+- Lap times that are typed as splits, a wrong factor and a wrong distance, such as `10 free` or a
+  conversion from 50 to 100, are believed.
+- A medley relay's leg that's typed as an IM has its first splits counted as butterfly. Give the
+  swimmer's own stroke.
+
+The verdicts have limits too:
+
+- Where two standards' categories or ages only overlap, a swimmer can be open under one and barred
+  under the other.
+- An expired time can bar a swimmer from the slower grade while they're too slow for the faster one.
+- Only one swim that lacks a conversion is named, though one in another pool may be faster, and
+  `bests` names none.
 
 ## Limits for other pools
 
@@ -145,6 +167,13 @@ A Club also has `add_conversion`, `usable_bests`, and `disqualify` for a result 
 An Entry has its row's `limits`, and its bracketed lines as `other_improvements`, `passed_over` and
 `awaiting_conversion`. Each PoolTime has the `course` that it counts in, which is also the pool that
 an improvement on it is for.
+
+Read a meet with `Meet.from_json`, which makes all of the checks above. `json.decode<Meet>` ignores
+a misspelled name and doesn't check pace, so it can open a novice event to a swimmer who's barred.
+
+The checks across meets, legs and splits are on sheets alone. A Club takes two races for copies only
+if their date, meet, course, event, time and leg all match. A caller can't correct a race, except by
+disqualifying it.
 
 ## What's proved, and what's tested
 
@@ -213,10 +242,15 @@ Proved of reading files, once their text has been parsed:
 - Once a disqualified row with no time has been read, it's never forgotten within that sheet, and
   every result that matches it is disqualified too, or else the sheet is refused. Which cells make
   two rows match is only tested, and so is carrying such a row from sheet to sheet.
+- In the club that the command reads, from however many sheets, no result that isn't disqualified
+  has the same swimmer, date, course, event and time as a disqualified race or one of its splits.
+  The splits of a row with no finishing time are proved to be kept through its sheet, but which
+  results match them is only tested, and so is carrying them from sheet to sheet.
 
 Proved of the command: no report is printed until every results sheet that was found has been read
 whole and parsed with no mistake, and there's at least one. Finding results.csv and the folder's
-sheets is only tested. So is their order, and that every row of them counts in the report.
+sheets is only tested, and so is refusing a name with the wrong capitals or a broken link. So is
+their order, that each row comes from one line, and that every row counts in the report.
 
 Checked at run time: a time, a distance, a relay leg and a factor are positive, a standard's ages
 and times are in order, and so are a meet's dates. A standard's other pools differ from the meet's
@@ -231,8 +265,8 @@ undecided, or tie on date and time.
 - src/report_model.tests writes generated clubs and meets as CSV and JSON, and compares the rows of
   both reports with a plain model. src/model.tests does so for one event's verdict, race by race.
 - src/sheets.tests generates sheets in which disqualified rows and results overlap, and checks at
-  which line each is refused, in one sheet and across several.
-- src/qualify/main.tests runs the command on the demo, on bad files and on a failing disk.
-  test/links.sh tries links and pipes among the sheets, and test/run.sh runs 300,000 races through
-  the built command, in one sheet and in 3,000.
+  which line each is refused, in one sheet and across several. It does so for stray quote marks too.
+- src/qualify/main.tests runs the command on the demo, on bad and misnamed files and on a failing
+  disk. test/links.sh tries links and pipes among the sheets, and test/run.sh runs 300,000 races
+  through the built command, in one sheet and in 3,000.
 - test/caller.sh calls the library from another project.
