@@ -92,13 +92,16 @@ NOTES.md has the finer rules.
 
 Each of these gives a report with no warning:
 
-- A disqualified row with another time, or with no time and another meet's name or leg, is taken for
-  another race, so the result still counts. So does a split on a row that isn't disqualified.
+- A disqualified row with another time or date, or with no time and another meet's name or leg, is
+  taken for another race, so the result still counts. So does a split on a row that isn't
+  disqualified.
 - A corrected sheet doesn't replace the old one, and copies of a race needn't agree on their splits.
   Every time counts, so correct a row where it stands.
 - A row with a blank `relay_leg` counts, though another gives the same time as a legal later leg.
 - A sheet under another name, or in a folder inside `results`, is skipped, and a report doesn't say
   which sheets were read. One that's cut off just before its last `yes` is read as a legal swim.
+- A conversions.csv that links to a missing file counts as no conversions. A novice event that needs
+  one is then undecided, but a swim of an unpaired distance that would have converted doesn't bar.
 - Lap times that are typed as splits, a wrong factor and a wrong distance, such as `10 free` or a
   conversion from 50 to 100, are believed.
 - A medley relay's leg that's typed as an IM has its first splits counted as butterfly. Give the
