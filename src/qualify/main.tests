@@ -1,5 +1,9 @@
 // These tests run the real main on a simulated machine that holds the demo's files.
 import server/scenarios { CommandResult, main_host, remove_file, run_command, write_file }
+import ./helpers {
+  Setting, conversions_headings, expect_bests, expect_entries, expect_refusal, refusal,
+  results_headings, rows_in, sheet_of,
+}
 
 const swimmers: Str = embed "../../demo/club/swimmers.csv"
 const results: Str = embed "../../demo/club/results.csv"
@@ -32,10 +36,6 @@ fn with_demo(scene: fn()) {
     files: files.map(((name, text)) => (name, text.bytes)),
     scene,
   )
-}
-
-fn refusal(message: Str) -> CommandResult {
-  CommandResult { exit_code: 1, stderr: "qualify: {message}\n" }
 }
 
 test "the demo's reports" with scenarios {
@@ -136,78 +136,36 @@ test "a name can't send control characters to the terminal" with scenarios {
   })
 }
 
-// A results sheet with the demo's headings.
-fn sheet_of(rows: [Text]) -> Text { "{results.lines()[0]}\n{rows.join("\n")}" }
-
-// A club that has only Ada, and a meet. The sheets are given without their headers.
-data Setting {
-  results: List<Text> = [],
-  conversions: List<Text> = [],
-  standards: Text = `{"event": "100 free", "qualifying": "1:15.00"}`,
-  course: Text = "SCM",
-  accepts: Text = "",
-  command: Text = "entries",
-}
-
-fn Setting.run(self, check: fn(CommandResult)) {
-  @set_up(() => check(run_command("{@command} club meet.json")))
-}
-
-fn Setting.set_up(self, scene: fn()) {
-  meet = """
-    \{"name": "County", "course": "{@course}", "age_on": "2027-02-01",
-    "times_from": "2026-01-01", "times_until": "2027-01-15",
-    "accepts": \{{@accepts}}, "standards": [{@standards}]}
-    """
-  scenarios.run(main, autostart: false, () => {
-    write_file("club/swimmers.csv", "name,born,category\nAda,2015-05-01,female\n")
-    write_file("club/results.csv", sheet_of(@results))
-    write_file("club/conversions.csv", "{conversions.lines()[0]}\n{@conversions.join("\n")}")
-    write_file("meet.json", meet)
-    scene()
-  })
-}
-
-fn Setting.expect_refusal(self, message: Str) {
-  @run(outcome => { expect outcome == refusal(message) })
-}
-
-// The lines under Ada's name, without their indent.
-fn rows_in(outcome: CommandResult) -> List<Text> {
-  expect (outcome.exit_code, outcome.stderr) == (0, "")
-  outcome.stdout.lines()[3..].map(line => "{line.trim_prefix("  ")}")
-}
-
-fn Setting.expect_rows(self, rows: [Text]) {
-  @run(outcome => { expect rows_in(outcome) == rows })
-}
-
 const gala = "Ada,2026-11-14,Gala"
 const legal_free = "{gala},SCM,100 free,1:10.00,,,"
 const untimed_free = "{gala},SCM,100 free,,,,yes"
 
 test "a disqualified row with no time can't sit beside a legal result" with scenarios {
   (first, second) = each((legal_free, untimed_free), (untimed_free, legal_free))
-  Setting { results: [first, second] }.expect_refusal("results.csv: {disputed_start}, on line 3")
+  Setting { results: [first, second] }.set_up(() => {
+    expect_refusal("results.csv: {disputed_start}, on line 3")
+  })
 }
 
 test "a disqualified final with no time leaves the heat standing" with scenarios {
-  Setting { results: [legal_free, untimed_free.replace("Gala", "Gala final")] }.expect_rows([
-    "open  100 free  1:15.00 or faster  1:10.00 at Gala on 2026-11-14",
-  ])
+  Setting { results: [legal_free, untimed_free.replace("Gala", "Gala final")] }.set_up(() => {
+    expect_entries(["open  100 free  1:15.00 or faster  1:10.00 at Gala on 2026-11-14"])
+  })
 }
 
 test "a disqualified row with no time can sit beside a disqualified result" with scenarios {
-  Setting { results: ["{legal_free}yes", untimed_free] }.expect_rows([
-    "needs a time  100 free  1:15.00 or faster  no usable time",
-    "                                           (disqualified: 1:10.00 at Gala on 2026-11-14)",
-  ])
+  Setting { results: ["{legal_free}yes", untimed_free] }.set_up(() => {
+    expect_entries([
+      "needs a time  100 free  1:15.00 or faster  no usable time",
+      "                                           (disqualified: 1:10.00 at Gala on 2026-11-14)",
+    ])
+  })
 }
 
 test "a disqualification for a misspelled swimmer is refused" with scenarios {
-  Setting { results: [legal_free, untimed_free.replace("Ada", "Adda")] }.expect_refusal(
-    `results.csv: no swimmer is named "Adda", on line 3`
-  )
+  Setting { results: [legal_free, untimed_free.replace("Ada", "Adda")] }.set_up(() => {
+    expect_refusal(`results.csv: no swimmer is named "Adda", on line 3`)
+  })
 }
 
 test "a result or a split that nobody could swim is refused" with scenarios {
@@ -218,25 +176,29 @@ test "a result or a split that nobody could swim is refused" with scenarios {
     ("1:10.00,,50=14.99,", "14.99", 50),
     (",,50=14.99,yes", "14.99", 50),
   )
-  Setting { results: ["{gala},SCM,100 free,{cells}"] }.expect_refusal(
-    "results.csv: {time} is under 0.30 seconds for each of its {distance} metres or yards, "
-      + "on line 2"
-  )
+  Setting { results: ["{gala},SCM,100 free,{cells}"] }.set_up(() => {
+    expect_refusal(
+      "results.csv: {time} is under 0.30 seconds for each of its {distance} metres or yards, "
+        + "on line 2"
+    )
+  })
 }
 
 test "exactly 0.30 seconds a metre is believed" with scenarios {
   (time, splits) = each(("30.00", ""), ("1:10.00", "50=15.00"))
-  Setting { results: ["{gala},SCM,100 free,{time},,{splits},"] }.expect_rows([
-    "open  100 free  1:15.00 or faster  {time} at Gala on 2026-11-14",
-  ])
+  Setting { results: ["{gala},SCM,100 free,{time},,{splits},"] }.set_up(() => {
+    expect_entries(["open  100 free  1:15.00 or faster  {time} at Gala on 2026-11-14"])
+  })
 }
 
 test "a standard that nobody could swim is refused" with scenarios {
   (event, limit, time) = each(("100 free", "upper", "1.20"), ("1500 free", "qualifying", "20.15"))
-  Setting { standards: "\{\"event\": \"{event}\", \"{limit}\": \"{time}\"}" }.expect_refusal(
-    `meet.json: "standards[0]": `
-      + "the time {time} for \"{event}\" is under 0.30 seconds for each metre or yard"
-  )
+  Setting { standards: "\{\"event\": \"{event}\", \"{limit}\": \"{time}\"}" }.set_up(() => {
+    expect_refusal(
+      `meet.json: "standards[0]": `
+        + "the time {time} for \"{event}\" is under 0.30 seconds for each metre or yard"
+    )
+  })
 }
 
 const metres_400 = "{gala},SCM,400 free,4:30.00,,,"
@@ -259,7 +221,9 @@ test "a fast 400 metres keeps a swimmer out of a novice 500 yards" with scenario
     ),
     (Setting { ..setting, results: ["{metres_400}yes"] }, "open", "enter with no time"),
   )
-  variation.expect_rows(["{status}  500 free  7:00.00 or slower  {detail}"])
+  variation.set_up(() => {
+    expect_entries(["{status}  500 free  7:00.00 or slower  {detail}"])
+  })
 }
 
 test "800 metres is paired with 1000 yards, and not with 1000 metres" with scenarios {
@@ -270,7 +234,9 @@ test "800 metres is paired with 1000 yards, and not with 1000 metres" with scena
   Setting {
     results: ["{gala},{course},1000 free,14:00.00,,,"],
     standards: `{"event": "800 free", "upper": "12:00.00"}`,
-  }.expect_rows(["{status}  800 free  12:00.00 or slower  {detail}"])
+  }.set_up(() => {
+    expect_entries(["{status}  800 free  12:00.00 or slower  {detail}"])
+  })
 }
 
 // Ada's 1:10.00, at a meet that has 100 free's two limits as two standards.
@@ -283,24 +249,30 @@ fn two_standards(qualifying: Str, first_ages: Str = "") -> Setting {
 }
 
 test "one event can't be written as two standards" with scenarios {
-  two_standards(each("1:40.00", "1:20.01")).expect_refusal(
-    `meet.json: "standards[1]": there are two standards for "100 free" with the same category `
-      + "and ages, and they aren't grades"
-  )
+  two_standards(each("1:40.00", "1:20.01")).set_up(() => {
+    expect_refusal(
+      `meet.json: "standards[1]": there are two standards for "100 free" with the same category `
+        + "and ages, and they aren't grades"
+    )
+  })
 }
 
 test "grades keep separate verdicts" with scenarios {
-  two_standards("1:20.00").expect_rows([
-    "open    100 free  1:20.00 or faster  1:10.00 at Gala on 2026-11-14",
-    "barred  100 free  1:20.00 or slower  1:10.00 at Gala on 2026-11-14",
-  ])
+  two_standards("1:20.00").set_up(() => {
+    expect_entries([
+      "open    100 free  1:20.00 or faster  1:10.00 at Gala on 2026-11-14",
+      "barred  100 free  1:20.00 or slower  1:10.00 at Gala on 2026-11-14",
+    ])
+  })
 }
 
 test "standards for different ages keep separate verdicts, though they overlap" with scenarios {
-  two_standards("1:40.00", first_ages: `, "max_age": 11`).expect_rows([
-    "open    100 free             1:40.00 or faster  1:10.00 at Gala on 2026-11-14",
-    "barred  100 free 11 & under  1:20.00 or slower  1:10.00 at Gala on 2026-11-14",
-  ])
+  two_standards("1:40.00", first_ages: `, "max_age": 11`).set_up(() => {
+    expect_entries([
+      "open    100 free             1:40.00 or faster  1:10.00 at Gala on 2026-11-14",
+      "barred  100 free 11 & under  1:20.00 or slower  1:10.00 at Gala on 2026-11-14",
+    ])
+  })
 }
 
 const takes_conversions = `"conversions": true`
@@ -315,12 +287,14 @@ test "a swimmer who needs a time is told of a swim that has no conversion" with 
     "Ada,2026-07-11,Summer Open,LCM,100 free,1:05.00,,,",
     "{gala},LCM,100 free,1:06.00,,,{mark}",
   ]
-  Setting { results: rows, accepts: takes_conversions }.expect_rows([
-    needs_a_time,
-    "                                           (no conversion for {swim})",
-  ])
+  Setting { results: rows, accepts: takes_conversions }.set_up(() => {
+    expect_entries([
+      needs_a_time,
+      "                                           (no conversion for {swim})",
+    ])
+  })
 
-  Setting { results: rows }.expect_rows([needs_a_time])
+  Setting { results: rows }.set_up(() => { expect_entries([needs_a_time]) })
 }
 
 test "a missing conversion comes below another reason, and not under an entry" with scenarios {
@@ -333,16 +307,18 @@ test "a missing conversion comes below another reason, and not under an entry" w
     accepts: takes_conversions,
   }
 
-  slow.expect_rows([
-    "needs 2.30  100 free  1:15.00 or faster  1:17.30 at Gala on 2026-11-14",
-    "                                         (expired: 1:14.00 at Old Gala on 2025-11-15)",
-    "                                         "
-      + "(no conversion for 1:30.00 LCM at Summer Open on 2026-07-11)",
-  ])
+  slow.set_up(() => {
+    expect_entries([
+      "needs 2.30  100 free  1:15.00 or faster  1:17.30 at Gala on 2026-11-14",
+      "                                         (expired: 1:14.00 at Old Gala on 2025-11-15)",
+      "                                         "
+        + "(no conversion for 1:30.00 LCM at Summer Open on 2026-07-11)",
+    ])
+  })
 
-  Setting { ..slow, results: others + ["{gala},SCM,100 free,1:15.00,,,"] }.expect_rows([
-    "open  100 free  1:15.00 or faster  1:15.00 at Gala on 2026-11-14",
-  ])
+  Setting { ..slow, results: others + ["{gala},SCM,100 free,1:15.00,,,"] }.set_up(() => {
+    expect_entries(["open  100 free  1:15.00 or faster  1:15.00 at Gala on 2026-11-14"])
+  })
 }
 
 // A standard as a meet's file gives it. `limits` and each of `pools` are the insides of an object.
@@ -384,36 +360,46 @@ test "a standard's wrong pool is refused, naming the event" with scenarios {
         + "or yards",
     ),
   )
-  long_course([], free_100([in_scy, pool])).expect_refusal("meet.json: \"standards[0]\": {message}")
+  long_course([], free_100([in_scy, pool]))
+    .set_up(() => { expect_refusal("meet.json: \"standards[0]\": {message}") })
 }
 
 test "a course can't be listed twice, even with the same limits" with scenarios {
-  long_course([], free_100([in_scm, in_scy, in_scm]))
-    .expect_refusal(`meet.json: "standards[0]": the standard for "100 free" lists SCM twice`)
+  long_course([], free_100([in_scm, in_scy, in_scm])).set_up(() => {
+    expect_refusal(`meet.json: "standards[0]": the standard for "100 free" lists SCM twice`)
+  })
 }
 
 test "a pool's pace is taken over its own distance" with scenarios {
-  long_course([], free_400("2:29.99")).expect_refusal(
-    `meet.json: "standards[0]": the time 2:29.99 for "400 free" in SCY is under 0.30 seconds for `
-      + "each of its 500 metres or yards"
-  )
-  long_course([], free_400("2:30.00"))
-    .expect_rows(["needs a time  400 free  5:00.00 or faster  no usable time"])
+  long_course([], free_400("2:29.99")).set_up(() => {
+    expect_refusal(
+      `meet.json: "standards[0]": the time 2:29.99 for "400 free" in SCY is under 0.30 seconds for `
+        + "each of its 500 metres or yards"
+    )
+  })
+
+  long_course([], free_400("2:30.00")).set_up(() => {
+    expect_entries(["needs a time  400 free  5:00.00 or faster  no usable time"])
+  })
 }
 
 test "grades have to be grades in each pool" with scenarios {
   faster = free_100([in_scm])
   slower = standard("100 free", `"upper": "1:15.00"`, [`"course": "SCM", "upper": "1:13.00"`])
-  long_course([], "{faster}, {slower}").expect_rows([
-    "open          100 free  1:15.00 or slower  enter with no time",
-    "needs a time  100 free  1:15.00 or faster  no usable time",
-  ])
+  long_course([], "{faster}, {slower}").set_up(() => {
+    expect_entries([
+      "open          100 free  1:15.00 or slower  enter with no time",
+      "needs a time  100 free  1:15.00 or faster  no usable time",
+    ])
+  })
 
   wrong = each(slower.replace("1:13.00", "1:12.99"), `{"event": "100 free", "upper": "1:15.00"}`)
-  long_course([], each("{faster}, {wrong}", "{wrong}, {faster}")).expect_refusal(
-    `meet.json: "standards[1]": there are two standards for "100 free" with the same category `
-      + "and ages, and they aren't grades in every pool that either lists"
-  )
+  long_course([], each("{faster}, {wrong}", "{wrong}, {faster}")).set_up(() => {
+    expect_refusal(
+      `meet.json: "standards[1]": there are two standards for "100 free" with the same category `
+        + "and ages, and they aren't grades in every pool that either lists"
+    )
+  })
 }
 
 // Ada's 100 free at the gala, and at one that's too old to give an entry time.
@@ -431,7 +417,7 @@ test "an event is open on the first pool, in order, whose time qualifies" with s
     (long_course([yards, metres, swum("1:15.00", "LCM")]), "1:15.00 or faster  1:15.00"),
     (long_course([yards, metres, swum("1:15.01", "LCM")]), on_metres),
   )
-  setting.expect_rows(["open  100 free  {row} {at_gala}"])
+  setting.set_up(() => { expect_entries(["open  100 free  {row} {at_gala}"]) })
 }
 
 test "with no qualifying time, any usable time from the first pool is the entry time"
@@ -440,7 +426,9 @@ test "with no qualifying time, any usable time from the first pool is the entry 
     [swum("1:00.00", "SCY"), swum("1:30.00", "SCM"), expired("1:10.00", "LCM")],
     `{"event": "100 free", "other_pools": [{"course": "SCM"}, {"course": "SCY"}]}`,
   )
-  setting.expect_rows(["open  100 free  any time in SCM  1:30.00 SCM {at_gala}"])
+  setting.set_up(() => {
+    expect_entries(["open  100 free  any time in SCM  1:30.00 SCM {at_gala}"])
+  })
 }
 
 test "a listed pool's swim is never converted, and never lacks a conversion" with scenarios {
@@ -451,14 +439,19 @@ test "a listed pool's swim is never converted, and never lacks a conversion" wit
   }
 
   needs = "needs 0.20  100 free  1:13.00 or faster in SCM  1:13.20 SCM {at_gala}"
-  Setting { ..both, results: both.results[..1] }.expect_rows([needs])
-  both.expect_rows([
-    "open  100 free  1:15.00 or faster  1:14.10 {at_gala}, converted from 1:05.00 for 100 free SCY",
-  ])
-  Setting { ..both, conversions: [] }.expect_rows([
-    needs,
-    "                                                (no conversion for 1:05.00 SCY {at_gala})",
-  ])
+  Setting { ..both, results: both.results[..1] }.set_up(() => { expect_entries([needs]) })
+  both.set_up(() => {
+    expect_entries([
+      "open  100 free  1:15.00 or faster  1:14.10 {at_gala}, converted from 1:05.00 for 100 free SCY",
+    ])
+  })
+
+  Setting { ..both, conversions: [] }.set_up(() => {
+    expect_entries([
+      needs,
+      "                                                (no conversion for 1:05.00 SCY {at_gala})",
+    ])
+  })
 }
 
 test "a listed pool's swim is held to the rules on races, legs and splits" with scenarios {
@@ -474,11 +467,15 @@ test "a listed pool's swim is held to the rules on races, legs and splits" with 
     ),
     (split, "splits not accepted: 1:05.00 SCY {at_gala}, split of 200 free"),
   )
-  setting.expect_rows([needs_a_time, "                                           ({reason})"])
+  setting.set_up(() => {
+    expect_entries([needs_a_time, "                                           ({reason})"])
+  })
 
-  Setting { ..split, accepts: `"splits": true` }.expect_rows([
-    "open  100 free  1:06.00 or faster in SCY  1:05.00 SCY {at_gala}, split of 200 free",
-  ])
+  Setting { ..split, accepts: `"splits": true` }.set_up(() => {
+    expect_entries([
+      "open  100 free  1:06.00 or faster in SCY  1:05.00 SCY {at_gala}, split of 200 free",
+    ])
+  })
 }
 
 test "beating a listed pool's upper standard bars, though another time qualifies" with scenarios {
@@ -486,24 +483,34 @@ test "beating a listed pool's upper standard bars, though another time qualifies
     `"course": "SCM", "upper": "1:18.00", "qualifying": "1:38.00"`,
   ])
   own = swum("1:25.00", "LCM")
-  long_course([own, expired("1:17.99", "SCM")], novice_100).expect_rows([
-    "barred  100 free  1:18.00 to 1:38.00 in SCM  1:17.99 SCM at Old Gala on 2025-11-15",
-  ])
-  long_course([own, expired("1:18.00", "SCM")], novice_100)
-    .expect_rows(["open  100 free  1:20.00 to 1:40.00  1:25.00 {at_gala}"])
-  long_course([own, expired("1:18.00", "SCM"), swum("1:30.00", "SCY")], novice_100).expect_rows([
-    "undecided  100 free  1:20.00 to 1:40.00  no conversion for 1:30.00 SCY {at_gala}",
-  ])
+  long_course([own, expired("1:17.99", "SCM")], novice_100).set_up(() => {
+    expect_entries([
+      "barred  100 free  1:18.00 to 1:38.00 in SCM  1:17.99 SCM at Old Gala on 2025-11-15",
+    ])
+  })
+
+  long_course([own, expired("1:18.00", "SCM")], novice_100).set_up(() => {
+    expect_entries(["open  100 free  1:20.00 to 1:40.00  1:25.00 {at_gala}"])
+  })
+
+  long_course([own, expired("1:18.00", "SCM"), swum("1:30.00", "SCY")], novice_100).set_up(() => {
+    expect_entries([
+      "undecided  100 free  1:20.00 to 1:40.00  no conversion for 1:30.00 SCY {at_gala}",
+    ])
+  })
 }
 
 test "a listed pool's limits are for the paired distance" with scenarios {
-  long_course(["{gala},SCY,500 free,5:30.00,,,"], free_400())
-    .expect_rows(["open  400 free  5:35.00 or faster in SCY  5:30.00 for 500 free SCY {at_gala}"])
+  long_course(["{gala},SCY,500 free,5:30.00,,,"], free_400()).set_up(() => {
+    expect_entries(["open  400 free  5:35.00 or faster in SCY  5:30.00 for 500 free SCY {at_gala}"])
+  })
 
   split = long_course(["{gala},SCY,500 free,5:40.00,,400=4:31.00,"], free_400())
-  Setting { ..split, accepts: `"splits": true` }.expect_rows([
-    "needs 5.00  400 free  5:35.00 or faster in SCY  5:40.00 for 500 free SCY {at_gala}",
-  ])
+  Setting { ..split, accepts: `"splits": true` }.set_up(() => {
+    expect_entries([
+      "needs 5.00  400 free  5:35.00 or faster in SCY  5:40.00 for 500 free SCY {at_gala}",
+    ])
+  })
 
   Setting {
     results: ["{gala},LCM,400 free,4:59.00,,,"],
@@ -511,15 +518,19 @@ test "a listed pool's limits are for the paired distance" with scenarios {
       `"course": "LCM", "qualifying": "5:00.00"`,
     ]),
     course: "SCY",
-  }.expect_rows(["open  500 free  5:00.00 or faster in LCM  4:59.00 for 400 free LCM {at_gala}"])
+  }.set_up(() => {
+    expect_entries(["open  500 free  5:00.00 or faster in LCM  4:59.00 for 400 free LCM {at_gala}"])
+  })
 }
 
 test "the 400 split of a listed 500 yards still needs a conversion of its own" with scenarios {
   novice_400 = standard("400 free", `"upper": "5:00.00"`, [`"course": "SCY", "upper": "5:35.00"`])
-  long_course(["{gala},SCY,500 free,5:40.00,,400=4:31.00,"], novice_400).expect_rows([
-    "undecided  400 free  5:00.00 or slower  "
-      + "no conversion for 4:31.00 SCY {at_gala}, split of 500 free",
-  ])
+  long_course(["{gala},SCY,500 free,5:40.00,,400=4:31.00,"], novice_400).set_up(() => {
+    expect_entries([
+      "undecided  400 free  5:00.00 or slower  "
+        + "no conversion for 4:31.00 SCY {at_gala}, split of 500 free",
+    ])
+  })
 }
 
 fn three_pools(long: Str = "1:17.30") -> List<Text> {
@@ -530,33 +541,39 @@ const expired_yards = "(expired: 1:05.00 SCY at Old Gala on 2025-11-15)"
 
 test "the row has the smallest improvement, and the other pools follow in order" with scenarios {
   indent = " ".repeat(48)
-  long_course(three_pools()).expect_rows([
-    "needs 1.20  100 free  1:06.00 or faster in SCY  1:07.20 SCY {at_gala}",
-    "{indent}(or needs 2.30: 1:17.30 {at_gala})",
-    "{indent}(or needs 3.00: 1:16.00 SCM {at_gala})",
-    indent + expired_yards,
-  ])
+  long_course(three_pools()).set_up(() => {
+    expect_entries([
+      "needs 1.20  100 free  1:06.00 or faster in SCY  1:07.20 SCY {at_gala}",
+      "{indent}(or needs 2.30: 1:17.30 {at_gala})",
+      "{indent}(or needs 3.00: 1:16.00 SCM {at_gala})",
+      indent + expired_yards,
+    ])
+  })
 }
 
 test "of equal improvements, the row has the first in order" with scenarios {
   indent = " ".repeat(41)
-  long_course(three_pools(long: "1:16.20")).expect_rows([
-    "needs 1.20  100 free  1:15.00 or faster  1:16.20 {at_gala}",
-    "{indent}(or needs 3.00: 1:16.00 SCM {at_gala})",
-    "{indent}(or needs 1.20: 1:07.20 SCY {at_gala})",
-    indent + expired_yards,
-  ])
+  long_course(three_pools(long: "1:16.20")).set_up(() => {
+    expect_entries([
+      "needs 1.20  100 free  1:15.00 or faster  1:16.20 {at_gala}",
+      "{indent}(or needs 3.00: 1:16.00 SCM {at_gala})",
+      "{indent}(or needs 1.20: 1:07.20 SCY {at_gala})",
+      indent + expired_yards,
+    ])
+  })
 }
 
 test "bests has each pool and event that a standard lists, as swum" with scenarios {
   others: List<Text> = ["{gala},SCY,500 free,5:30.00,,,", "{gala},SCM,50 back,40.00,,,"]
   setting = long_course(three_pools() + others, "{free_100([in_scm, in_scy])}, {free_400()}")
-  Setting { ..setting, command: "bests" }.expect_rows([
-    "100 free  1:17.30 {at_gala}",
-    "100 free  1:07.20 SCY {at_gala}",
-    "100 free  1:16.00 SCM {at_gala}",
-    "500 free  5:30.00 SCY {at_gala}",
-  ])
+  setting.set_up(() => {
+    expect_bests([
+      "100 free  1:17.30 {at_gala}",
+      "100 free  1:07.20 SCY {at_gala}",
+      "100 free  1:16.00 SCM {at_gala}",
+      "500 free  5:30.00 SCY {at_gala}",
+    ])
+  })
 }
 
 test "bests keeps a converted row, and counts a standard that's for others" with scenarios {
@@ -565,11 +582,12 @@ test "bests keeps a converted row, and counts a standard that's for others" with
     ..long_course([swum("1:13.20", "SCM")], for_boys),
     conversions: ["SCM,100 free,LCM,100 free,1,1.60"],
     accepts: takes_conversions,
-    command: "bests",
-  }.expect_rows([
-    "100 free  1:14.80 {at_gala}, converted from 1:13.20 for 100 free SCM",
-    "100 free  1:13.20 SCM {at_gala}",
-  ])
+  }.set_up(() => {
+    expect_bests([
+      "100 free  1:14.80 {at_gala}, converted from 1:13.20 for 100 free SCM",
+      "100 free  1:13.20 SCM {at_gala}",
+    ])
+  })
 }
 
 const winter = """
@@ -583,22 +601,14 @@ const novice_free = `{"event": "100 free", "upper": "1:20.00"}`
 
 fn with_slow_race(scene: fn()) { Setting { results: [swum("1:16.00", "SCM")] }.set_up(scene) }
 
-fn rows_from(command: Str) -> List<Text> { rows_in(run_command("{command} club meet.json")) }
-
-fn expect_both_refuse(message: Str) {
-  for command in ["entries", "bests", "entries --swimmer Ada"] {
-    expect run_command("{command} club meet.json") == refusal(message)
-  }
-}
-
 test "a sheet in the folder counts for both reports" with scenarios {
   name = each("winter.csv", "WINTER.CSV", "Gala 1999.v2.Csv", "results.csv", "swimmers.csv")
   has_main_sheet = each(true, false)
   with_slow_race(() => {
     if not has_main_sheet { remove_file("club/results.csv") }
     write_file("club/results/{name}", winter)
-    expect rows_from("entries") == [open_on_winter]
-    expect rows_from("bests") == ["100 free  1:14.50 at Winter Gala on 2026-12-05"]
+    expect_entries([open_on_winter])
+    expect_bests(["100 free  1:14.50 at Winter Gala on 2026-12-05"])
   })
 }
 
@@ -618,10 +628,10 @@ test "other files, folders and hidden names are skipped" with scenarios {
   )
   with_slow_race(() => {
     write_file("club/{path}", winter)
-    expect rows_from("entries") == [needs_a_second]
+    expect_entries([needs_a_second])
 
     remove_file("club/{path}")  // This leaves its folder empty.
-    expect rows_from("entries") == [needs_a_second]
+    expect_entries([needs_a_second])
   })
 }
 
@@ -629,15 +639,15 @@ test "results.csv is missing only if the folder has no sheet" with scenarios {
   missing = `"club/results.csv": no such file or folder`
   with_slow_race(() => {
     remove_file("club/results.csv")
-    expect_both_refuse(missing)
+    expect_refusal(missing)
 
     for name in ["notes.txt", ".winter.csv", "old.csv/winter.csv"] {
       write_file("club/results/{name}", winter)
-      expect_both_refuse(missing)
+      expect_refusal(missing)
     }
 
     write_file("club/results/new.csv", sheet_of([]))
-    expect rows_from("entries") == [needs_a_time]
+    expect_entries([needs_a_time])
   })
 }
 
@@ -656,10 +666,10 @@ test "a results.csv that can't be read isn't taken to be left out" with scenario
   with_slow_race(() => {
     write_file("club/results/winter.csv", winter)
     write_file("club/results.csv", [0xff])
-    expect_both_refuse(`"club/results.csv": it isn't UTF-8 text`)
+    expect_refusal(`"club/results.csv": it isn't UTF-8 text`)
 
     main_host().edit_disk(disk => { disk.denied = ["club/results.csv"] })
-    expect_both_refuse(`"club/results.csv": access is denied`)
+    expect_refusal(`"club/results.csv": access is denied`)
   })
 }
 
@@ -676,18 +686,17 @@ test "the folder's sheets are recorded by character code, after results.csv" wit
       write_file("club/results/{name}.csv", sheet_of([row]))
     }
 
-    expect rows_from("entries") == ["{undecided} 1:32.00 LCM at Gala {first} on 2026-11-14"]
+    expect_entries(["{undecided} 1:32.00 LCM at Gala {first} on 2026-11-14"])
 
     write_file("club/results.csv", sheet_of([swum("1:33.00", "LCM")]))
-    expect rows_from("entries") == ["{undecided} 1:33.00 LCM {at_gala}"]
+    expect_entries(["{undecided} 1:33.00 LCM {at_gala}"])
   })
 }
 
 test "an old swim in the folder bars a novice" with scenarios {
   Setting { results: [swum("1:25.00", "SCM")], standards: novice_free }.set_up(() => {
     write_file("club/results/2025.csv", sheet_of([expired("1:19.99", "SCM")]))
-    expect rows_from("entries")
-      == ["barred  100 free  1:20.00 or slower  1:19.99 at Old Gala on 2025-11-15"]
+    expect_entries(["barred  100 free  1:20.00 or slower  1:19.99 at Old Gala on 2025-11-15"])
   })
 }
 
@@ -695,13 +704,13 @@ test "the first mistake is reported, with its sheet and its line there" with sce
   with_slow_race(() => {
     write_file("club/conversions.csv", "")
     write_file("club/results/winter.csv", winter_with_bo)
-    expect_both_refuse(`results/winter.csv: no swimmer is named "Bo", on line 3`)
+    expect_refusal(`results/winter.csv: no swimmer is named "Bo", on line 3`)
 
-    write_file("club/results/autumn.csv", results.lines()[0].replace(",disqualified", ""))
-    expect_both_refuse("results/autumn.csv: there's no column named disqualified")
+    write_file("club/results/autumn.csv", results_headings.replace(",disqualified", ""))
+    expect_refusal("results/autumn.csv: there's no column named disqualified")
 
     write_file("club/results.csv", "")
-    expect_both_refuse("results.csv: there's no column named swimmer")
+    expect_refusal("results.csv: there's no column named swimmer")
   })
 }
 
@@ -714,24 +723,24 @@ test "another sheet can't hide a disqualification" with scenarios {
     write_file("club/{earlier_sheet}", sheet_of([first]))
     write_file("club/results/m.csv", winter)
     write_file("club/results/z.csv", sheet_of([second]))
-    expect_both_refuse("results/z.csv: {message}, on line 2")
+    expect_refusal("results/z.csv: {message}, on line 2")
   })
 }
 
 test "a race that's in both results.csv and the folder is one race" with scenarios {
   with_slow_race(() => {
     write_file("club/results/gala.csv", sheet_of([swum("1:16.00", "SCM")]))
-    expect rows_from("entries") == [needs_a_second]
+    expect_entries([needs_a_second])
   })
 }
 
 test "a sheet that isn't text is reported in its turn" with scenarios {
   with_slow_race(() => {
     write_file("club/results/winter.csv", [0xff])
-    expect_both_refuse(`"club/results/winter.csv": it isn't UTF-8 text`)
+    expect_refusal(`"club/results/winter.csv": it isn't UTF-8 text`)
 
     write_file("club/results/autumn.csv", winter_with_bo)
-    expect_both_refuse(`results/autumn.csv: no swimmer is named "Bo", on line 3`)
+    expect_refusal(`results/autumn.csv: no swimmer is named "Bo", on line 3`)
   })
 }
 
@@ -740,10 +749,10 @@ test "a sheet or a folder that's off limits is reported in its turn" with scenar
   with_slow_race(() => {
     write_file("club/results/winter.csv", winter)
     main_host().edit_disk(disk => { disk.denied = [path] })
-    expect_both_refuse("\"{path}\": access is denied")
+    expect_refusal("\"{path}\": access is denied")
 
     write_file("club/results.csv", winter_with_bo)
-    expect_both_refuse(`results.csv: no swimmer is named "Bo", on line 3`)
+    expect_refusal(`results.csv: no swimmer is named "Bo", on line 3`)
   })
 }
 
@@ -785,10 +794,10 @@ fn expect_dispute(one: Str, other: Str, message: Str) {
   (first, second) = each((one, other), (other, one))
   Setting { results: [first] }.set_up(() => {
     write_file("club/results/a.csv", sheet_of([second]))
-    expect_both_refuse("results/a.csv: {message}, on line 2")
+    expect_refusal("results/a.csv: {message}, on line 2")
 
     write_file("club/results.csv", sheet_of([first, second]))
-    expect_both_refuse("results.csv: {message}, on line 3")
+    expect_refusal("results.csv: {message}, on line 3")
   })
 }
 
@@ -809,7 +818,7 @@ test "a disqualified row with another time, date or course is another race" with
     "{gala},LCM,100 free,1:14.00,,,yes",
     "{gala} heats,SCM,100 free,,,,yes",
   )
-  Setting { results: [legal_114, other] }.expect_rows([open_as_usual])
+  Setting { results: [legal_114, other] }.set_up(() => { expect_entries([open_as_usual]) })
 }
 
 test "a split of a disqualified race can't stand as a result" with scenarios {
@@ -834,7 +843,7 @@ test "a split is only compared if it's a disqualified swim of the result's event
     ("", "200 IM,2:40.00,,100=1:14.00,yes"),
   )
   rows: List<Text> = ["{gala},SCM,100 free,1:14.00,,{splits},", "{gala},SCM,{other}"]
-  Setting { results: each(rows, rows.reversed()) }.expect_rows([open_as_usual])
+  Setting { results: each(rows, rows.reversed()) }.set_up(() => { expect_entries([open_as_usual]) })
 }
 
 const barring_swim = "Ada,2026-11-14,Old Gala,SCM,100 free,1:19.99,,,"
@@ -849,26 +858,26 @@ test "a misnamed results.csv isn't skipped for the folder's sheets" with scenari
     remove_file("club/results.csv")
     write_file("club/Results.csv", sheet_of([barring_swim]))
     write_file("club/results/w.csv", sheet_of([swum("1:25.00", "SCM")]))
-    expect_both_refuse(misnamed("Results.csv", "results.csv"))
+    expect_refusal(misnamed("Results.csv", "results.csv"))
 
     remove_file("club/Results.csv")
     write_file("club/results.csv", sheet_of([barring_swim]))
-    expect rows_from("entries") == [barred_novice]
+    expect_entries([barred_novice])
   })
 }
 
 test "the first misnamed file is reported, between the swimmers and the results" with scenarios {
   with_slow_race(() => {
     write_file("club/Results/w.csv", winter)
-    expect_both_refuse(misnamed("Results", "results"))
+    expect_refusal(misnamed("Results", "results"))
 
     write_file("club/Conversions.csv", conversions)
     write_file("club/rEsults.csv", winter)
     write_file("club/results.csv", "")
-    expect_both_refuse(misnamed("Conversions.csv", "conversions.csv"))
+    expect_refusal(misnamed("Conversions.csv", "conversions.csv"))
 
     write_file("club/swimmers.csv", "")
-    expect_both_refuse("swimmers.csv: there's no column named name")
+    expect_refusal("swimmers.csv: there's no column named name")
   })
 }
 
@@ -896,7 +905,7 @@ test "however a club's file is capitalised, it's read or refused, on any disk" (
 ) with scenarios {
   name = with_capitals(file.right_name, capitals)
   (contents, source) = if file is :conversions {
-    ("{conversions.lines()[0]}\nLCM,50 free,SCM,100 free,2,0", ", converted from")
+    ("{conversions_headings}\nLCM,50 free,SCM,100 free,2,0", ", converted from")
   } else {
     (sheet_of([barring_swim]), "at Old Gala")
   }
@@ -909,9 +918,10 @@ test "however a club's file is capitalised, it's read or refused, on any disk" (
     write_file("club/{other_sheet}", sheet_of(["{gala},LCM,50 free,39.00,,,"]))
     write_file("club/{name}{file.sheet_within}", contents)
     if name == file.right_name {
-      expect rows_from("entries") is [row] and row.starts_with("barred") and row.contains(source)
+      rows = rows_in(run_command("entries club meet.json"))
+      expect rows is [row] and row.starts_with("barred") and row.contains(source)
     } else {
-      expect_both_refuse(misnamed(name, file.right_name))
+      expect_refusal(misnamed(name, file.right_name))
     }
   })
 }
@@ -926,24 +936,24 @@ test "ditto marks can't join two rows of results" with scenarios {
     write_file(
       "club/{name}",
       """
-        {results.lines()[0]}{heading}
+        {results_headings}{heading}
         Ada,2026-11-14,{meet},SCM,100 free,1:25.00,,,{note}
         Bo,2026-11-14,{meet},SCM,100 free,1:10.00,,,{note}
         """,
     )
-    expect_both_refuse("{name}: {line_break}, on line 2")
+    expect_refusal("{name}: {line_break}, on line 2")
   })
 }
 
 test "results may have quotes and CR LF, and other sheets a line break in a cell" with scenarios {
   row = legal_114.replace("Gala", `"Gala, ""A"" final"`)
   Setting {}.set_up(() => {
-    write_file("club/results.csv", "{results.lines()[0]}\r\n{row}\r\n")
+    write_file("club/results.csv", "{results_headings}\r\n{row}\r\n")
     write_file(
       "club/swimmers.csv",
       "name,born,category,address\nAda,2015-05-01,female,\"1 Pool Lane\nBath\"\n",
     )
-    write_file("club/conversions.csv", "{conversions.lines()[0]},\"my\nnotes\"\n")
-    expect rows_from("entries") == [open_as_usual.replace("Gala", `Gala, "A" final`)]
+    write_file("club/conversions.csv", "{conversions_headings},\"my\nnotes\"\n")
+    expect_entries([open_as_usual.replace("Gala", `Gala, "A" final`)])
   })
 }

@@ -1,0 +1,58 @@
+// What the command's tests share. They run the real main on a simulated machine: a Setting puts a
+// club and a meet there, and each `expect_` function runs the command on them.
+import server/scenarios { CommandResult, run_command, write_file }
+import ./main
+
+pub const results_headings =
+  "swimmer,date,meet,course,event,time,relay_leg,official_splits,disqualified"
+
+pub const conversions_headings = "from_course,from_event,to_course,to_event,factor,offset"
+
+pub fn sheet_of(rows: [Text]) -> Text { "{results_headings}\n{rows.join("\n")}" }
+
+// A club that has only Ada, and a meet. The sheets are given without their headings.
+pub data Setting {
+  results: List<Text> = [],
+  conversions: List<Text> = [],
+  standards: Text = `{"event": "100 free", "qualifying": "1:15.00"}`,
+  course: Text = "SCM",
+  accepts: Text = "",
+}
+
+pub fn Setting.set_up(self, scene: fn()) {
+  meet = """
+    \{"name": "County", "course": "{@course}", "age_on": "2027-02-01",
+    "times_from": "2026-01-01", "times_until": "2027-01-15",
+    "accepts": \{{@accepts}}, "standards": [{@standards}]}
+    """
+  scenarios.run(main.main, autostart: false, () => {
+    write_file("club/swimmers.csv", "name,born,category\nAda,2015-05-01,female\n")
+    write_file("club/results.csv", sheet_of(@results))
+    write_file("club/conversions.csv", "{conversions_headings}\n{@conversions.join("\n")}")
+    write_file("meet.json", meet)
+    scene()
+  })
+}
+
+// The lines under Ada's name, without their indent.
+pub fn rows_in(outcome: CommandResult) -> List<Text> {
+  expect (outcome.exit_code, outcome.stderr) == (0, "")
+  outcome.stdout.lines()[3..].map(line => "{line.trim_prefix("  ")}")
+}
+
+pub fn expect_entries(rows: [Text]) {
+  expect rows_in(run_command("entries club meet.json")) == rows
+}
+
+pub fn expect_bests(rows: [Text]) { expect rows_in(run_command("bests club meet.json")) == rows }
+
+pub fn refusal(message: Str) -> CommandResult {
+  CommandResult { exit_code: 1, stderr: "qualify: {message}\n" }
+}
+
+// There's no report, whichever is asked for.
+pub fn expect_refusal(message: Str) {
+  for command in ["entries", "bests", "entries --swimmer Ada"] {
+    expect run_command("{command} club meet.json") == refusal(message)
+  }
+}
