@@ -8,6 +8,27 @@ pub const results_headings =
 
 pub const conversions_headings = "from_course,from_event,to_course,to_event,factor,offset"
 
+// A row of results. Unless it's told otherwise, it's Ada's 100 free at the gala, in a 25 m pool.
+pub fn race_row(
+  time: Str,
+  course: Str = "SCM",
+  event: Str = "100 free",
+  leg: Str = "",
+  splits: Str = "",
+  is_disqualified: Bool = false,
+  meet: Str = "Gala",
+  date: Str = "2026-11-14",
+  swimmer: Str = "Ada",
+) -> Text {
+  mark = if is_disqualified { "yes" } else { "" }
+  "{swimmer},{date},{meet},{course},{event},{time},{leg},{splits},{mark}"
+}
+
+// The same race at a gala that's too old to give an entry time.
+pub fn expired_row(time: Str, course: Str = "SCM") -> Text {
+  race_row(time, course, meet: "Old Gala", date: "2025-11-15")
+}
+
 pub fn sheet_of(rows: [Text]) -> Text { "{results_headings}\n{rows.join("\n")}" }
 
 // A club that has only Ada, and a meet. The sheets are given without their headings.

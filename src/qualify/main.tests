@@ -1,8 +1,8 @@
 // These tests run the real main on a simulated machine that holds the demo's files.
 import server/scenarios { CommandResult, main_host, remove_file, run_command, write_file }
 import ./helpers {
-  Setting, conversions_headings, expect_bests, expect_entries, expect_refusal, refusal,
-  results_headings, rows_in, sheet_of,
+  Setting, conversions_headings, expect_bests, expect_entries, expect_refusal, expired_row,
+  race_row, refusal, results_headings, rows_in, sheet_of,
 }
 
 const swimmers: Str = embed "../../demo/club/swimmers.csv"
@@ -136,25 +136,24 @@ test "a name can't send control characters to the terminal" with scenarios {
   })
 }
 
-const gala = "Ada,2026-11-14,Gala"
-const legal_free = "{gala},SCM,100 free,1:10.00,,,"
-const untimed_free = "{gala},SCM,100 free,,,,yes"
+const untimed = race_row("", is_disqualified: true)
 
 test "a disqualified row with no time can't sit beside a legal result" with scenarios {
-  (first, second) = each((legal_free, untimed_free), (untimed_free, legal_free))
+  (first, second) = each((race_row("1:10.00"), untimed), (untimed, race_row("1:10.00")))
   Setting { results: [first, second] }.set_up(() => {
     expect_refusal("results.csv: {disputed_start}, on line 3")
   })
 }
 
 test "a disqualified final with no time leaves the heat standing" with scenarios {
-  Setting { results: [legal_free, untimed_free.replace("Gala", "Gala final")] }.set_up(() => {
+  final = race_row("", is_disqualified: true, meet: "Gala final")
+  Setting { results: [race_row("1:10.00"), final] }.set_up(() => {
     expect_entries(["open  100 free  1:15.00 or faster  1:10.00 at Gala on 2026-11-14"])
   })
 }
 
 test "a disqualified row with no time can sit beside a disqualified result" with scenarios {
-  Setting { results: ["{legal_free}yes", untimed_free] }.set_up(() => {
+  Setting { results: [race_row("1:10.00", is_disqualified: true), untimed] }.set_up(() => {
     expect_entries([
       "needs a time  100 free  1:15.00 or faster  no usable time",
       "                                           (disqualified: 1:10.00 at Gala on 2026-11-14)",
@@ -163,20 +162,21 @@ test "a disqualified row with no time can sit beside a disqualified result" with
 }
 
 test "a disqualification for a misspelled swimmer is refused" with scenarios {
-  Setting { results: [legal_free, untimed_free.replace("Ada", "Adda")] }.set_up(() => {
+  misspelled = race_row("", is_disqualified: true, swimmer: "Adda")
+  Setting { results: [race_row("1:10.00"), misspelled] }.set_up(() => {
     expect_refusal(`results.csv: no swimmer is named "Adda", on line 3`)
   })
 }
 
 test "a result or a split that nobody could swim is refused" with scenarios {
-  (cells, time, distance) = each(
-    ("1.20,,,", "1.20", 100),
-    ("29.99,,,", "29.99", 100),
-    ("29.99,,,yes", "29.99", 100),
-    ("1:10.00,,50=14.99,", "14.99", 50),
-    (",,50=14.99,yes", "14.99", 50),
+  (row, time, distance) = each(
+    (race_row("1.20"), "1.20", 100),
+    (race_row("29.99"), "29.99", 100),
+    (race_row("29.99", is_disqualified: true), "29.99", 100),
+    (race_row("1:10.00", splits: "50=14.99"), "14.99", 50),
+    (race_row("", splits: "50=14.99", is_disqualified: true), "14.99", 50),
   )
-  Setting { results: ["{gala},SCM,100 free,{cells}"] }.set_up(() => {
+  Setting { results: [row] }.set_up(() => {
     expect_refusal(
       "results.csv: {time} is under 0.30 seconds for each of its {distance} metres or yards, "
         + "on line 2"
@@ -186,7 +186,7 @@ test "a result or a split that nobody could swim is refused" with scenarios {
 
 test "exactly 0.30 seconds a metre is believed" with scenarios {
   (time, splits) = each(("30.00", ""), ("1:10.00", "50=15.00"))
-  Setting { results: ["{gala},SCM,100 free,{time},,{splits},"] }.set_up(() => {
+  Setting { results: [race_row(time, splits: splits)] }.set_up(() => {
     expect_entries(["open  100 free  1:15.00 or faster  {time} at Gala on 2026-11-14"])
   })
 }
@@ -201,16 +201,15 @@ test "a standard that nobody could swim is refused" with scenarios {
   })
 }
 
-const metres_400 = "{gala},SCM,400 free,4:30.00,,,"
-
 test "a fast 400 metres keeps a swimmer out of a novice 500 yards" with scenarios {
   setting = Setting {
-    results: [metres_400],
+    results: [race_row("4:30.00", event: "400 free")],
     conversions: ["SCY,500 free,SCM,400 free,0.875,0"],
     standards: `{"event": "500 free", "upper": "7:00.00"}`,
     course: "SCY",
   }
 
+  disqualified = race_row("4:30.00", event: "400 free", is_disqualified: true)
   both_ways = setting.conversions + ["SCM,400 free,SCY,500 free,1.143,0"]
   (variation, status, detail) = each(
     (setting, "undecided", "no conversion for 4:30.00 for 400 free SCM at Gala on 2026-11-14"),
@@ -219,7 +218,7 @@ test "a fast 400 metres keeps a swimmer out of a novice 500 yards" with scenario
       "barred",
       "5:08.61 at Gala on 2026-11-14, converted from 4:30.00 for 400 free SCM",
     ),
-    (Setting { ..setting, results: ["{metres_400}yes"] }, "open", "enter with no time"),
+    (Setting { ..setting, results: [disqualified] }, "open", "enter with no time"),
   )
   variation.set_up(() => {
     expect_entries(["{status}  500 free  7:00.00 or slower  {detail}"])
@@ -232,7 +231,7 @@ test "800 metres is paired with 1000 yards, and not with 1000 metres" with scena
     ("LCM", "open", "enter with no time"),
   )
   Setting {
-    results: ["{gala},{course},1000 free,14:00.00,,,"],
+    results: [race_row("14:00.00", course, "1000 free")],
     standards: `{"event": "800 free", "upper": "12:00.00"}`,
   }.set_up(() => {
     expect_entries(["{status}  800 free  12:00.00 or slower  {detail}"])
@@ -245,7 +244,7 @@ fn two_standards(qualifying: Str, first_ages: Str = "") -> Setting {
     \{"event": "100 free", "upper": "1:20.00"{first_ages}},
     \{"event": "100 free", "qualifying": "{qualifying}"}
     """
-  Setting { results: [legal_free], standards }
+  Setting { results: [race_row("1:10.00")], standards }
 }
 
 test "one event can't be written as two standards" with scenarios {
@@ -279,13 +278,13 @@ const takes_conversions = `"conversions": true`
 const needs_a_time = "needs a time  100 free  1:15.00 or faster  no usable time"
 
 test "a swimmer who needs a time is told of a swim that has no conversion" with scenarios {
-  (mark, swim) = each(
-    ("", "1:06.00 LCM at Gala on 2026-11-14"),
-    ("yes", "1:05.00 LCM at Summer Open on 2026-07-11"),
+  (is_disqualified, swim) = each(
+    (false, "1:06.00 LCM at Gala on 2026-11-14"),
+    (true, "1:05.00 LCM at Summer Open on 2026-07-11"),
   )
   rows: List<Text> = [
-    "Ada,2026-07-11,Summer Open,LCM,100 free,1:05.00,,,",
-    "{gala},LCM,100 free,1:06.00,,,{mark}",
+    race_row("1:05.00", "LCM", meet: "Summer Open", date: "2026-07-11"),
+    race_row("1:06.00", "LCM", is_disqualified: is_disqualified),
   ]
   Setting { results: rows, accepts: takes_conversions }.set_up(() => {
     expect_entries([
@@ -299,13 +298,10 @@ test "a swimmer who needs a time is told of a swim that has no conversion" with 
 
 test "a missing conversion comes below another reason, and not under an entry" with scenarios {
   others: List<Text> = [
-    "Ada,2025-11-15,Old Gala,SCM,100 free,1:14.00,,,",
-    "Ada,2026-07-11,Summer Open,LCM,100 free,1:30.00,,,",
+    expired_row("1:14.00"),
+    race_row("1:30.00", "LCM", meet: "Summer Open", date: "2026-07-11"),
   ]
-  slow = Setting {
-    results: others + ["{gala},SCM,100 free,1:17.30,,,"],
-    accepts: takes_conversions,
-  }
+  slow = Setting { results: others + [race_row("1:17.30")], accepts: takes_conversions }
 
   slow.set_up(() => {
     expect_entries([
@@ -316,7 +312,7 @@ test "a missing conversion comes below another reason, and not under an entry" w
     ])
   })
 
-  Setting { ..slow, results: others + ["{gala},SCM,100 free,1:15.00,,,"] }.set_up(() => {
+  Setting { ..slow, results: others + [race_row("1:15.00")] }.set_up(() => {
     expect_entries(["open  100 free  1:15.00 or faster  1:15.00 at Gala on 2026-11-14"])
   })
 }
@@ -402,20 +398,16 @@ test "grades have to be grades in each pool" with scenarios {
   })
 }
 
-// Ada's 100 free at the gala, and at one that's too old to give an entry time.
-fn swum(time: Str, course: Str) -> Text { "{gala},{course},100 free,{time},,," }
-fn expired(time: Str, course: Str) -> Text { "Ada,2025-11-15,Old Gala,{course},100 free,{time},,," }
-
 const at_gala = "at Gala on 2026-11-14"
 
 test "an event is open on the first pool, in order, whose time qualifies" with scenarios {
-  (yards, metres) = (swum("1:00.00", "SCY"), swum("1:13.00", "SCM"))
+  (yards, metres) = (race_row("1:00.00", "SCY"), race_row("1:13.00", "SCM"))
   on_metres = "1:13.00 or faster in SCM  1:13.00 SCM"
   (setting, row) = each(
     (long_course([yards]), "1:06.00 or faster in SCY  1:00.00 SCY"),
     (long_course([yards, metres]), on_metres),
-    (long_course([yards, metres, swum("1:15.00", "LCM")]), "1:15.00 or faster  1:15.00"),
-    (long_course([yards, metres, swum("1:15.01", "LCM")]), on_metres),
+    (long_course([yards, metres, race_row("1:15.00", "LCM")]), "1:15.00 or faster  1:15.00"),
+    (long_course([yards, metres, race_row("1:15.01", "LCM")]), on_metres),
   )
   setting.set_up(() => { expect_entries(["open  100 free  {row} {at_gala}"]) })
 }
@@ -423,7 +415,7 @@ test "an event is open on the first pool, in order, whose time qualifies" with s
 test "with no qualifying time, any usable time from the first pool is the entry time"
     with scenarios {
   setting = long_course(
-    [swum("1:00.00", "SCY"), swum("1:30.00", "SCM"), expired("1:10.00", "LCM")],
+    [race_row("1:00.00", "SCY"), race_row("1:30.00", "SCM"), expired_row("1:10.00", "LCM")],
     `{"event": "100 free", "other_pools": [{"course": "SCM"}, {"course": "SCY"}]}`,
   )
   setting.set_up(() => {
@@ -433,7 +425,7 @@ test "with no qualifying time, any usable time from the first pool is the entry 
 
 test "a listed pool's swim is never converted, and never lacks a conversion" with scenarios {
   both = Setting {
-    ..long_course([swum("1:13.20", "SCM"), swum("1:05.00", "SCY")], free_100([in_scm])),
+    ..long_course([race_row("1:13.20", "SCM"), race_row("1:05.00", "SCY")], free_100([in_scm])),
     conversions: ["SCM,100 free,LCM,100 free,1,1.60", "SCY,100 free,LCM,100 free,1.14,0"],
     accepts: takes_conversions,
   }
@@ -442,7 +434,8 @@ test "a listed pool's swim is never converted, and never lacks a conversion" wit
   Setting { ..both, results: both.results[..1] }.set_up(() => { expect_entries([needs]) })
   both.set_up(() => {
     expect_entries([
-      "open  100 free  1:15.00 or faster  1:14.10 {at_gala}, converted from 1:05.00 for 100 free SCY",
+      "open  100 free  1:15.00 or faster  1:14.10 {at_gala}, "
+        + "converted from 1:05.00 for 100 free SCY",
     ])
   })
 
@@ -455,12 +448,15 @@ test "a listed pool's swim is never converted, and never lacks a conversion" wit
 }
 
 test "a listed pool's swim is held to the rules on races, legs and splits" with scenarios {
-  split = long_course(["{gala},SCY,200 free,2:20.00,,100=1:05.00,"])
+  split = long_course([race_row("2:20.00", "SCY", "200 free", splits: "100=1:05.00")])
   (setting, reason) = each(
-    (long_course(["{gala},SCY,100 free,1:05.00,,,yes"]), "disqualified: 1:05.00 SCY {at_gala}"),
+    (
+      long_course([race_row("1:05.00", "SCY", is_disqualified: true)]),
+      "disqualified: 1:05.00 SCY {at_gala}",
+    ),
     (
       Setting {
-        ..long_course(["{gala},SCY,100 free,1:05.00,2,,"]),
+        ..long_course([race_row("1:05.00", "SCY", leg: "2")]),
         accepts: `"opening_legs": true`,
       },
       "flying start: 1:05.00 SCY {at_gala}, relay leg 2",
@@ -482,30 +478,31 @@ test "beating a listed pool's upper standard bars, though another time qualifies
   novice_100 = standard("100 free", `"upper": "1:20.00", "qualifying": "1:40.00"`, [
     `"course": "SCM", "upper": "1:18.00", "qualifying": "1:38.00"`,
   ])
-  own = swum("1:25.00", "LCM")
-  long_course([own, expired("1:17.99", "SCM")], novice_100).set_up(() => {
+  own = race_row("1:25.00", "LCM")
+  long_course([own, expired_row("1:17.99", "SCM")], novice_100).set_up(() => {
     expect_entries([
       "barred  100 free  1:18.00 to 1:38.00 in SCM  1:17.99 SCM at Old Gala on 2025-11-15",
     ])
   })
 
-  long_course([own, expired("1:18.00", "SCM")], novice_100).set_up(() => {
+  long_course([own, expired_row("1:18.00", "SCM")], novice_100).set_up(() => {
     expect_entries(["open  100 free  1:20.00 to 1:40.00  1:25.00 {at_gala}"])
   })
 
-  long_course([own, expired("1:18.00", "SCM"), swum("1:30.00", "SCY")], novice_100).set_up(() => {
-    expect_entries([
-      "undecided  100 free  1:20.00 to 1:40.00  no conversion for 1:30.00 SCY {at_gala}",
-    ])
-  })
+  long_course([own, expired_row("1:18.00", "SCM"), race_row("1:30.00", "SCY")], novice_100)
+    .set_up(() => {
+      expect_entries([
+        "undecided  100 free  1:20.00 to 1:40.00  no conversion for 1:30.00 SCY {at_gala}",
+      ])
+    })
 }
 
 test "a listed pool's limits are for the paired distance" with scenarios {
-  long_course(["{gala},SCY,500 free,5:30.00,,,"], free_400()).set_up(() => {
+  long_course([race_row("5:30.00", "SCY", "500 free")], free_400()).set_up(() => {
     expect_entries(["open  400 free  5:35.00 or faster in SCY  5:30.00 for 500 free SCY {at_gala}"])
   })
 
-  split = long_course(["{gala},SCY,500 free,5:40.00,,400=4:31.00,"], free_400())
+  split = long_course([race_row("5:40.00", "SCY", "500 free", splits: "400=4:31.00")], free_400())
   Setting { ..split, accepts: `"splits": true` }.set_up(() => {
     expect_entries([
       "needs 5.00  400 free  5:35.00 or faster in SCY  5:40.00 for 500 free SCY {at_gala}",
@@ -513,7 +510,7 @@ test "a listed pool's limits are for the paired distance" with scenarios {
   })
 
   Setting {
-    results: ["{gala},LCM,400 free,4:59.00,,,"],
+    results: [race_row("4:59.00", "LCM", "400 free")],
     standards: standard("500 free", `"qualifying": "5:35.00"`, [
       `"course": "LCM", "qualifying": "5:00.00"`,
     ]),
@@ -525,16 +522,22 @@ test "a listed pool's limits are for the paired distance" with scenarios {
 
 test "the 400 split of a listed 500 yards still needs a conversion of its own" with scenarios {
   novice_400 = standard("400 free", `"upper": "5:00.00"`, [`"course": "SCY", "upper": "5:35.00"`])
-  long_course(["{gala},SCY,500 free,5:40.00,,400=4:31.00,"], novice_400).set_up(() => {
-    expect_entries([
-      "undecided  400 free  5:00.00 or slower  "
-        + "no conversion for 4:31.00 SCY {at_gala}, split of 500 free",
-    ])
-  })
+  long_course([race_row("5:40.00", "SCY", "500 free", splits: "400=4:31.00")], novice_400)
+    .set_up(() => {
+      expect_entries([
+        "undecided  400 free  5:00.00 or slower  "
+          + "no conversion for 4:31.00 SCY {at_gala}, split of 500 free",
+      ])
+    })
 }
 
 fn three_pools(long: Str = "1:17.30") -> List<Text> {
-  [swum(long, "LCM"), swum("1:16.00", "SCM"), swum("1:07.20", "SCY"), expired("1:05.00", "SCY")]
+  [
+    race_row(long, "LCM"),
+    race_row("1:16.00", "SCM"),
+    race_row("1:07.20", "SCY"),
+    expired_row("1:05.00", "SCY"),
+  ]
 }
 
 const expired_yards = "(expired: 1:05.00 SCY at Old Gala on 2025-11-15)"
@@ -564,7 +567,7 @@ test "of equal improvements, the row has the first in order" with scenarios {
 }
 
 test "bests has each pool and event that a standard lists, as swum" with scenarios {
-  others: List<Text> = ["{gala},SCY,500 free,5:30.00,,,", "{gala},SCM,50 back,40.00,,,"]
+  others: List<Text> = [race_row("5:30.00", "SCY", "500 free"), race_row("40.00", event: "50 back")]
   setting = long_course(three_pools() + others, "{free_100([in_scm, in_scy])}, {free_400()}")
   setting.set_up(() => {
     expect_bests([
@@ -579,7 +582,7 @@ test "bests has each pool and event that a standard lists, as swum" with scenari
 test "bests keeps a converted row, and counts a standard that's for others" with scenarios {
   for_boys = standard("100 free", `"category": "male", "qualifying": "1:15.00"`, [in_scm])
   Setting {
-    ..long_course([swum("1:13.20", "SCM")], for_boys),
+    ..long_course([race_row("1:13.20", "SCM")], for_boys),
     conversions: ["SCM,100 free,LCM,100 free,1,1.60"],
     accepts: takes_conversions,
   }.set_up(() => {
@@ -599,7 +602,7 @@ const open_on_winter = "open  100 free  1:15.00 or faster  1:14.50 at Winter Gal
 const needs_a_second = "needs 1.00  100 free  1:15.00 or faster  1:16.00 at Gala on 2026-11-14"
 const novice_free = `{"event": "100 free", "upper": "1:20.00"}`
 
-fn with_slow_race(scene: fn()) { Setting { results: [swum("1:16.00", "SCM")] }.set_up(scene) }
+fn with_slow_race(scene: fn()) { Setting { results: [race_row("1:16.00")] }.set_up(scene) }
 
 test "a sheet in the folder counts for both reports" with scenarios {
   name = each("winter.csv", "WINTER.CSV", "Gala 1999.v2.Csv", "results.csv", "swimmers.csv")
@@ -682,20 +685,20 @@ test "the folder's sheets are recorded by character code, after results.csv" wit
       [(first, "1:32.00"), (second, "1:31.00")],
       [(second, "1:31.00"), (first, "1:32.00")],
     ) {
-      row = "Ada,2026-11-14,Gala {name},LCM,100 free,{time},,,"
+      row = race_row(time, "LCM", meet: "Gala {name}")
       write_file("club/results/{name}.csv", sheet_of([row]))
     }
 
     expect_entries(["{undecided} 1:32.00 LCM at Gala {first} on 2026-11-14"])
 
-    write_file("club/results.csv", sheet_of([swum("1:33.00", "LCM")]))
+    write_file("club/results.csv", sheet_of([race_row("1:33.00", "LCM")]))
     expect_entries(["{undecided} 1:33.00 LCM {at_gala}"])
   })
 }
 
 test "an old swim in the folder bars a novice" with scenarios {
-  Setting { results: [swum("1:25.00", "SCM")], standards: novice_free }.set_up(() => {
-    write_file("club/results/2025.csv", sheet_of([expired("1:19.99", "SCM")]))
+  Setting { results: [race_row("1:25.00")], standards: novice_free }.set_up(() => {
+    write_file("club/results/2025.csv", sheet_of([expired_row("1:19.99")]))
     expect_entries(["barred  100 free  1:20.00 or slower  1:19.99 at Old Gala on 2025-11-15"])
   })
 }
@@ -715,9 +718,11 @@ test "the first mistake is reported, with its sheet and its line there" with sce
 }
 
 test "another sheet can't hide a disqualification" with scenarios {
-  (disqualified, message) =
-    each(("{legal_free}yes", disputed_time("100 free", "1:10.00")), (untimed_free, disputed_start))
-  (first, second) = each((legal_free, disqualified), (disqualified, legal_free))
+  (disqualified, message) = each(
+    (race_row("1:10.00", is_disqualified: true), disputed_time("100 free", "1:10.00")),
+    (untimed, disputed_start),
+  )
+  (first, second) = each((race_row("1:10.00"), disqualified), (disqualified, race_row("1:10.00")))
   earlier_sheet = each("results.csv", "results/a.csv")
   Setting {}.set_up(() => {
     write_file("club/{earlier_sheet}", sheet_of([first]))
@@ -729,7 +734,7 @@ test "another sheet can't hide a disqualification" with scenarios {
 
 test "a race that's in both results.csv and the folder is one race" with scenarios {
   with_slow_race(() => {
-    write_file("club/results/gala.csv", sheet_of([swum("1:16.00", "SCM")]))
+    write_file("club/results/gala.csv", sheet_of([race_row("1:16.00")]))
     expect_entries([needs_a_second])
   })
 }
@@ -776,7 +781,6 @@ test "whichever call to the disk fails, there's a whole report or none" with sce
   })
 }
 
-const legal_114 = "{gala},SCM,100 free,1:14.00,,,"
 const open_as_usual = "open  100 free  1:15.00 or faster  1:14.00 {at_gala}"
 
 fn disputed_time(event: Str, time: Str) -> Text {
@@ -803,50 +807,55 @@ fn expect_dispute(one: Str, other: Str, message: Str) {
 
 test "a disqualified time can't stand as a result, whatever its meet and leg" with scenarios {
   (meet, leg) = each(("gala", ""), ("Gala", "1"), ("Gala", "3"), ("Gala", ""))
-  disqualified = "Ada,2026-11-14,{meet},SCM,100 free,1:14.00,{leg},,yes"
-  expect_dispute(legal_114, disqualified, disputed_time("100 free", "1:14.00"))
+  disqualified = race_row("1:14.00", leg: leg, is_disqualified: true, meet: meet)
+  expect_dispute(race_row("1:14.00"), disqualified, disputed_time("100 free", "1:14.00"))
 }
 
 test "a dispute with a row that has no time gives the date too" with scenarios {
-  expect_dispute(legal_114, untimed_free, disputed_start)
+  expect_dispute(race_row("1:14.00"), untimed, disputed_start)
 }
 
 test "a disqualified row with another time, date or course is another race" with scenarios {
   other = each(
-    "{gala},SCM,100 free,1:14.01,,,yes",
-    "Ada,2026-11-15,Gala,SCM,100 free,1:14.00,,,yes",
-    "{gala},LCM,100 free,1:14.00,,,yes",
-    "{gala} heats,SCM,100 free,,,,yes",
+    race_row("1:14.01", is_disqualified: true),
+    race_row("1:14.00", is_disqualified: true, date: "2026-11-15"),
+    race_row("1:14.00", "LCM", is_disqualified: true),
+    race_row("", is_disqualified: true, meet: "Gala heats"),
   )
-  Setting { results: [legal_114, other] }.set_up(() => { expect_entries([open_as_usual]) })
+  Setting { results: [race_row("1:14.00"), other] }.set_up(() => {
+    expect_entries([open_as_usual])
+  })
+}
+
+fn overturned(event: Str, time: Str, splits: Str, leg: Str = "") -> Text {
+  race_row(time, "SCM", event, leg, splits, is_disqualified: true)
 }
 
 test "a split of a disqualified race can't stand as a result" with scenarios {
-  (event, time, race) = each(
-    ("100 free", "1:14.00", "200 free,2:40.00,,100=1:14.00"),
-    ("100 free", "1:14.00", "200 free,,,100=1:14.00"),
-    ("100 free", "1:14.00", "200 free,,2,150=1:55.00 junk 100=1:14.00"),
-    ("50 fly", "36.00", "200 IM,2:50.00,,50=36.00"),
-    ("200 IM", "2:50.00", "200 IM,,1,200=2:50.00"),
+  (event, time, disqualified) = each(
+    ("100 free", "1:14.00", overturned("200 free", "2:40.00", "100=1:14.00")),
+    ("100 free", "1:14.00", overturned("200 free", "", "100=1:14.00")),
+    ("100 free", "1:14.00", overturned("200 free", "", "150=1:55.00 junk 100=1:14.00", leg: "2")),
+    ("50 fly", "36.00", overturned("200 IM", "2:50.00", "50=36.00")),
+    ("200 IM", "2:50.00", overturned("200 IM", "", "200=2:50.00", leg: "1")),
   )
-  result = "{gala},SCM,{event},{time},,,"
-  expect_dispute(result, "{gala},SCM,{race},yes", disputed_time(event, time))
+  expect_dispute(race_row(time, event: event), disqualified, disputed_time(event, time))
 }
 
 test "a split is only compared if it's a disqualified swim of the result's event" with scenarios {
   (splits, other) = each(
-    ("", "200 free,2:40.00,,100=1:14.01,yes"),
-    ("50=36.00", "200 free,2:40.00,,50=36.00,yes"),
-    ("50=36.00", "50 free,36.00,,,yes"),
-    ("", "200 free,,,100=1:14.0,yes"),
-    ("", "200 back,2:40.00,,100=1:14.00,yes"),
-    ("", "200 IM,2:40.00,,100=1:14.00,yes"),
+    ("", overturned("200 free", "2:40.00", "100=1:14.01")),
+    ("50=36.00", overturned("200 free", "2:40.00", "50=36.00")),
+    ("50=36.00", overturned("50 free", "36.00", "")),
+    ("", overturned("200 free", "", "100=1:14.0")),
+    ("", overturned("200 back", "2:40.00", "100=1:14.00")),
+    ("", overturned("200 IM", "2:40.00", "100=1:14.00")),
   )
-  rows: List<Text> = ["{gala},SCM,100 free,1:14.00,,{splits},", "{gala},SCM,{other}"]
+  rows: List<Text> = [race_row("1:14.00", splits: splits), other]
   Setting { results: each(rows, rows.reversed()) }.set_up(() => { expect_entries([open_as_usual]) })
 }
 
-const barring_swim = "Ada,2026-11-14,Old Gala,SCM,100 free,1:19.99,,,"
+const barring_swim = race_row("1:19.99", meet: "Old Gala")
 const barred_novice = "barred  100 free  1:20.00 or slower  1:19.99 at Old Gala on 2026-11-14"
 
 fn misnamed(name: Str, right: Str) -> Text {
@@ -857,7 +866,7 @@ test "a misnamed results.csv isn't skipped for the folder's sheets" with scenari
   Setting { standards: novice_free }.set_up(() => {
     remove_file("club/results.csv")
     write_file("club/Results.csv", sheet_of([barring_swim]))
-    write_file("club/results/w.csv", sheet_of([swum("1:25.00", "SCM")]))
+    write_file("club/results/w.csv", sheet_of([race_row("1:25.00")]))
     expect_refusal(misnamed("Results.csv", "results.csv"))
 
     remove_file("club/Results.csv")
@@ -915,7 +924,7 @@ test "however a club's file is capitalised, it's read or refused, on any disk" (
     remove_file("club/results.csv")
     remove_file("club/conversions.csv")
     other_sheet = if file is :main_sheet { "results/w.csv" } else { "results.csv" }
-    write_file("club/{other_sheet}", sheet_of(["{gala},LCM,50 free,39.00,,,"]))
+    write_file("club/{other_sheet}", sheet_of([race_row("39.00", "LCM", "50 free")]))
     write_file("club/{name}{file.sheet_within}", contents)
     if name == file.right_name {
       rows = rows_in(run_command("entries club meet.json"))
@@ -937,8 +946,8 @@ test "ditto marks can't join two rows of results" with scenarios {
       "club/{name}",
       """
         {results_headings}{heading}
-        Ada,2026-11-14,{meet},SCM,100 free,1:25.00,,,{note}
-        Bo,2026-11-14,{meet},SCM,100 free,1:10.00,,,{note}
+        {race_row("1:25.00", meet: meet)}{note}
+        {race_row("1:10.00", meet: meet, swimmer: "Bo")}{note}
         """,
     )
     expect_refusal("{name}: {line_break}, on line 2")
@@ -946,7 +955,7 @@ test "ditto marks can't join two rows of results" with scenarios {
 }
 
 test "results may have quotes and CR LF, and other sheets a line break in a cell" with scenarios {
-  row = legal_114.replace("Gala", `"Gala, ""A"" final"`)
+  row = race_row("1:14.00", meet: `"Gala, ""A"" final"`)
   Setting {}.set_up(() => {
     write_file("club/results.csv", "{results_headings}\r\n{row}\r\n")
     write_file(
