@@ -31,6 +31,9 @@ pub fn expired_row(time: Str, course: Str = "SCM") -> Text {
 
 pub fn sheet_of(rows: [Text]) -> Text { "{results_headings}\n{rows.join("\n")}" }
 
+pub const takes_conversions = `"conversions": true`
+pub const novice_free = `{"event": "100 free", "upper": "1:20.00"}`
+
 // A club that has only Ada, and a meet. The sheets are given without their headings.
 pub data Setting {
   results: List<Text> = [],
@@ -54,6 +57,10 @@ pub fn Setting.set_up(self, scene: fn()) {
     scene()
   })
 }
+
+pub const at_gala = "at Gala on 2026-11-14"
+pub const open_as_usual = "open  100 free  1:15.00 or faster  1:14.00 {at_gala}"
+pub const needs_a_time = "needs a time  100 free  1:15.00 or faster  no usable time"
 
 // The lines under Ada's name, without their indent.
 pub fn rows_in(outcome: CommandResult) -> List<Text> {

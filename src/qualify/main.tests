@@ -1,8 +1,8 @@
 // These tests run the real main on a simulated machine that holds the demo's files.
 import server/scenarios { CommandResult, main_host, remove_file, run_command, write_file }
 import ./helpers {
-  Setting, conversions_headings, expect_bests, expect_entries, expect_refusal, expired_row,
-  race_row, refusal, results_headings, rows_in, sheet_of,
+  Setting, at_gala, conversions_headings, expect_bests, expect_entries, expect_refusal, expired_row,
+  needs_a_time, novice_free, open_as_usual, race_row, refusal, results_headings, rows_in, sheet_of,
 }
 
 const swimmers: Str = embed "../../demo/club/swimmers.csv"
@@ -191,416 +191,14 @@ test "exactly 0.30 seconds a metre is believed" with scenarios {
   })
 }
 
-test "a standard that nobody could swim is refused" with scenarios {
-  (event, limit, time) = each(("100 free", "upper", "1.20"), ("1500 free", "qualifying", "20.15"))
-  Setting { standards: "\{\"event\": \"{event}\", \"{limit}\": \"{time}\"}" }.set_up(() => {
-    expect_refusal(
-      `meet.json: "standards[0]": `
-        + "the time {time} for \"{event}\" is under 0.30 seconds for each metre or yard"
-    )
-  })
-}
-
-test "a fast 400 metres keeps a swimmer out of a novice 500 yards" with scenarios {
-  setting = Setting {
-    results: [race_row("4:30.00", event: "400 free")],
-    conversions: ["SCY,500 free,SCM,400 free,0.875,0"],
-    standards: `{"event": "500 free", "upper": "7:00.00"}`,
-    course: "SCY",
-  }
-
-  disqualified = race_row("4:30.00", event: "400 free", is_disqualified: true)
-  both_ways = setting.conversions + ["SCM,400 free,SCY,500 free,1.143,0"]
-  (variation, status, detail) = each(
-    (setting, "undecided", "no conversion for 4:30.00 for 400 free SCM at Gala on 2026-11-14"),
-    (
-      Setting { ..setting, conversions: both_ways },
-      "barred",
-      "5:08.61 at Gala on 2026-11-14, converted from 4:30.00 for 400 free SCM",
-    ),
-    (Setting { ..setting, results: [disqualified] }, "open", "enter with no time"),
-  )
-  variation.set_up(() => {
-    expect_entries(["{status}  500 free  7:00.00 or slower  {detail}"])
-  })
-}
-
-test "800 metres is paired with 1000 yards, and not with 1000 metres" with scenarios {
-  (course, status, detail) = each(
-    ("SCY", "undecided", "no conversion for 14:00.00 for 1000 free SCY at Gala on 2026-11-14"),
-    ("LCM", "open", "enter with no time"),
-  )
-  Setting {
-    results: [race_row("14:00.00", course, "1000 free")],
-    standards: `{"event": "800 free", "upper": "12:00.00"}`,
-  }.set_up(() => {
-    expect_entries(["{status}  800 free  12:00.00 or slower  {detail}"])
-  })
-}
-
-// Ada's 1:10.00, at a meet that has 100 free's two limits as two standards.
-fn two_standards(qualifying: Str, first_ages: Str = "") -> Setting {
-  standards = """
-    \{"event": "100 free", "upper": "1:20.00"{first_ages}},
-    \{"event": "100 free", "qualifying": "{qualifying}"}
-    """
-  Setting { results: [race_row("1:10.00")], standards }
-}
-
-test "one event can't be written as two standards" with scenarios {
-  two_standards(each("1:40.00", "1:20.01")).set_up(() => {
-    expect_refusal(
-      `meet.json: "standards[1]": there are two standards for "100 free" with the same category `
-        + "and ages, and they aren't grades"
-    )
-  })
-}
-
-test "grades keep separate verdicts" with scenarios {
-  two_standards("1:20.00").set_up(() => {
-    expect_entries([
-      "open    100 free  1:20.00 or faster  1:10.00 at Gala on 2026-11-14",
-      "barred  100 free  1:20.00 or slower  1:10.00 at Gala on 2026-11-14",
-    ])
-  })
-}
-
-test "standards for different ages keep separate verdicts, though they overlap" with scenarios {
-  two_standards("1:40.00", first_ages: `, "max_age": 11`).set_up(() => {
-    expect_entries([
-      "open    100 free             1:40.00 or faster  1:10.00 at Gala on 2026-11-14",
-      "barred  100 free 11 & under  1:20.00 or slower  1:10.00 at Gala on 2026-11-14",
-    ])
-  })
-}
-
-const takes_conversions = `"conversions": true`
-const needs_a_time = "needs a time  100 free  1:15.00 or faster  no usable time"
-
-test "a swimmer who needs a time is told of a swim that has no conversion" with scenarios {
-  (is_disqualified, swim) = each(
-    (false, "1:06.00 LCM at Gala on 2026-11-14"),
-    (true, "1:05.00 LCM at Summer Open on 2026-07-11"),
-  )
-  rows: List<Text> = [
-    race_row("1:05.00", "LCM", meet: "Summer Open", date: "2026-07-11"),
-    race_row("1:06.00", "LCM", is_disqualified: is_disqualified),
-  ]
-  Setting { results: rows, accepts: takes_conversions }.set_up(() => {
-    expect_entries([
-      needs_a_time,
-      "                                           (no conversion for {swim})",
-    ])
-  })
-
-  Setting { results: rows }.set_up(() => { expect_entries([needs_a_time]) })
-}
-
-test "a missing conversion comes below another reason, and not under an entry" with scenarios {
-  others: List<Text> = [
-    expired_row("1:14.00"),
-    race_row("1:30.00", "LCM", meet: "Summer Open", date: "2026-07-11"),
-  ]
-  slow = Setting { results: others + [race_row("1:17.30")], accepts: takes_conversions }
-
-  slow.set_up(() => {
-    expect_entries([
-      "needs 2.30  100 free  1:15.00 or faster  1:17.30 at Gala on 2026-11-14",
-      "                                         (expired: 1:14.00 at Old Gala on 2025-11-15)",
-      "                                         "
-        + "(no conversion for 1:30.00 LCM at Summer Open on 2026-07-11)",
-    ])
-  })
-
-  Setting { ..slow, results: others + [race_row("1:15.00")] }.set_up(() => {
-    expect_entries(["open  100 free  1:15.00 or faster  1:15.00 at Gala on 2026-11-14"])
-  })
-}
-
-// A standard as a meet's file gives it. `limits` and each of `pools` are the insides of an object.
-fn standard(event: Str, limits: Str, pools: [Str]) -> Text {
-  listed = pools.map(pool => "\{{pool}}").join(", ")
-  "\{\"event\": \"{event}\", {limits}, \"other_pools\": [{listed}]}"
-}
-
-const in_scm = `"course": "SCM", "qualifying": "1:13.00"`
-const in_scy = `"course": "SCY", "qualifying": "1:06.00"`
-
-fn free_100(pools: [Str]) -> Text { standard("100 free", `"qualifying": "1:15.00"`, pools) }
-
-fn free_400(in_yards: Str = "5:35.00") -> Text {
-  pool = "\"course\": \"SCY\", \"qualifying\": \"{in_yards}\""
-  standard("400 free", `"qualifying": "5:00.00"`, [pool])
-}
-
-// A long course meet, whose 100 free lists SCM and then SCY unless it's given other standards.
-fn long_course(races: [Text], standards: Str = free_100([in_scm, in_scy])) -> Setting {
-  Setting { results: races, standards, course: "LCM" }
-}
-
-test "a standard's wrong pool is refused, naming the event" with scenarios {
-  other_kinds =
-    `the standard for "100 free" has to have the same kinds of limit in SCM as it has itself`
-  (pool, message) = each(
-    (
-      `"course": "LCM", "qualifying": "1:15.00"`,
-      `the standard for "100 free" lists LCM, which is the meet's own course`,
-    ),
-    (`"course": "scy", "qualifying": "1:07.00"`, `the standard for "100 free" lists SCY twice`),
-    (`"course": "SCM"`, other_kinds),
-    (`"course": "SCM", "upper": "1:13.00"`, other_kinds),
-    (`"course": "SCM", "qualifying": "1:13.00", "upper": "1:00.00"`, other_kinds),
-    (
-      `"course": "SCM", "qualifying": "1.13"`,
-      `the time 1.13 for "100 free" in SCM is under 0.30 seconds for each of its 100 metres `
-        + "or yards",
-    ),
-  )
-  long_course([], free_100([in_scy, pool]))
-    .set_up(() => { expect_refusal("meet.json: \"standards[0]\": {message}") })
-}
-
-test "a course can't be listed twice, even with the same limits" with scenarios {
-  long_course([], free_100([in_scm, in_scy, in_scm])).set_up(() => {
-    expect_refusal(`meet.json: "standards[0]": the standard for "100 free" lists SCM twice`)
-  })
-}
-
-test "a pool's pace is taken over its own distance" with scenarios {
-  long_course([], free_400("2:29.99")).set_up(() => {
-    expect_refusal(
-      `meet.json: "standards[0]": the time 2:29.99 for "400 free" in SCY is under 0.30 seconds for `
-        + "each of its 500 metres or yards"
-    )
-  })
-
-  long_course([], free_400("2:30.00")).set_up(() => {
-    expect_entries(["needs a time  400 free  5:00.00 or faster  no usable time"])
-  })
-}
-
-test "grades have to be grades in each pool" with scenarios {
-  faster = free_100([in_scm])
-  slower = standard("100 free", `"upper": "1:15.00"`, [`"course": "SCM", "upper": "1:13.00"`])
-  long_course([], "{faster}, {slower}").set_up(() => {
-    expect_entries([
-      "open          100 free  1:15.00 or slower  enter with no time",
-      "needs a time  100 free  1:15.00 or faster  no usable time",
-    ])
-  })
-
-  wrong = each(slower.replace("1:13.00", "1:12.99"), `{"event": "100 free", "upper": "1:15.00"}`)
-  long_course([], each("{faster}, {wrong}", "{wrong}, {faster}")).set_up(() => {
-    expect_refusal(
-      `meet.json: "standards[1]": there are two standards for "100 free" with the same category `
-        + "and ages, and they aren't grades in every pool that either lists"
-    )
-  })
-}
-
-const at_gala = "at Gala on 2026-11-14"
-
-test "an event is open on the first pool, in order, whose time qualifies" with scenarios {
-  (yards, metres) = (race_row("1:00.00", "SCY"), race_row("1:13.00", "SCM"))
-  on_metres = "1:13.00 or faster in SCM  1:13.00 SCM"
-  (setting, row) = each(
-    (long_course([yards]), "1:06.00 or faster in SCY  1:00.00 SCY"),
-    (long_course([yards, metres]), on_metres),
-    (long_course([yards, metres, race_row("1:15.00", "LCM")]), "1:15.00 or faster  1:15.00"),
-    (long_course([yards, metres, race_row("1:15.01", "LCM")]), on_metres),
-  )
-  setting.set_up(() => { expect_entries(["open  100 free  {row} {at_gala}"]) })
-}
-
-test "with no qualifying time, any usable time from the first pool is the entry time"
-    with scenarios {
-  setting = long_course(
-    [race_row("1:00.00", "SCY"), race_row("1:30.00", "SCM"), expired_row("1:10.00", "LCM")],
-    `{"event": "100 free", "other_pools": [{"course": "SCM"}, {"course": "SCY"}]}`,
-  )
-  setting.set_up(() => {
-    expect_entries(["open  100 free  any time in SCM  1:30.00 SCM {at_gala}"])
-  })
-}
-
-test "a listed pool's swim is never converted, and never lacks a conversion" with scenarios {
-  both = Setting {
-    ..long_course([race_row("1:13.20", "SCM"), race_row("1:05.00", "SCY")], free_100([in_scm])),
-    conversions: ["SCM,100 free,LCM,100 free,1,1.60", "SCY,100 free,LCM,100 free,1.14,0"],
-    accepts: takes_conversions,
-  }
-
-  needs = "needs 0.20  100 free  1:13.00 or faster in SCM  1:13.20 SCM {at_gala}"
-  Setting { ..both, results: both.results[..1] }.set_up(() => { expect_entries([needs]) })
-  both.set_up(() => {
-    expect_entries([
-      "open  100 free  1:15.00 or faster  1:14.10 {at_gala}, "
-        + "converted from 1:05.00 for 100 free SCY",
-    ])
-  })
-
-  Setting { ..both, conversions: [] }.set_up(() => {
-    expect_entries([
-      needs,
-      "                                                (no conversion for 1:05.00 SCY {at_gala})",
-    ])
-  })
-}
-
-test "a listed pool's swim is held to the rules on races, legs and splits" with scenarios {
-  split = long_course([race_row("2:20.00", "SCY", "200 free", splits: "100=1:05.00")])
-  (setting, reason) = each(
-    (
-      long_course([race_row("1:05.00", "SCY", is_disqualified: true)]),
-      "disqualified: 1:05.00 SCY {at_gala}",
-    ),
-    (
-      Setting {
-        ..long_course([race_row("1:05.00", "SCY", leg: "2")]),
-        accepts: `"opening_legs": true`,
-      },
-      "flying start: 1:05.00 SCY {at_gala}, relay leg 2",
-    ),
-    (split, "splits not accepted: 1:05.00 SCY {at_gala}, split of 200 free"),
-  )
-  setting.set_up(() => {
-    expect_entries([needs_a_time, "                                           ({reason})"])
-  })
-
-  Setting { ..split, accepts: `"splits": true` }.set_up(() => {
-    expect_entries([
-      "open  100 free  1:06.00 or faster in SCY  1:05.00 SCY {at_gala}, split of 200 free",
-    ])
-  })
-}
-
-test "beating a listed pool's upper standard bars, though another time qualifies" with scenarios {
-  novice_100 = standard("100 free", `"upper": "1:20.00", "qualifying": "1:40.00"`, [
-    `"course": "SCM", "upper": "1:18.00", "qualifying": "1:38.00"`,
-  ])
-  own = race_row("1:25.00", "LCM")
-  long_course([own, expired_row("1:17.99", "SCM")], novice_100).set_up(() => {
-    expect_entries([
-      "barred  100 free  1:18.00 to 1:38.00 in SCM  1:17.99 SCM at Old Gala on 2025-11-15",
-    ])
-  })
-
-  long_course([own, expired_row("1:18.00", "SCM")], novice_100).set_up(() => {
-    expect_entries(["open  100 free  1:20.00 to 1:40.00  1:25.00 {at_gala}"])
-  })
-
-  long_course([own, expired_row("1:18.00", "SCM"), race_row("1:30.00", "SCY")], novice_100)
-    .set_up(() => {
-      expect_entries([
-        "undecided  100 free  1:20.00 to 1:40.00  no conversion for 1:30.00 SCY {at_gala}",
-      ])
-    })
-}
-
-test "a listed pool's limits are for the paired distance" with scenarios {
-  long_course([race_row("5:30.00", "SCY", "500 free")], free_400()).set_up(() => {
-    expect_entries(["open  400 free  5:35.00 or faster in SCY  5:30.00 for 500 free SCY {at_gala}"])
-  })
-
-  split = long_course([race_row("5:40.00", "SCY", "500 free", splits: "400=4:31.00")], free_400())
-  Setting { ..split, accepts: `"splits": true` }.set_up(() => {
-    expect_entries([
-      "needs 5.00  400 free  5:35.00 or faster in SCY  5:40.00 for 500 free SCY {at_gala}",
-    ])
-  })
-
-  Setting {
-    results: [race_row("4:59.00", "LCM", "400 free")],
-    standards: standard("500 free", `"qualifying": "5:35.00"`, [
-      `"course": "LCM", "qualifying": "5:00.00"`,
-    ]),
-    course: "SCY",
-  }.set_up(() => {
-    expect_entries(["open  500 free  5:00.00 or faster in LCM  4:59.00 for 400 free LCM {at_gala}"])
-  })
-}
-
-test "the 400 split of a listed 500 yards still needs a conversion of its own" with scenarios {
-  novice_400 = standard("400 free", `"upper": "5:00.00"`, [`"course": "SCY", "upper": "5:35.00"`])
-  long_course([race_row("5:40.00", "SCY", "500 free", splits: "400=4:31.00")], novice_400)
-    .set_up(() => {
-      expect_entries([
-        "undecided  400 free  5:00.00 or slower  "
-          + "no conversion for 4:31.00 SCY {at_gala}, split of 500 free",
-      ])
-    })
-}
-
-fn three_pools(long: Str = "1:17.30") -> List<Text> {
-  [
-    race_row(long, "LCM"),
-    race_row("1:16.00", "SCM"),
-    race_row("1:07.20", "SCY"),
-    expired_row("1:05.00", "SCY"),
-  ]
-}
-
-const expired_yards = "(expired: 1:05.00 SCY at Old Gala on 2025-11-15)"
-
-test "the row has the smallest improvement, and the other pools follow in order" with scenarios {
-  indent = " ".repeat(48)
-  long_course(three_pools()).set_up(() => {
-    expect_entries([
-      "needs 1.20  100 free  1:06.00 or faster in SCY  1:07.20 SCY {at_gala}",
-      "{indent}(or needs 2.30: 1:17.30 {at_gala})",
-      "{indent}(or needs 3.00: 1:16.00 SCM {at_gala})",
-      indent + expired_yards,
-    ])
-  })
-}
-
-test "of equal improvements, the row has the first in order" with scenarios {
-  indent = " ".repeat(41)
-  long_course(three_pools(long: "1:16.20")).set_up(() => {
-    expect_entries([
-      "needs 1.20  100 free  1:15.00 or faster  1:16.20 {at_gala}",
-      "{indent}(or needs 3.00: 1:16.00 SCM {at_gala})",
-      "{indent}(or needs 1.20: 1:07.20 SCY {at_gala})",
-      indent + expired_yards,
-    ])
-  })
-}
-
-test "bests has each pool and event that a standard lists, as swum" with scenarios {
-  others: List<Text> = [race_row("5:30.00", "SCY", "500 free"), race_row("40.00", event: "50 back")]
-  setting = long_course(three_pools() + others, "{free_100([in_scm, in_scy])}, {free_400()}")
-  setting.set_up(() => {
-    expect_bests([
-      "100 free  1:17.30 {at_gala}",
-      "100 free  1:07.20 SCY {at_gala}",
-      "100 free  1:16.00 SCM {at_gala}",
-      "500 free  5:30.00 SCY {at_gala}",
-    ])
-  })
-}
-
-test "bests keeps a converted row, and counts a standard that's for others" with scenarios {
-  for_boys = standard("100 free", `"category": "male", "qualifying": "1:15.00"`, [in_scm])
-  Setting {
-    ..long_course([race_row("1:13.20", "SCM")], for_boys),
-    conversions: ["SCM,100 free,LCM,100 free,1,1.60"],
-    accepts: takes_conversions,
-  }.set_up(() => {
-    expect_bests([
-      "100 free  1:14.80 {at_gala}, converted from 1:13.20 for 100 free SCM",
-      "100 free  1:13.20 SCM {at_gala}",
-    ])
-  })
-}
-
 const winter = """
   time,swimmer,date,meet,course,event,relay_leg,official_splits,disqualified
   1:14.50,Ada,2026-12-05,Winter Gala,SCM,100 free,,,
   """
+
 const winter_with_bo = "{winter}\n1:15.50,Bo,2026-12-05,Winter Gala,SCM,100 free,,,"
 const open_on_winter = "open  100 free  1:15.00 or faster  1:14.50 at Winter Gala on 2026-12-05"
 const needs_a_second = "needs 1.00  100 free  1:15.00 or faster  1:16.00 at Gala on 2026-11-14"
-const novice_free = `{"event": "100 free", "upper": "1:20.00"}`
 
 fn with_slow_race(scene: fn()) { Setting { results: [race_row("1:16.00")] }.set_up(scene) }
 
@@ -780,8 +378,6 @@ test "whichever call to the disk fails, there's a whole report or none" with sce
     }
   })
 }
-
-const open_as_usual = "open  100 free  1:15.00 or faster  1:14.00 {at_gala}"
 
 fn disputed_time(event: Str, time: Str) -> Text {
   "Ada's {event} of {time} on 2026-11-14 is both a result and a disqualified row's time or "
