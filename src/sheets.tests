@@ -176,40 +176,38 @@ fn Line.is_belied_by(self, other: Line) -> Bool {
     and times.has("{other.outcome.distance}={other.outcome.time}")
 }
 
-test "a sheet is read up to the first row that would lose a disqualification" (lines: Lines) {
-  var sheet: Text = results_header
-  for at, line in lines {
-    sheet += "\n{line.cells()}"
-    var club = Club(), known = Disqualifications {}
-    add_swimmers(edit club, "name,born,category\nAda,2015-02-06,female\nBo,2015-02-06,male")
-    if line.occasion is :stranger
-        or lines[..at].any(above => above.is_belied_by(line) or line.is_belied_by(above)) {
-      expect add_results(edit club, edit known, sheet) fails BadSheet { message }
-        and message.ends_with(", on line {at + 2}")
-      return
-    }
-
-    add_results(edit club, edit known, sheet)
-    expect club.swimmers.values().sum(swimmer => swimmer.races.size)
-      == lines[..at + 1].count(one => one.outcome.time != "")
-  }
-}
-
-test "a disqualification isn't lost when each row has a sheet of its own" (lines: Lines) {
+// Ada's and Bo's club, from sheets of results that are given without their headings.
+fn club_from(sheets: [Text]) -> Club {
   var club = Club(), known = Disqualifications {}
   add_swimmers(edit club, "name,born,category\nAda,2015-02-06,female\nBo,2015-02-06,male")
+  for sheet in sheets {
+    add_results(edit club, edit known, "{results_header}\n{sheet}")
+  }
+
+  club
+}
+
+test "rows are read up to the first that would lose a disqualification, in one sheet or many" (
+  lines: Lines,
+) {
   for at, line in lines {
-    sheet = "{results_header}\n{line.cells()}"
-    if line.occasion is :stranger
-        or lines[..at].any(earlier => earlier.is_belied_by(line) or line.is_belied_by(earlier)) {
-      expect add_results(edit club, edit known, sheet) fails BadSheet { message }
-        and message.ends_with(", on line 2")
-      return
+    rows = lines[..at + 1].map(one => one.cells())
+    is_refused = line.occasion is :stranger
+      or lines[..at].any(above => above.is_belied_by(line) or line.is_belied_by(above))
+
+    // The rows share a sheet, and then each has its own.
+    layouts: List<(List<Text>, Int)> = [([rows.join("\n")], at + 2), (rows, 2)]
+    for (sheets, last_line) in layouts {
+      if is_refused {
+        expect club_from(sheets) fails BadSheet { message }
+          and message.ends_with(", on line {last_line}")
+      } else {
+        expect club_from(sheets).swimmers.values().sum(swimmer => swimmer.races.size)
+          == lines[..at + 1].count(one => one.outcome.time != "")
+      }
     }
 
-    add_results(edit club, edit known, sheet)
-    expect club.swimmers.values().sum(swimmer => swimmer.races.size)
-      == lines[..at + 1].count(one => one.outcome.time != "")
+    if is_refused { return }
   }
 }
 

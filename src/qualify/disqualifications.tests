@@ -4,52 +4,37 @@ import ./helpers { Setting, expect_entries, expect_refusal, open_as_usual, race_
 
 const untimed = race_row("", is_disqualified: true)
 
-const disputed_start = "Ada's 100 free at Gala on 2026-11-14 has both a legal result and a "
+const untimed_dispute = "Ada's 100 free at Gala on 2026-11-14 has both a legal result and a "
   + "disqualified row with no time: mark the result itself, or name heats and finals as different "
   + "meets"
 
-fn disputed_time(event: Str, time: Str) -> Text {
+fn time_dispute(event: Str, time: Str) -> Text {
   "Ada's {event} of {time} on 2026-11-14 is both a result and a disqualified row's time or "
     + "split: mark both rows alike, or if they're different races, blank that disqualified time or "
     + "split and name the meets differently"
 }
 
-// Whichever row comes later is refused, whether they share a sheet or not.
+// Whichever row comes later is refused, whether they share a sheet or other sheets lie between.
 fn expect_dispute(one: Str, other: Str, message: Str) {
   (first, second) = each((one, other), (other, one))
-  Setting { results: [first] }.set_up(() => {
-    write_file("club/results/a.csv", sheet_of([second]))
-    expect_refusal("results/a.csv: {message}, on line 2")
-
-    write_file("club/results.csv", sheet_of([first, second]))
-    expect_refusal("results.csv: {message}, on line 3")
-  })
-}
-
-test "a disqualified row with no time can't sit beside a legal result" with scenarios {
-  (first, second) = each((race_row("1:10.00"), untimed), (untimed, race_row("1:10.00")))
   Setting { results: [first, second] }.set_up(() => {
-    expect_refusal("results.csv: {disputed_start}, on line 3")
-  })
-}
+    expect_refusal("results.csv: {message}, on line 3")
 
-test "a dispute with a row that has no time gives the date too" with scenarios {
-  expect_dispute(race_row("1:14.00"), untimed, disputed_start)
-}
-
-test "another sheet can't hide a disqualification" with scenarios {
-  (disqualified, message) = each(
-    (race_row("1:10.00", is_disqualified: true), disputed_time("100 free", "1:10.00")),
-    (untimed, disputed_start),
-  )
-  (first, second) = each((race_row("1:10.00"), disqualified), (disqualified, race_row("1:10.00")))
-  earlier_sheet = each("results.csv", "results/a.csv")
-  Setting {}.set_up(() => {
-    write_file("club/{earlier_sheet}", sheet_of([first]))
-    write_file("club/results/m.csv", sheet_of([race_row("1:14.50", date: "2026-12-05")]))
+    write_file("club/results.csv", sheet_of([first]))
     write_file("club/results/z.csv", sheet_of([second]))
     expect_refusal("results/z.csv: {message}, on line 2")
+
+    write_file("club/results/m.csv", sheet_of([race_row("1:14.50", date: "2026-12-05")]))
+    expect_refusal("results/z.csv: {message}, on line 2")
+
+    write_file("club/results.csv", sheet_of([]))
+    write_file("club/results/a.csv", sheet_of([first]))
+    expect_refusal("results/z.csv: {message}, on line 2")
   })
+}
+
+test "a disqualified row with no time can't sit beside a result" with scenarios {
+  expect_dispute(race_row(each("1:10.00", "1:14.00")), untimed, untimed_dispute)
 }
 
 test "a disqualified final with no time leaves the heat standing" with scenarios {
@@ -78,7 +63,7 @@ test "a disqualification for a misspelled swimmer is refused" with scenarios {
 test "a disqualified time can't stand as a result, whatever its meet and leg" with scenarios {
   (meet, leg) = each(("gala", ""), ("Gala", "1"), ("Gala", "3"), ("Gala", ""))
   disqualified = race_row("1:14.00", leg: leg, is_disqualified: true, meet: meet)
-  expect_dispute(race_row("1:14.00"), disqualified, disputed_time("100 free", "1:14.00"))
+  expect_dispute(race_row("1:14.00"), disqualified, time_dispute("100 free", "1:14.00"))
 }
 
 test "a disqualified row with another time, date or course is another race" with scenarios {
@@ -105,7 +90,7 @@ test "a split of a disqualified race can't stand as a result" with scenarios {
     ("50 fly", "36.00", overturned("200 IM", "2:50.00", "50=36.00")),
     ("200 IM", "2:50.00", overturned("200 IM", "", "200=2:50.00", leg: "1")),
   )
-  expect_dispute(race_row(time, event: event), disqualified, disputed_time(event, time))
+  expect_dispute(race_row(time, event: event), disqualified, time_dispute(event, time))
 }
 
 test "a split is only compared if it's a disqualified swim of the result's event" with scenarios {
