@@ -107,6 +107,24 @@ expect_best 1:14.50
 ln -s nowhere club/results.csv
 expect_refusal '"club/results.csv": no such file or folder'
 
+# `results` is listed even if its link leaves the club and comes back, but no sheet is read that way.
+new_club
+rmdir club/results
+mkdir club/galas
+ln -s ../club/galas club/results
+expect_best 1:16.00
+cp club/archive/winter.csv club/galas
+expect_refusal '"club/results/winter.csv": access is denied'
+
+# A conversions.csv that links to a missing file counts as no conversions.
+new_club
+printf '%s\nAda,2026-11-14,Gala,LCM,100 free,1:10.00,,,\n' $headings > club/results.csv
+ln -s nowhere club/conversions.csv
+sed 's/"qualifying": "1:15.00"/"upper": "1:20.00"/' meet.json > novice.json
+"$PROGRAM" entries club novice.json > out
+row='  undecided  100 free  1:20.00 or slower  no conversion for 1:10.00 LCM at Gala on 2026-11-14'
+[ "$(tail -n 1 out)" = "$row" ] || { echo "expected '$row', but got:"; cat out; exit 1; }
+
 # A sheet's name needn't be UTF-8, though some disks insist on that.
 new_club
 if cp club/archive/winter.csv "club/results/$(printf 'f\352te').csv" 2> /dev/null; then

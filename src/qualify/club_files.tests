@@ -92,6 +92,13 @@ test "a club's folder may be given with a trailing slash" with scenarios {
 
     write_file("club/results/winter.csv", winter)
     expect rows_in(run_command("entries club/ meet.json")) == [open_on_winter]
+
+    (path, shown) = each(
+      ("club/results", "club//results"),
+      ("club/results/winter.csv", "club/results/winter.csv"),
+    )
+    main_host().edit_disk(disk => { disk.denied = [path] })
+    expect run_command("entries club/ meet.json") == refusal("\"{shown}\": access is denied")
   })
 }
 
@@ -119,6 +126,17 @@ test "a results.csv that can't be read isn't taken to be left out" with scenario
 
     main_host().edit_disk(disk => { disk.denied = ["club/results.csv"] })
     expect_refusal(`"club/results.csv": access is denied`)
+  })
+}
+
+test "a folder with a sheet's name isn't taken for a sheet that's left out" with scenarios {
+  name = each("results.csv", "conversions.csv")
+  Setting {}.set_up(() => {
+    remove_file("club/results.csv")
+    remove_file("club/conversions.csv")
+    write_file("club/results/a.csv", sheet_of([race_row("1:14.00")]))
+    write_file("club/{name}/notes.txt", "")
+    expect_refusal("\"club/{name}\": it's a folder")
   })
 }
 

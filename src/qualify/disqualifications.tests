@@ -105,3 +105,23 @@ test "a split is only compared if it's a disqualified swim of the result's event
   rows: List<Text> = [race_row("1:14.00", splits: splits), other]
   Setting { results: each(rows, rows.reversed()) }.set_up(() => { expect_entries([open_as_usual]) })
 }
+
+test "a split that isn't disqualified stands beside the same disqualified time" with scenarios {
+  rows: List<Text> = [
+    race_row("1:14.00", is_disqualified: true),
+    race_row("2:40.00", event: "200 free", splits: "100=1:14.00"),
+  ]
+  Setting { results: each(rows, rows.reversed()), accepts: `"splits": true` }.set_up(() => {
+    expect_entries(["{open_as_usual}, split of 200 free"])
+  })
+}
+
+test "a bad split is reported before a disputed time, and after an untimed row" with scenarios {
+  (above, message) = each(
+    (race_row("1:14.00", is_disqualified: true), `"junk" isn't a split such as 50=31.20`),
+    (untimed, untimed_dispute),
+  )
+  Setting { results: [above, race_row("1:14.00", splits: "junk")] }.set_up(() => {
+    expect_refusal("results.csv: {message}, on line 3")
+  })
+}

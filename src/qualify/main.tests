@@ -1,6 +1,6 @@
-// The command as a whole, on the demo's files. Each of the other .tests files here has one subject.
+// The command as a whole, mostly on the demo. Each of the other .tests files here has one subject.
 import server/scenarios { CommandResult, main_host, run_command, write_file }
-import ./helpers { refusal }
+import ./helpers { Setting, race_row, refusal }
 
 const swimmers: Str = embed "../../demo/club/swimmers.csv"
 const results: Str = embed "../../demo/club/results.csv"
@@ -54,6 +54,25 @@ test "one swimmer's bests, in a club with no conversions" with scenarios {
       "  50 fly   35.10 at Autumn Gala on 2026-11-14, split of 200 IM",
       "  200 IM   2:51.40 at Autumn Gala on 2026-11-14",
     ]
+  })
+}
+
+test "swimmers are listed in their sheet's order, or as they're asked for" with scenarios {
+  command = each("entries", "bests")
+  (options, names): (Str, List<Text>) =
+    each(("", ["Zoe", "Ada", "Bo"]), ("--swimmer Bo --swimmer Ada", ["Bo", "Ada"]))
+  Setting { results: [race_row("1:14.00")] }.set_up(() => {
+    write_file(
+      "club/swimmers.csv",
+      "name,born,category\nZoe,2015-05-01,female\nAda,2015-05-01,female\nBo,2015-05-01,male",
+    )
+    outcome = run_command("{command} club meet.json {options}")
+    headings = outcome.stdout.lines()[1..].filter(line => line != "" and not line.starts_with(" "))
+    expect outcome.exit_code == 0
+    expect headings.map(heading => "{heading.trim_suffix(", age 11")}") == names
+
+    expect run_command("{command} club meet.json --swimmer Ada --swimmer Zed")
+      == refusal(`no swimmer is named "Zed"`)
   })
 }
 

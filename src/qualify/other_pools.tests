@@ -252,6 +252,27 @@ test "of equal improvements, the row has the first in order" with scenarios {
   })
 }
 
+test "under a row come other pools, then a reason, then a missing conversion" with scenarios {
+  indent = " ".repeat(48)
+  Setting {
+    results: [
+      race_row("1:17.30"),
+      race_row("1:07.20", "SCY"),
+      race_row("1:30.00", "LCM"),
+      expired_row("1:14.00"),
+    ],
+    standards: free_100([in_scy]),
+    accepts: takes_conversions,
+  }.set_up(() => {
+    expect_entries([
+      "needs 1.20  100 free  1:06.00 or faster in SCY  1:07.20 SCY {at_gala}",
+      "{indent}(or needs 2.30: 1:17.30 {at_gala})",
+      "{indent}(expired: 1:14.00 at Old Gala on 2025-11-15)",
+      "{indent}(no conversion for 1:30.00 LCM {at_gala})",
+    ])
+  })
+}
+
 test "bests has each pool and event that a standard lists, as swum" with scenarios {
   others: List<Text> = [race_row("5:30.00", "SCY", "500 free"), race_row("40.00", event: "50 back")]
   setting = long_course(three_pools() + others, "{free_100([in_scm, in_scy])}, {free_400()}")

@@ -28,6 +28,18 @@ test "exactly 0.30 seconds a metre is believed" with scenarios {
   })
 }
 
+test "an unknown swimmer is reported after a row's pace, unless it has no time" with scenarios {
+  too_fast = "1.20 is under 0.30 seconds for each of its 100 metres or yards"
+  unknown = `no swimmer is named "Bo"`
+  (row, message) = each(
+    (race_row("1.20", swimmer: "Bo"), too_fast),
+    (race_row("1.20", is_disqualified: true, swimmer: "Bo"), too_fast),
+    (race_row("1:14.00", is_disqualified: true, swimmer: "Bo"), unknown),
+    (race_row("", splits: "50=1.00", is_disqualified: true, swimmer: "Bo"), unknown),
+  )
+  Setting { results: [row] }.set_up(() => { expect_refusal("results.csv: {message}, on line 2") })
+}
+
 const line_break = "a cell has a line break in it, perhaps from a stray quote mark"
 
 test "ditto marks can't join two rows of results" with scenarios {
@@ -57,5 +69,13 @@ test "results may have quotes and CR LF, and other sheets a line break in a cell
     )
     write_file("club/conversions.csv", "{conversions_headings},\"my\nnotes\"\n")
     expect_entries([open_as_usual.replace("Gala", `Gala, "A" final`)])
+  })
+}
+
+test "sheets may have a byte order mark and CR LF, as a spreadsheet saves them" with scenarios {
+  Setting {}.set_up(() => {
+    write_file("club/swimmers.csv", "\u{feff}name,born,category\r\nAda,2015-05-01,female\r\n")
+    write_file("club/results.csv", "\u{feff}{results_headings}\r\n{race_row("1:14.00")}\r\n")
+    expect_entries([open_as_usual])
   })
 }

@@ -47,3 +47,21 @@ test "standards for different ages keep separate verdicts, though they overlap" 
     ])
   })
 }
+
+test "a wrong pool is reported before a repeat, and a repeat before a pace" with scenarios {
+  usual = `{"event": "100 free", "qualifying": "1:15.00"}`
+  fly = `{"event": "50 fly"}`
+  fly_in_scm = `{"event": "50 fly", "other_pools": [{"course": "SCM"}]}`
+  (standards, message) = each(
+    (
+      "{usual.replace("1:15.00", "1.15")}, {fly}, {fly}",
+      `there are two standards for "50 fly" with the same category and ages, `
+        + "and they aren't grades",
+    ),
+    (
+      "{usual}, {usual}, {fly_in_scm}",
+      `the standard for "50 fly" lists SCM, which is the meet's own course`,
+    ),
+  )
+  Setting { standards }.set_up(() => { expect_refusal("meet.json: \"standards[2]\": {message}") })
+}
