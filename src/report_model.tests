@@ -2,6 +2,7 @@
 // reading of README.md and NOTES.md. The model uses none of the library's types or logic.
 import json
 import ./club { Club }
+import ./csv_rows { BadSheet }
 import ./meets { Meet }
 import ./report
 import ./sheets
@@ -211,7 +212,7 @@ fn Season.corrected(self) -> Season {
   var kept = List<Result>()
   for result in @results {
     if kept.any(above => above.is_belied_by(result) or result.is_belied_by(above)) {
-      expect Season { ..self, results: kept + [result] }.club() fails sheets.BadSheet { message }
+      expect Season { ..self, results: kept + [result] }.club() fails BadSheet { message }
         and message.contains("disqualified")
         and message.ends_with(", on line {kept.size + 2}")
     } else {

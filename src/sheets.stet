@@ -3,19 +3,11 @@ import csv
 import time { Date }
 import ./club { Club, Refusal }
 import ./conversions { Conversion }
+import ./csv_rows { for_each_row }
 import ./events { Course, Distance, Event }
 import ./meets { Category }
 import ./races { Race, RelayLeg, Split, opening_event }
 import ./swim_time { SwimTime, fastest_pace }
-
-// The message says which line is at fault. The rows above it have already been added to the club.
-pub data BadSheet { message: Text }
-
-fn BadSheet.new(message: Str) -> BadSheet { BadSheet { message } }
-
-pub BadSheet is Shown {
-  fn text(self) -> Text { @message }
-}
 
 type Name = Text where not it.is_empty(), "can't be blank"
 
@@ -129,7 +121,7 @@ pub fn add_swimmers(edit club: Club, sheet: Str) {
 
   for_each_row<SwimmerRow>(
     sheet,
-    :allowed,
+    :allow_line_breaks,
     row => club.add_swimmer(row.name, row.born, row.category),
   )
 }
@@ -137,7 +129,7 @@ pub fn add_swimmers(edit club: Club, sheet: Str) {
 pub fn add_conversions(edit club: Club, sheet: Str) {
   claim identical(club.swimmers, old club.swimmers)
 
-  for_each_row<Conversion>(sheet, :allowed, row => club.add_conversion(row))
+  for_each_row<Conversion>(sheet, :allow_line_breaks, row => club.add_conversion(row))
 }
 
 // Pass the same `known` for all of a club's sheets, so that a result in one can't stand against a
@@ -148,7 +140,7 @@ pub fn add_results(edit club: Club, edit known: Disqualifications, sheet: Str) {
   claim if heeds(old club, old known.untimed) { heeds(club, known.untimed) }
   claim if agrees_with(old club, old known.times) { agrees_with(club, known.times) }
 
-  for_each_row<ResultRow>(sheet, :refused, row => add_result(edit club, edit known, row))
+  for_each_row<ResultRow>(sheet, :refuse_line_breaks, row => add_result(edit club, edit known, row))
 }
 
 // The club has no legal result that one of these disqualifications could be about.
@@ -288,66 +280,4 @@ fn ResultRow.readable_splits(self) -> List<Split> {
 fn read_split(word: Str) -> Split? {
   (distance, some(time)) = word.cut('=') else return none
   Split { distance: try events.read_distance(distance), time: try SwimTime.read(time) }
-}
-
-// Whether a quoted cell may have a line break. Two stray quote marks, such as dittos, make one such
-// cell of all the rows between them.
-type LineBreaks = allowed | refused
-
-fn for_each_row<Row: csv.Csv + Owned, E: Shown>(
-  sheet: Str,
-  breaks: LineBreaks,
-  add: fn(Row) fails E,
-) {
-  var reader = read_header(sheet, breaks, csv.column_names<Row>()) catch e { fail BadSheet("{e}") }
-  while (next_row<Row>(edit reader, breaks) catch e { fail BadSheet("{e}") }) is some(row) {
-    add(row) catch e { fail BadSheet("{e}, on line {reader.line}") }
-  }
-}
-
-// Every column is needed, so that a misspelled heading can't hide the disqualifications.
-fn read_header(sheet: Str, breaks: LineBreaks, columns: [Text]) -> csv.Reader {
-  from sheet
-
-  // The headings are first checked as any row is, before they're trimmed or compared.
-  var headings = csv.reader(sheet, ',')
-  _ = advance(edit headings, breaks)
-
-  var reader = csv.named_reader(sheet, ',')
-  reader.rename_columns(name => name.trim().lower_ascii())
-  for column in columns {
-    if not reader.names.has(column) { fail BadSheet("there's no column named {column}") }
-  }
-
-  reader
-}
-
-fn next_row<Row: csv.Csv + Owned>(edit reader: csv.Reader, breaks: LineBreaks) -> Row? {
-  while advance(edit reader, breaks) {
-    if reader.row.all(cell => cell.is_blank()) { continue }
-    return reader.decode<Row>(csv.RecordOptions { trim_cells: true })
-  }
-
-  none
-}
-
-fn advance(edit reader: csv.Reader, breaks: LineBreaks) -> Bool {
-  if breaks is :allowed { return reader.next() }
-
-  // A line break among the cells that were read is the likely cause of any fault that follows it.
-  has_row = reader.next() catch e {
-    check_one_line(reader)
-    fail e
-  }
-
-  check_one_line(reader)
-  has_row
-}
-
-fn check_one_line(reader: csv.Reader) {
-  if reader.row.any(cell => cell.has('\n') or cell.has('\r')) {
-    fail BadSheet(
-      "a cell has a line break in it, perhaps from a stray quote mark, on line {reader.line}"
-    )
-  }
 }

@@ -1,3 +1,4 @@
+import ./csv_rows { BadSheet }
 import ./samples { long_to_short, split_at, swum }
 
 const results_header = "swimmer,date,meet,course,event,time,relay_leg,official_splits,disqualified"

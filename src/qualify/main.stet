@@ -3,10 +3,11 @@ import cli
 import io
 import system
 import ../club { Club }
+import ../csv_rows { BadSheet }
 import ../meets { Meet }
 import ../races { Swim, was_timed }
 import ../report
-import ../sheets { BadSheet, Disqualifications, agrees_with, has_no_races }
+import ../sheets { Disqualifications, agrees_with, has_no_races }
 
 // Works out who can enter what at a swim meet. CLUB is a folder with swimmers.csv, the results and,
 // if there are any, conversions.csv. The results are in results.csv, in .csv files in a folder
