@@ -4,29 +4,14 @@ import time { Date }
 import ./club { Club, Refusal }
 import ./conversions { Conversion }
 import ./csv_rows { for_each_row }
-import ./events { Course, Distance, Event }
+import ./events { Course, Event }
 import ./meets { Category }
 import ./races { Race, RelayLeg, Split, opening_event }
-import ./swim_time { SwimTime, fastest_pace }
-
-type Name = Text where not it.is_empty(), "can't be blank"
+import ./result_rows { BadRow, Name, ResultRow }
+import ./swim_time { SwimTime }
 
 data SwimmerRow { name: Name, born: Date, category: Category }
 SwimmerRow is csv.Csv
-
-data ResultRow {
-  swimmer: Name,
-  date: Date,
-  meet: Name,
-  course: Course,
-  event: Event,
-  time: SwimTime?,
-  relay_leg: RelayLeg?,
-  official_splits: Text,
-  disqualified: Bool?,
-}
-
-ResultRow is csv.Csv
 
 // What tells a row's race from others when it has no time. A heat and its final have the same one.
 pub data Start {
@@ -38,14 +23,14 @@ pub data Start {
   relay_leg: RelayLeg?,
 }
 
-fn ResultRow.start(self) -> Start {
+fn start_of(row: ResultRow) -> Start {
   Start {
-    swimmer: @swimmer,
-    date: @date,
-    meet: @meet,
-    course: @course,
-    event: @event,
-    relay_leg: @relay_leg,
+    swimmer: row.swimmer,
+    date: row.date,
+    meet: row.meet,
+    course: row.course,
+    event: row.event,
+    relay_leg: row.relay_leg,
   }
 }
 
@@ -61,20 +46,20 @@ fn Start.fits(self, race: Race) -> Bool {
 // those differently for one swim.
 pub data Clocking { swimmer: Text, date: Date, course: Course, event: Event, time: SwimTime }
 
-fn ResultRow.clocking(self, event: Event, time: SwimTime) -> Clocking {
-  Clocking { swimmer: @swimmer, date: @date, course: @course, event, time }
+fn clocking_in(row: ResultRow, event: Event, time: SwimTime) -> Clocking {
+  Clocking { swimmer: row.swimmer, date: row.date, course: row.course, event, time }
 }
 
 // The row's finishing time, if it has one, and each of these splits that's a swim of some event.
-fn ResultRow.clockings(self, splits: [Split]) -> List<Clocking> {
+fn clockings_in(row: ResultRow, splits: [Split]) -> List<Clocking> {
   var clockings = splits.filter_map(split => {
     // With no finishing time to check it against, a split may be for the whole distance.
-    is_whole = split.distance == @event.distance
-    event = if is_whole { @event } else { try opening_event(@event, split.distance) }
-    @clocking(event, split.time)
+    is_whole = split.distance == row.event.distance
+    event = if is_whole { row.event } else { try opening_event(row.event, split.distance) }
+    clocking_in(row, event, split.time)
   })
 
-  if @time is some(time) { clockings.push(@clocking(@event, time)) }
+  if row.time is some(time) { clockings.push(clocking_in(row, row.event, time)) }
   clockings
 }
 
@@ -88,20 +73,11 @@ pub data Disqualifications {
   times: Set<Clocking> = Set(),  // Finishing times and splits.
 }
 
-type BadResult =
-  | no_time
-  | bad_split(Text)
-  | too_fast(SwimTime, Distance)
-  | disputed_start(Start)
-  | disputed_time(Clocking)
+type Dispute = disputed_start(Start) | disputed_time(Clocking)
 
-BadResult is Shown {
+Dispute is Shown {
   fn text(self) -> Text {
     match self {
-      :no_time => "a race needs a time unless it's disqualified"
-      :bad_split(word) => "\"{word}\" isn't a split such as 50=31.20"
-      :too_fast(time, distance) =>
-        "{time} is under {fastest_pace} seconds for each of its {distance} metres or yards"
       :disputed_start(start) => "{start.swimmer}'s {start.event} at {start.meet} on {start.date} "
         + "has both a legal result and a disqualified row with no time: mark the result itself, or "
         + "name heats and finals as different meets"
@@ -173,7 +149,7 @@ pub spec fn agrees_with(club: Club, times: Set<Clocking>) -> Bool {
 fn add_result(edit club: Club, edit known: Disqualifications, row: ResultRow) {
   // A disqualification is never forgotten, and no result stands against it.
   claim known.untimed.has_all(old known.untimed) and known.times.has_all(old known.times)
-  claim if succeeds and row.time is none { known.untimed.has(row.start()) }
+  claim if succeeds and row.time is none { known.untimed.has(start_of(row)) }
   claim if heeds(old club, old known.untimed) { heeds(club, known.untimed) }
   claim if agrees_with(old club, old known.times) { agrees_with(club, known.times) }
 
@@ -181,7 +157,7 @@ fn add_result(edit club: Club, edit known: Disqualifications, row: ResultRow) {
   claim if succeeds and row.time is none {
     every split in row.readable_splits() {
       if opening_event(row.event, split.distance) is some(event) {
-        known.times.has(row.clocking(event, split.time))
+        known.times.has(clocking_in(row, event, split.time))
       }
     }
   }
@@ -194,46 +170,31 @@ fn add_result(edit club: Club, edit known: Disqualifications, row: ResultRow) {
       and every split in race.official_splits { split.time.hundredths >= 30 * split.distance }
   }
 
-  is_disqualified = row.disqualified == true
+  is_disqualified = row.is_disqualified()
   time = row.time else {
-    if not is_disqualified { fail BadResult.no_time }
+    if not is_disqualified { fail BadRow.no_time }
 
     // Meets seldom publish a disqualified time, and without one there's no race to record.
     swimmer = club.swimmers.get(row.swimmer) else fail Refusal.unknown_swimmer(row.swimmer)
-    start = row.start()
+    start = start_of(row)
     if swimmer.races.any(race => start.fits(race) and not race.is_disqualified) {
-      fail BadResult.disputed_start(start)
+      fail Dispute.disputed_start(start)
     }
 
-    splits = row.readable_splits()
-    check_splits(splits)
-    add_disqualified_times(club, edit known.times, row, splits)
+    add_disqualified_times(club, edit known.times, row, row.checked_splits())
     known.untimed.add(start)
     return
   }
 
-  if not is_disqualified and known.untimed.has(row.start()) {
-    fail BadResult.disputed_start(row.start())
+  if not is_disqualified and known.untimed.has(start_of(row)) {
+    fail Dispute.disputed_start(start_of(row))
   }
 
-  race = Race {
-    date: row.date,
-    meet: row.meet,
-    course: row.course,
-    event: row.event,
-    time,
-    relay_leg: row.relay_leg,
-    official_splits: row.official_splits.words()
-      .map(word => { read_split(word) else fail BadResult.bad_split(word) }),
-    is_disqualified,
-  }
-
-  check_pace(time, row.event.distance)
-  check_splits(race.official_splits)
+  race = row.race(time, row.checked_splits())
   if is_disqualified {
     add_disqualified_times(club, edit known.times, row, race.official_splits)
-  } else if known.times.has(row.clocking(row.event, time)) {
-    fail BadResult.disputed_time(row.clocking(row.event, time))
+  } else if known.times.has(clocking_in(row, row.event, time)) {
+    fail Dispute.disputed_time(clocking_in(row, row.event, time))
   }
 
   _ = club.record(row.swimmer, race)
@@ -243,41 +204,22 @@ fn add_result(edit club: Club, edit known: Disqualifications, row: ResultRow) {
 fn add_disqualified_times(club: Club, edit times: Set<Clocking>, row: ResultRow, splits: [Split]) {
   claim times.has_all(old times)
   claim if agrees_with(club, old times) { agrees_with(club, times) }
-  claim if succeeds and row.time is some(time) { times.has(row.clocking(row.event, time)) }
+  claim if succeeds and row.time is some(time) { times.has(clocking_in(row, row.event, time)) }
   claim if succeeds {
     every split in splits {
       if opening_event(row.event, split.distance) is some(event) {
-        times.has(row.clocking(event, split.time))
+        times.has(clocking_in(row, event, split.time))
       }
     }
   }
 
   swimmer = club.swimmers.get(row.swimmer) else fail Refusal.unknown_swimmer(row.swimmer)
-  clockings = row.clockings(splits)
+  clockings = clockings_in(row, splits)
   for race in swimmer.races {
     if not race.is_disqualified and clockings.first_where(one => one.fits(race)) is some(found) {
-      fail BadResult.disputed_time(found)
+      fail Dispute.disputed_time(found)
     }
   }
 
   times.extend(clockings)
-}
-
-fn check_pace(time: SwimTime, distance: Distance) {
-  if time.is_too_fast_for(distance) { fail BadResult.too_fast(time, distance) }
-}
-
-fn check_splits(splits: [Split]) {
-  claim succeeds == every split in splits { split.time.hundredths >= 30 * split.distance }
-
-  for split in splits { check_pace(split.time, split.distance) }
-}
-
-fn ResultRow.readable_splits(self) -> List<Split> {
-  @official_splits.words().filter_map(word => read_split(word))
-}
-
-fn read_split(word: Str) -> Split? {
-  (distance, some(time)) = word.cut('=') else return none
-  Split { distance: try events.read_distance(distance), time: try SwimTime.read(time) }
 }
