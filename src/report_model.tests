@@ -3,6 +3,7 @@
 import json
 import ./club { Club }
 import ./csv_rows { BadSheet }
+import ./disqualifications { Disqualifications }
 import ./meets { Meet }
 import ./report
 import ./sheets
@@ -190,7 +191,7 @@ fn Season.club(self) -> Club {
     conversions += "{route.to.code},{route.gives.label},{route.from.code},{route.swum.label}\n"
   }
 
-  var club = Club(), known = sheets.Disqualifications {}
+  var club = Club(), known = Disqualifications {}
   sheets.add_swimmers(edit club, swimmers)
   sheets.add_results(edit club, edit known, results)
   sheets.add_conversions(edit club, conversions)

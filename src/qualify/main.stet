@@ -4,10 +4,10 @@ import io
 import system
 import ../club { Club }
 import ../csv_rows { BadSheet }
+import ../disqualifications { Disqualifications, has_no_overturned_result, heeds_times }
 import ../meets { Meet }
-import ../races { Swim, was_timed }
 import ../report
-import ../sheets { Disqualifications, agrees_with, has_no_races }
+import ../sheets { has_no_races }
 
 // Works out who can enter what at a swim meet. CLUB is a folder with swimmers.csv, the results and,
 // if there are any, conversions.csv. The results are in results.csv, in .csv files in a folder
@@ -107,7 +107,7 @@ fn read_results_sheet(edit club: Club, edit known: Disqualifications, folder: Pa
     }
   }
 
-  claim if agrees_with(old club, old known.times) { agrees_with(club, known.times) }
+  claim if heeds_times(old club, old known.times) { heeds_times(club, known.times) }
 
   read_sheet(folder, name, sheet => sheets.add_results(edit club, edit known, sheet))
 }
@@ -148,7 +148,7 @@ fn read_results(edit club: Club, folder: Path) {
   names = list_results(folder)
   for at, listed in names {
     invariant every done in names[..at] { was_read_or_skipped(folder, done) }
-    invariant if has_no_races(old club) { agrees_with(club, known.times) }
+    invariant if has_no_races(old club) { heeds_times(club, known.times) }
 
     name = "results/{listed}"
     if not is_sheet_name(listed) or is_folder(folder, name) { continue }
@@ -157,21 +157,6 @@ fn read_results(edit club: Club, folder: Path) {
   }
 
   if not has_sheet { fail io.error(main_sheet, :missing) }
-}
-
-// Nobody could be entered on a result that's also the time or a split of a disqualified race.
-spec fn has_no_overturned_result(club: Club) -> Bool {
-  every _, swimmer in club.swimmers {
-    every overturned in swimmer.races {
-      every race in swimmer.races {
-        if overturned.is_disqualified
-            and (race.date, race.course) == (overturned.date, overturned.course)
-            and was_timed(Swim { race: overturned, event: race.event, time: race.time }) {
-          race.is_disqualified
-        }
-      }
-    }
-  }
 }
 
 fn read_club(folder: Path) -> Club {
