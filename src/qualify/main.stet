@@ -2,12 +2,9 @@
 import cli
 import io
 import system
-import ../club { Club }
-import ../csv_rows { BadSheet }
-import ../disqualifications { Disqualifications, has_no_overturned_result, heeds_times }
 import ../meets { Meet }
 import ../report
-import ../sheets { has_no_races }
+import ./club_files { BadFile, read_club, read_results }
 
 // Works out who can enter what at a swim meet. CLUB is a folder with swimmers.csv, the results and,
 // if there are any, conversions.csv. The results are in results.csv, in .csv files in a folder
@@ -22,157 +19,6 @@ type Command =
   | bests(club: cli.File, meet: cli.File)    // list the best times that the meet accepts
 
 Options is cli.Cli { swimmer as "--swimmer NAME", command as "COMMAND" }
-
-data BadFile { name: Text, message: Text }
-
-BadFile is Shown {
-  fn text(self) -> Text { "{@name}: {@message}" }
-}
-
-// `name` is the sheet's path within the club's folder.
-fn read_sheet(folder: Path, name: Str, add: fn(Str) fails BadSheet) {
-  sheet = io.read_text(path_in(folder, name))
-  add(sheet) catch e { fail BadFile { name, message: e.message } }
-}
-
-// `inside` drops a folder's trailing slash, which the messages about the club's own files keep.
-fn path_in(folder: Path, name: Str) -> Path {
-  if not name.contains("/") { return "{folder}/{name}" }
-  folder.inside(name) else panic("the folder is named, and a listed name is a valid one")
-}
-
-const optional_names: List<Text> = ["results.csv", "results", "conversions.csv"]
-
-// With the wrong capitals, one of those would be read on some disks, and taken to be left out on
-// others. Only a listing shows how a name is really spelled.
-fn check_capitals(folder: Path) {
-  for name in io.list_names(folder) {
-    right = name.lower_ascii()
-    if name != right and optional_names.has(right) {
-      fail BadFile { name, message: "it has to be named {right}, with no capitals" }
-    }
-  }
-}
-
-fn is_sheet_name(name: Str) -> Bool {
-  not name.starts_with(".") and name.lower_ascii().ends_with(".csv")
-}
-
-// The names in the club's `results` folder, in order of their character codes, if it has one.
-fn list_results(folder: Path) -> List<Text> {
-  // No name is left out, and a folder that can't be listed isn't taken for an empty one.
-  claim every io.list_names(_) returned names { succeeds and result == names }
-  claim every io.list_names(_) failed e { fails or e.reason is :missing | :not_folder }
-  claim io.list_names called
-
-  // It's only passed over if nothing has that name, or the name leads to something that's there.
-  claim if succeeds {
-    io.list_names(_) returned _ or io.exists(_) returned false or io.stat(_) returned some(_)
-  }
-
-  path: Path = "{folder}/results"
-  io.list_names(path) catch e {
-    // A broken link may stand for a folder of sheets, so it isn't taken for no folder.
-    has_no_folder = match e.reason {
-      :missing => not io.exists(path)
-      // The file may be only on the way to a link's target.
-      :not_folder => io.stat(path) is not none
-      else => false
-    }
-
-    if not has_no_folder { fail e }
-    []
-  }
-}
-
-// A broken link isn't a folder, so it goes on to fail as a sheet. Reading a pipe might never end.
-fn is_folder(folder: Path, name: Str) -> Bool {
-  claim if succeeds and result {
-    any io.stat(_) returned found { found?.kind == :folder }
-  }
-
-  path = path_in(folder, name)
-  match io.stat(path)?.kind {
-    some(:folder) => true
-    some(:file) | none => false
-    else => fail io.error(path, :not_file)
-  }
-}
-
-fn read_results_sheet(edit club: Club, edit known: Disqualifications, folder: Path, name: Str) {
-  // The file's whole text is added to the club, with no mistake.
-  claim if succeeds {
-    any io.read_text(path, _) returned text {
-      path.bytes == path_in(folder, name).bytes and sheets.add_results(sheet: text) returned _
-    }
-  }
-
-  claim if heeds_times(old club, old known.times) { heeds_times(club, known.times) }
-
-  read_sheet(folder, name, sheet => sheets.add_results(edit club, edit known, sheet))
-}
-
-// This name from the `results` folder isn't a sheet's, or else that sheet has been read in full.
-spec fn was_read_or_skipped(folder: Path, listed: Str) -> Bool {
-  name = "results/{listed}"
-  not is_sheet_name(listed)
-    or is_folder(folder, name) returned true
-    or read_results_sheet(folder: folder, name: name) returned _
-}
-
-// Each sheet is looked at only in its turn, so that the first mistake is the one that's reported.
-fn read_results(edit club: Club, folder: Path) {
-  // No sheet is passed over, and there's at least one.
-  claim if succeeds {
-    io.exists(path_in(folder, "results.csv")) returned false
-      or read_results_sheet(folder: folder, name: "results.csv") returned _
-  }
-
-  claim if succeeds {
-    any list_results(_) returned names {
-      every listed in names { was_read_or_skipped(folder, listed) }
-    }
-  }
-
-  claim if succeeds { read_results_sheet returned _ }
-
-  claim if has_no_races(old club) { has_no_overturned_result(club) }
-
-  var known = Disqualifications {}
-  main_sheet = path_in(folder, "results.csv")
-  var has_sheet = io.exists(main_sheet)  // A broken link exists, and fails when it's read.
-  if has_sheet {
-    read_results_sheet(edit club, edit known, folder, "results.csv")
-  }
-
-  names = list_results(folder)
-  for at, listed in names {
-    invariant every done in names[..at] { was_read_or_skipped(folder, done) }
-    invariant if has_no_races(old club) { heeds_times(club, known.times) }
-
-    name = "results/{listed}"
-    if not is_sheet_name(listed) or is_folder(folder, name) { continue }
-    read_results_sheet(edit club, edit known, folder, name)
-    has_sheet = true
-  }
-
-  if not has_sheet { fail io.error(main_sheet, :missing) }
-}
-
-fn read_club(folder: Path) -> Club {
-  claim if succeeds { has_no_overturned_result(result) }
-
-  var club = Club()
-  read_sheet(folder, "swimmers.csv", sheet => sheets.add_swimmers(edit club, sheet))
-  check_capitals(folder)
-  read_results(edit club, folder)
-  read_sheet(
-    folder,
-    "conversions.csv",
-    sheet => sheets.add_conversions(edit club, sheet),
-  ) catch io.Error { reason: :missing, .. } {}
-  club
-}
 
 fn read_meet(file: cli.File) -> Meet {
   text = io.read_text(file.path())
