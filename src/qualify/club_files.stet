@@ -11,26 +11,47 @@ pub BadFile is Shown {
   fn text(self) -> Text { "{@name}: {@message}" }
 }
 
-// `name` is the sheet's path within the club's folder.
-fn read_sheet(folder: Path, name: Str, add: fn(Str) fails BadSheet) {
-  sheet = io.read_text(path_in(folder, name))
-  add(sheet) catch e { fail BadFile { name, message: e.message } }
+// What's read from a club's folder. A gala's sheet is one that's listed in the results folder.
+type ClubFile = swimmers | main_results | results_folder | gala_results(listed: Text) | conversions
+
+const results_folder_name = "results"
+
+// Where it is within the club's folder.
+fn ClubFile.name(self) -> Text {
+  match self {
+    :swimmers => "swimmers.csv"
+    :main_results => "results.csv"
+    :results_folder => results_folder_name
+    :gala_results(listed) => "{results_folder_name}/{listed}"
+    :conversions => "conversions.csv"
+  }
 }
 
-// `inside` drops a folder's trailing slash, which the messages about the club's own files keep.
-fn path_in(folder: Path, name: Str) -> Path {
-  if not name.contains("/") { return "{folder}/{name}" }
-  folder.inside(name) else panic("the folder is named, and a listed name is a valid one")
+// These forms aren't interchangeable. Only a name that's written out in the literal may be a link
+// that leaves the club's folder and comes back. Only `inside` takes a name with a slash, but it
+// drops the folder's trailing slash, which the messages about the other files keep.
+fn ClubFile.path_in(self, folder: Path) -> Path {
+  name = @name()
+  match self {
+    :swimmers | :main_results | :conversions => "{folder}/{name}"
+    :results_folder => "{folder}/results"
+    :gala_results(_) => folder.inside(name) else fail BadFile { name, message: "it isn't a path" }
+  }
 }
 
-const optional_names: List<Text> = ["results.csv", "results", "conversions.csv"]
+fn read_sheet(folder: Path, file: ClubFile, add: fn(Str) fails BadSheet) {
+  sheet = io.read_text(file.path_in(folder))
+  add(sheet) catch e { fail BadFile { name: file.name(), message: e.message } }
+}
+
+const optional_files: List<ClubFile> = [:main_results, :results_folder, :conversions]
 
 // With the wrong capitals, one of those would be read on some disks, and taken to be left out on
 // others. Only a listing shows how a name is really spelled.
 fn check_capitals(folder: Path) {
   for name in io.list_names(folder) {
     right = name.lower_ascii()
-    if name != right and optional_names.has(right) {
+    if name != right and optional_files.any(file => file.name() == right) {
       fail BadFile { name, message: "it has to be named {right}, with no capitals" }
     }
   }
@@ -52,7 +73,7 @@ fn list_results(folder: Path) -> List<Text> {
     io.list_names(_) returned _ or io.exists(_) returned false or io.stat(_) returned some(_)
   }
 
-  path: Path = "{folder}/results"
+  path = ClubFile.results_folder.path_in(folder)
   io.list_names(path) catch e {
     // A broken link may stand for a folder of sheets, so it isn't taken for no folder.
     has_no_folder = match e.reason {
@@ -67,47 +88,55 @@ fn list_results(folder: Path) -> List<Text> {
   }
 }
 
-// A broken link isn't a folder, so it goes on to fail as a sheet. Reading a pipe might never end.
-fn is_folder(folder: Path, name: Str) -> Bool {
-  claim if succeeds and result {
+type Kind = file | folder
+
+// Refuses a pipe or a device, since reading one might never end. A broken link passes for a file,
+// so it goes on to fail as a sheet.
+fn require_file_or_folder(folder: Path, file: ClubFile) -> Kind {
+  claim if succeeds and result is :folder {
     any io.stat(_) returned found { found?.kind == :folder }
   }
 
-  path = path_in(folder, name)
+  path = file.path_in(folder)
   match io.stat(path)?.kind {
-    some(:folder) => true
-    some(:file) | none => false
+    some(:folder) => :folder
+    some(:file) | none => :file
     else => fail io.error(path, :not_file)
   }
 }
 
-fn read_results_sheet(edit club: Club, edit known: Disqualifications, folder: Path, name: Str) {
+fn read_results_sheet(
+  edit club: Club,
+  edit known: Disqualifications,
+  folder: Path,
+  file: ClubFile,
+) {
   // The file's whole text is added to the club, with no mistake.
   claim if succeeds {
     any io.read_text(path, _) returned text {
-      path.bytes == path_in(folder, name).bytes and sheets.add_results(sheet: text) returned _
+      path.bytes == file.path_in(folder).bytes and sheets.add_results(sheet: text) returned _
     }
   }
 
   claim if heeds_times(old club, old known.times) { heeds_times(club, known.times) }
 
-  read_sheet(folder, name, sheet => sheets.add_results(edit club, edit known, sheet))
+  read_sheet(folder, file, sheet => sheets.add_results(edit club, edit known, sheet))
 }
 
 // This name from the `results` folder isn't a sheet's, or else that sheet has been read in full.
 spec fn was_read_or_skipped(folder: Path, listed: Str) -> Bool {
-  name = "results/{listed}"
+  file = ClubFile.gala_results(listed)
   not is_sheet_name(listed)
-    or is_folder(folder, name) returned true
-    or read_results_sheet(folder: folder, name: name) returned _
+    or require_file_or_folder(folder, file) returned :folder
+    or read_results_sheet(folder: folder, file: file) returned _
 }
 
 // Each sheet is looked at only in its turn, so that the first mistake is the one that's reported.
 pub fn read_results(edit club: Club, folder: Path) {
   // No sheet is passed over, and there's at least one.
   claim if succeeds {
-    io.exists(path_in(folder, "results.csv")) returned false
-      or read_results_sheet(folder: folder, name: "results.csv") returned _
+    io.exists(ClubFile.main_results.path_in(folder)) returned false
+      or read_results_sheet(folder: folder, file: :main_results) returned _
   }
 
   claim if succeeds {
@@ -121,10 +150,10 @@ pub fn read_results(edit club: Club, folder: Path) {
   claim if has_no_races(old club) { has_no_overturned_result(club) }
 
   var known = Disqualifications {}
-  main_sheet = path_in(folder, "results.csv")
+  main_sheet = ClubFile.main_results.path_in(folder)
   var has_sheet = io.exists(main_sheet)  // A broken link exists, and fails when it's read.
   if has_sheet {
-    read_results_sheet(edit club, edit known, folder, "results.csv")
+    read_results_sheet(edit club, edit known, folder, :main_results)
   }
 
   names = list_results(folder)
@@ -132,9 +161,9 @@ pub fn read_results(edit club: Club, folder: Path) {
     invariant every done in names[..at] { was_read_or_skipped(folder, done) }
     invariant if has_no_races(old club) { heeds_times(club, known.times) }
 
-    name = "results/{listed}"
-    if not is_sheet_name(listed) or is_folder(folder, name) { continue }
-    read_results_sheet(edit club, edit known, folder, name)
+    file = ClubFile.gala_results(listed)
+    if not is_sheet_name(listed) or require_file_or_folder(folder, file) is :folder { continue }
+    read_results_sheet(edit club, edit known, folder, file)
     has_sheet = true
   }
 
@@ -145,12 +174,12 @@ pub fn read_club(folder: Path) -> Club {
   claim if succeeds { has_no_overturned_result(result) }
 
   var club = Club()
-  read_sheet(folder, "swimmers.csv", sheet => sheets.add_swimmers(edit club, sheet))
+  read_sheet(folder, :swimmers, sheet => sheets.add_swimmers(edit club, sheet))
   check_capitals(folder)
   read_results(edit club, folder)
   read_sheet(
     folder,
-    "conversions.csv",
+    :conversions,
     sheet => sheets.add_conversions(edit club, sheet),
   ) catch io.Error { reason: :missing, .. } {}
   club

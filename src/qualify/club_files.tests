@@ -211,10 +211,10 @@ test "the first misnamed file is reported, between the swimmers and the results"
   })
 }
 
-table ClubFile | right_name: Str   | sheet_within: Str {
-  main_sheet   | "results.csv"     | ""
-  folder       | "results"         | "/w.csv"
-  conversions  | "conversions.csv" | ""
+table OptionalFile | right_name: Str   | sheet_within: Str {
+  main_sheet       | "results.csv"     | ""
+  folder           | "results"         | "/w.csv"
+  conversions      | "conversions.csv" | ""
 }
 
 // Each bit of `capitals` is for one letter.
@@ -229,7 +229,7 @@ fn with_capitals(name: Str, capitals: u16) -> Text {
 
 // The file holds all that bars her, so that the event would be open if it were passed over.
 test "however a club's file is capitalised, it's read or refused, on any disk" (
-  file: ClubFile,
+  file: OptionalFile,
   capitals: u16,
   ignores_case: Bool,
 ) with scenarios {
