@@ -2,7 +2,7 @@
 import json { Json }
 import time { Date }
 import ./conversions { PoolTime }
-import ./events { Course, Event, are_paired }
+import ./events { Course, Distance, Event, are_paired }
 import ./swim_time { SwimTime, fastest_pace }
 import ./races { Swim }
 
@@ -20,11 +20,31 @@ pub data Standard {
   other_pools: List<Limits> = [],  // In the meet's order of preference.
 }
   where max_age is not some(oldest) or min_age <= oldest, "min_age is above max_age",
-    not (upper is some(fastest) and qualifying is some(slowest) and slowest.beats(fastest)),
-    "upper is slower than qualifying"
+    not is_upper_slower(upper, qualifying), "upper is slower than qualifying"
+
+// No time could be both fast enough and slow enough. It's false if either limit is missing.
+fn is_upper_slower(upper: SwimTime?, qualifying: SwimTime?) -> Bool {
+  upper is some(fastest) and qualifying is some(slowest) and slowest.beats(fastest)
+}
 
 // A standard's limits for times that are swum in one length of pool.
 pub data Limits { course: Course, qualifying: SwimTime? = none, upper: SwimTime? = none }
+
+// One shape for a standard's own limits and those that it lists. Its own have no course, since
+// that's up to the meet, and standards are compared even if the meet's course can't be read.
+data AnyLimits { listed_course: Course?, qualifying: SwimTime?, upper: SwimTime? }
+
+fn Limits.as_listed(self) -> AnyLimits {
+  AnyLimits { listed_course: @course, qualifying: @qualifying, upper: @upper }
+}
+
+// The first of a standard's limits that pass the test: its own, and then those that it lists.
+fn Standard.find_limits(self, passes: fn(AnyLimits) -> Bool) -> AnyLimits? {
+  own = AnyLimits { listed_course: none, qualifying: @qualifying, upper: @upper }
+  if passes(own) { return own }
+  listed = try @other_pools.first_where(limits => passes(limits.as_listed()))
+  listed.as_listed()
+}
 
 // The event that a standard's limits in this length of pool are for.
 pub fn Standard.event_in(self, course: Course, meet_course: Course) -> Event {
@@ -134,9 +154,7 @@ fn Standard.pool_fault(self, meet_course: Course) -> PoolFault? {
       return :other_kinds(course)
     }
 
-    if pool.upper is some(fastest) and pool.qualifying is some(slowest) and slowest.beats(fastest) {
-      return :upper_slower(course)
-    }
+    if is_upper_slower(pool.upper, pool.qualifying) { return :upper_slower(course) }
   }
 
   none
@@ -194,16 +212,17 @@ fn Standard.is_grade_below(self, other: Standard) -> Bool {
     }
   }
 
-  is_no_faster(@upper, other.qualifying)
-    and @other_pools.all(ours => other.other_pools.any(theirs => {
-      ours.course == theirs.course and is_no_faster(ours.upper, theirs.qualifying)
-    }))
+  exception = @find_limits(ours => other.find_limits(theirs => ours.is_grade_below(theirs)) is none)
+  exception is none
     and other.other_pools.all(theirs => @other_pools.any(ours => ours.course == theirs.course))
 }
 
-// It's false if either limit is missing.
-fn is_no_faster(upper: SwimTime?, qualifying: SwimTime?) -> Bool {
-  upper is some(fastest) and qualifying is some(slowest) and not fastest.beats(slowest)
+// They're for the same pool, and nobody who is too fast for these is too slow for the others.
+fn AnyLimits.is_grade_below(self, other: AnyLimits) -> Bool {
+  @listed_course == other.listed_course
+    and @upper is some(fastest)
+    and other.qualifying is some(slowest)
+    and not fastest.beats(slowest)
 }
 
 Standard is Json
@@ -273,20 +292,24 @@ fn Standard.pace_fault(self, meet_course: Course) -> LogLine? {
       }
   }
 
-  // An upper standard is never the slower of the two.
-  if (@upper else @qualifying) is some(time) and time.is_too_fast_for(@event.distance) {
-    return "the time {time} for {@event} is under {fastest_pace} seconds for each metre or yard"
+  limits = try @find_limits(one => one.too_fast_time(@distance_for(one, meet_course)) is not none)
+  distance = @distance_for(limits, meet_course)
+  limit: LogLine = "the time {try limits.too_fast_time(distance)} for {@event}"
+  too_fast: LogLine = "is under {fastest_pace} seconds for each"
+  match limits.listed_course {
+    none => "{limit} {too_fast} metre or yard"
+    some(course) => "{limit} in {course} {too_fast} of its {distance} metres or yards"
   }
+}
 
-  for pool in @other_pools {
-    distance = @event_in(pool.course, meet_course).distance
-    if (pool.upper else pool.qualifying) is some(time) and time.is_too_fast_for(distance) {
-      limit: LogLine = "the time {time} for {@event} in {pool.course}"
-      return "{limit} is under {fastest_pace} seconds for each of its {distance} metres or yards"
-    }
-  }
+fn Standard.distance_for(self, limits: AnyLimits, meet_course: Course) -> Distance {
+  @event_in(limits.listed_course else meet_course, meet_course).distance
+}
 
-  none
+// An upper standard is never the slower of the two, so the other needn't be checked.
+fn AnyLimits.too_fast_time(self, distance: Distance) -> SwimTime? {
+  time = try (@upper else @qualifying)
+  if time.is_too_fast_for(distance) { time } else { none }
 }
 
 // Why a meet won't take a time.
