@@ -1,4 +1,4 @@
-// A meet's standards, and which times it accepts.
+// A meet and its standards. Its parts have which times it accepts, and the reading of its file.
 import json { Json }
 import time { Date }
 import ./conversions { PoolTime }
@@ -6,8 +6,23 @@ import ./events { Course, Distance, Event, are_paired }
 import ./swim_time { SwimTime, fastest_pace }
 import ./races { Swim }
 
+part objections, meet_files
+
 pub type Category = female | male
 pub type Age = Int where it >= 0
+
+// Age in whole years, or none before birth. Someone who was born on 29 February has their birthday
+// on 1 March in other years.
+pub fn age_on(born: Date, day: Date) -> Age? {
+  spec had_birthday = day.month > born.month or (day.month == born.month and day.day >= born.day)
+
+  claim (result is none) == (day < born)
+  claim if result is some(age) {
+    age == day.year - born.year - if had_birthday { 0 } else { 1 }
+  }
+
+  if day < born { none } else { born.months_until(day) / 12 }
+}
 
 // One event on a meet's programme. Whatever is left out sets no limit.
 pub data Standard {
@@ -25,6 +40,15 @@ pub data Standard {
 // No time could be both fast enough and slow enough. It's false if either limit is missing.
 fn is_upper_slower(upper: SwimTime?, qualifying: SwimTime?) -> Bool {
   upper is some(fastest) and qualifying is some(slowest) and slowest.beats(fastest)
+}
+
+pub fn Standard.is_for(self, category: Category, age: Age) -> Bool {
+  spec is_too_old = @max_age is some(oldest) and age > oldest
+  spec is_for_others = @category is some(only) and only != category
+
+  claim result == not (age < @min_age or is_too_old or is_for_others)
+
+  (@category else category) == category and @min_age <= age <= (@max_age else age)
 }
 
 // A standard's limits for times that are swum in one length of pool.
@@ -93,31 +117,6 @@ internal fn Standard.lists(self, swim: Swim, meet_course: Course) -> Bool {
   @other_pools.any(pool => pool.course == course) and swim.event == @event_in(course, meet_course)
 }
 
-// Which times a meet takes besides those of whole, individual races in its own length of pool.
-pub data Accepts { opening_legs: Bool = false, splits: Bool = false, conversions: Bool = false }
-
-pub data Meet {
-  name: Text,
-  course: Course,
-  age_on: Date,
-  // The first and last days on which an entry time may have been swum.
-  times_from: Date,
-  times_until: Date,
-  accepts: Accepts = Accepts {},
-  standards: List<Standard>,
-}
-  where times_from <= times_until, "times_from is after times_until",
-    standards.all(standard => standard.pool_fault(course) is none),
-    "a standard's other_pools are wrong",
-    find_repeat(standards) is none, "two standards are for the same event, category and ages"
-
-// Whether any standard lists the swim's pool and event, whoever that standard is for.
-internal fn Meet.lists(self, swim: Swim) -> Bool {
-  claim result == any standard in @standards { is_listed(swim, standard, @course) }
-
-  swim.race.course != @course and @standards.any(standard => standard.lists(swim, @course))
-}
-
 // What's wrong with one of a standard's other pools.
 type PoolFault = own_course(Course) | repeated(Course) | other_kinds(Course) | upper_slower(Course)
 
@@ -160,19 +159,6 @@ fn Standard.pool_fault(self, meet_course: Course) -> PoolFault? {
   none
 }
 
-// The position of the first standard that repeats an earlier one.
-fn find_repeat(standards: [Standard]) -> Size? {
-  claim (result is none) == every later in 0..standards.size {
-    every earlier in 0..later { not standards[later].repeats(standards[earlier]) }
-  }
-
-  for at, standard in standards {
-    if standards[..at].any(earlier => standard.repeats(earlier)) { return at }
-  }
-
-  none
-}
-
 // Nobody who is too fast for `slower` in one of its pools is too slow there for `faster`.
 pub spec fn is_slower_grade(slower: Standard, faster: Standard) -> Bool {
   opaque
@@ -181,18 +167,6 @@ pub spec fn is_slower_grade(slower: Standard, faster: Standard) -> Bool {
       and slower.limits_in(course).upper is some(upper)
       and faster.limits_in(course).qualifying is some(limit)
       and limit.hundredths <= upper.hundredths
-  }
-}
-
-// Meet's rule, for any two of its standards, wherever they are on the programme.
-pub proof fn has_no_repeats(meet: Meet) {
-  claim every one in meet.standards {
-    every other in meet.standards {
-      if (one.event, one.category) == (other.event, other.category)
-          and (one.min_age, one.max_age) == (other.min_age, other.max_age) {
-        one == other or is_slower_grade(one, other) or is_slower_grade(other, one)
-      }
-    }
   }
 }
 
@@ -225,183 +199,49 @@ fn AnyLimits.is_grade_below(self, other: AnyLimits) -> Bool {
     and not fastest.beats(slowest)
 }
 
-Standard is Json
-pub Meet is Json
+pub data Meet {
+  name: Text,
+  course: Course,
+  age_on: Date,
+  // The first and last days on which an entry time may have been swum.
+  times_from: Date,
+  times_until: Date,
+  accepts: Accepts = Accepts {},
+  standards: List<Standard>,
+}
+  where times_from <= times_until, "times_from is after times_until",
+    standards.all(standard => standard.pool_fault(course) is none),
+    "a standard's other_pools are wrong",
+    find_repeat(standards) is none, "two standards are for the same event, category and ages"
 
-// An unknown name is refused, so that a misspelled limit can't open an event to everyone.
-pub fn Meet.from_json(text: Str) -> Meet fails json.Error {
-  // No limit is faster than 0.30 seconds for each metre or yard.
-  claim if succeeds {
-    every standard in result.standards {
-      is_believable(standard.qualifying, standard.event)
-        and is_believable(standard.upper, standard.event)
-        and every pool in standard.other_pools {
-          swum = standard.event_in(pool.course, result.course)
-          is_believable(pool.qualifying, swum) and is_believable(pool.upper, swum)
-        }
-    }
+// Whether any standard lists the swim's pool and event, whoever that standard is for.
+internal fn Meet.lists(self, swim: Swim) -> Bool {
+  claim result == any standard in @standards { is_listed(swim, standard, @course) }
+
+  swim.race.course != @course and @standards.any(standard => standard.lists(swim, @course))
+}
+
+// The position of the first standard that repeats an earlier one.
+fn find_repeat(standards: [Standard]) -> Size? {
+  claim (result is none) == every later in 0..standards.size {
+    every earlier in 0..later { not standards[later].repeats(standards[earlier]) }
   }
 
-  meet = json.decode_strict<Meet>(text) catch e { fail explain_standards(text) else e }
-  for at, standard in meet.standards {
-    if standard.pace_fault(meet.course) is some(reason) { fail bad_standard(at, reason) }
+  for at, standard in standards {
+    if standards[..at].any(earlier => standard.repeats(earlier)) { return at }
   }
 
-  meet
-}
-
-spec fn is_believable(limit: SwimTime?, event: Event) -> Bool {
-  limit is not some(time) or time.hundredths >= 30 * event.distance
-}
-
-// Meet's own rules refuse a wrong pool and a repeated standard, but their messages can't name the
-// event.
-fn explain_standards(text: Str) -> json.Error? {
-  meet = json.parse(text) catch _ { return none }
-  standards = meet.at("standards").decode_strict<List<Standard>>() catch _ { return none }
-  if Course.read(meet.at("course").as_text() else "") is some(course) {
-    for at, standard in standards {
-      if standard.pool_fault(course) is some(fault) {
-        return bad_standard(at, fault.reason(standard.event))
-      }
-    }
-  }
-
-  at = try find_repeat(standards)
-  event = standards[at].event
-  repeat: LogLine = "there are two standards for {event} with the same category and ages"
-  if standards.any(standard => standard.event == event and not standard.other_pools.is_empty()) {
-    return bad_standard(at, "{repeat}, and they aren't grades in every pool that either lists")
-  }
-
-  bad_standard(at, "{repeat}, and they aren't grades")
-}
-
-fn bad_standard(at: Int, take reason: LogLine) -> json.Error {
-  json.Error { path: "standards[{at}]", reason }.with_logged_path("standards[{at}]")
-}
-
-// Says which of a standard's limits nobody could swim, if any.
-fn Standard.pace_fault(self, meet_course: Course) -> LogLine? {
-  claim if result is none and has_sound_pools(self, meet_course) {
-    is_believable(@qualifying, @event)
-      and is_believable(@upper, @event)
-      and every pool in @other_pools {
-        swum = @event_in(pool.course, meet_course)
-        is_believable(pool.qualifying, swum) and is_believable(pool.upper, swum)
-      }
-  }
-
-  limits = try @find_limits(one => one.too_fast_time(@distance_for(one, meet_course)) is not none)
-  distance = @distance_for(limits, meet_course)
-  limit: LogLine = "the time {try limits.too_fast_time(distance)} for {@event}"
-  too_fast: LogLine = "is under {fastest_pace} seconds for each"
-  match limits.listed_course {
-    none => "{limit} {too_fast} metre or yard"
-    some(course) => "{limit} in {course} {too_fast} of its {distance} metres or yards"
-  }
-}
-
-fn Standard.distance_for(self, limits: AnyLimits, meet_course: Course) -> Distance {
-  @event_in(limits.listed_course else meet_course, meet_course).distance
-}
-
-// An upper standard is never the slower of the two, so the other needn't be checked.
-fn AnyLimits.too_fast_time(self, distance: Distance) -> SwimTime? {
-  time = try (@upper else @qualifying)
-  if time.is_too_fast_for(distance) { time } else { none }
-}
-
-// Why a meet won't take a time.
-pub table Objection | reason: Str {
-  disqualified      | "disqualified"
-  flying_start      | "flying start"
-  expired           | "expired"
-  too_late          | "after the deadline"
-  opening_leg       | "relay legs not accepted"
-  split             | "splits not accepted"
-  converted         | "conversions not accepted"
-}
-
-// Age in whole years, or none before birth. Someone who was born on 29 February has their birthday
-// on 1 March in other years.
-pub fn age_on(born: Date, day: Date) -> Age? {
-  spec had_birthday = day.month > born.month or (day.month == born.month and day.day >= born.day)
-
-  claim (result is none) == (day < born)
-  claim if result is some(age) {
-    age == day.year - born.year - if had_birthday { 0 } else { 1 }
-  }
-
-  if day < born { none } else { born.months_until(day) / 12 }
-}
-
-pub fn Standard.is_for(self, category: Category, age: Age) -> Bool {
-  spec is_too_old = @max_age is some(oldest) and age > oldest
-  spec is_for_others = @category is some(only) and only != category
-
-  claim result == not (age < @min_age or is_too_old or is_for_others)
-
-  (@category else category) == category and @min_age <= age <= (@max_age else age)
-}
-
-pub spec fn is_usable(time: PoolTime, meet: Meet) -> Bool {
-  race = time.swim.race
-  races.counts(race)
-    and meet.times_from <= race.date <= meet.times_until
-    and (race.relay_leg is none or meet.accepts.opening_legs)
-    and (time.swim.event == race.event or meet.accepts.splits)
-    and (time.conversion is none or meet.accepts.conversions)
-}
-
-// The meet would take this swim from another length of pool, given a conversion for it.
-pub spec fn is_usable_once_converted(swim: Swim, meet: Meet) -> Bool {
-  race = swim.race
-  meet.accepts.conversions
-    and races.counts(race)
-    and meet.times_from <= race.date <= meet.times_until
-    and (race.relay_leg is none or meet.accepts.opening_legs)
-    and (swim.event == race.event or meet.accepts.splits)
-}
-
-// The objection is true of this time, though others may be too.
-pub spec fn applies(objection: Objection, time: PoolTime, meet: Meet) -> Bool {
-  race = time.swim.race
-  match objection {
-    :disqualified => race.is_disqualified
-    :flying_start => race.relay_leg is not none and race.relay_leg != 1
-    :expired => race.date < meet.times_from
-    :too_late => meet.times_until < race.date
-    :opening_leg => race.relay_leg == 1 and not meet.accepts.opening_legs
-    :split => time.swim.event != race.event and not meet.accepts.splits
-    :converted => time.conversion is not none and not meet.accepts.conversions
-  }
-}
-
-// Returns none if the time can be entered at this meet.
-pub fn Meet.objection_to(self, time: PoolTime) -> Objection? {
-  claim (result is none) == is_usable(time, self)
-  claim if result is some(objection) { applies(objection, time, self) }
-
-  if @objection_to_swim(time.swim) is some(objection) { return objection }
-  if time.conversion is not none and not @accepts.conversions { return :converted }
   none
 }
 
-pub fn Meet.would_accept_converted(self, swim: Swim) -> Bool {
-  claim result == is_usable_once_converted(swim, self)
-
-  @accepts.conversions and @objection_to_swim(swim) is none
-}
-
-// Why the meet won't take a swim, whatever its length of pool.
-fn Meet.objection_to_swim(self, swim: Swim) -> Objection? {
-  race = swim.race
-  if race.is_disqualified { return :disqualified }
-  if race.has_flying_start() { return :flying_start }
-  if race.date < @times_from { return :expired }
-  if race.date > @times_until { return :too_late }
-  if race.relay_leg is not none and not @accepts.opening_legs { return :opening_leg }
-  if swim.is_split() and not @accepts.splits { return :split }
-  none
+// Meet's rule, for any two of its standards, wherever they are on the programme.
+pub proof fn has_no_repeats(meet: Meet) {
+  claim every one in meet.standards {
+    every other in meet.standards {
+      if (one.event, one.category) == (other.event, other.category)
+          and (one.min_age, one.max_age) == (other.min_age, other.max_age) {
+        one == other or is_slower_grade(one, other) or is_slower_grade(other, one)
+      }
+    }
+  }
 }
