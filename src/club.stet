@@ -28,7 +28,7 @@ pub type Club {
     every race in swimmer.races { are_splits_in_order(race) }
   }
 
-  // A disqualified race has no legal copy, which could qualify or bar the swimmer in its place.
+  // Each copy of a disqualified race is disqualified too, so none can qualify or bar in its place.
   claim every _, swimmer in @swimmers {
     every race in swimmer.races {
       every other in swimmer.races {
@@ -301,7 +301,7 @@ pub fn Club.assess(self, name: Str, meet: Meet) -> Assessment fails Refusal | Ou
         event = entry.standard.event_in(race.course, meet.course)
         (race.course, race.event, race.time) == (found.course, event, found.time)
           and (race.course == meet.course
-            or any pool in entry.standard.other_pools { pool.course == race.course })
+            or any limits in entry.standard.other_pools { limits.course == race.course })
       }
     }
   }
@@ -359,13 +359,13 @@ pub fn Club.assess(self, name: Str, meet: Meet) -> Assessment fails Refusal | Ou
   // A swimmer who has beaten the upper standard in a listed pool never gets in by another pool.
   claim if succeeds {
     every entry in result.entries {
-      every pool in entry.standard.other_pools {
+      every limits in entry.standard.other_pools {
         every swim: Swim {
           if @has_swim(name, swim)
-              and races.counts(swim.race)
-              and swim.race.course == pool.course
-              and swim.event == entry.standard.event_in(pool.course, meet.course)
-              and pool.upper is some(upper)
+              and races.is_legal(swim.race)
+              and swim.race.course == limits.course
+              and swim.event == entry.standard.event_in(limits.course, meet.course)
+              and limits.upper is some(upper)
               and swim.time.hundredths < upper.hundredths {
             entry.verdict is :barred(_)
           }
@@ -412,7 +412,7 @@ pub fn Club.assess(self, name: Str, meet: Meet) -> Assessment fails Refusal | Ou
             and entry.standard.upper is not none
             and @swimmers[name].races.has(swim.race)
             and was_timed(swim)
-            and races.counts(swim.race)
+            and races.is_legal(swim.race)
             and (swim.event == entry.standard.event
               or are_paired(swim.event, swim.race.course, entry.standard.event, meet.course)) {
           any found: PoolTime {

@@ -89,14 +89,14 @@ pub fn Conversion.carries(self, swim: Swim, to: Course) -> Bool {
 }
 
 // The time was swum in this length of pool, or is what one of the conversions makes of its swim.
-spec fn holds_in_pool(found: PoolTime, pool: Course, conversions: [Conversion]) -> Bool {
+spec fn holds_in_pool(found: PoolTime, course: Course, conversions: [Conversion]) -> Bool {
   swim = found.swim
-  found.course == pool and match found.conversion {
-    none => swim.race.course == pool and found.event == swim.event and found.time == swim.time
+  found.course == course and match found.conversion {
+    none => swim.race.course == course and found.event == swim.event and found.time == swim.time
     some(used) => conversions.has(used)
-      and swim.race.course != pool
+      and swim.race.course != course
       and (used.from_course, used.from_event) == (swim.race.course, swim.event)
-      and (used.to_course, used.to_event) == (pool, found.event)
+      and (used.to_course, used.to_event) == (course, found.event)
       and converts_to(used, swim.time, found.time)
   }
 }
@@ -105,15 +105,15 @@ spec fn holds_in_pool(found: PoolTime, pool: Course, conversions: [Conversion]) 
 pub spec fn is_earned(
   found: PoolTime,
   races: [Race],
-  pool: Course,
+  course: Course,
   conversions: [Conversion],
 ) -> Bool {
-  races.has(found.swim.race) and was_timed(found.swim) and holds_in_pool(found, pool, conversions)
+  races.has(found.swim.race) and was_timed(found.swim) and holds_in_pool(found, course, conversions)
 }
 
 // The swim is of the event, or of the distance that's paired with it in this length of pool.
-spec fn stands_for(swim: Swim, event: Event, pool: Course) -> Bool {
-  swim.event == event or are_paired(swim.event, swim.race.course, event, pool)
+spec fn stands_for(swim: Swim, event: Event, course: Course) -> Bool {
+  swim.event == event or are_paired(swim.event, swim.race.course, event, course)
 }
 
 // The swim stands for the event and is from another length of pool, and no conversion gives it a
@@ -121,53 +121,54 @@ spec fn stands_for(swim: Swim, event: Event, pool: Course) -> Bool {
 pub spec fn lacks_conversion(
   swim: Swim,
   event: Event,
-  pool: Course,
+  course: Course,
   conversions: [Conversion],
 ) -> Bool {
-  stands_for(swim, event, pool) and swim.race.course != pool and every given in conversions {
+  stands_for(swim, event, course) and swim.race.course != course and every given in conversions {
     (given.from_course, given.from_event, given.to_course, given.to_event)
-      != (swim.race.course, swim.event, pool, event)
+      != (swim.race.course, swim.event, course, event)
   }
 }
 
 // One of the conversions to this length of pool applies to the swim, and gives no possible time.
-spec fn converts_badly(swim: Swim, pool: Course, conversions: [Conversion]) -> Bool {
-  swim.race.course != pool and any given in conversions {
-    (given.from_course, given.from_event, given.to_course) == (swim.race.course, swim.event, pool)
+spec fn converts_badly(swim: Swim, course: Course, conversions: [Conversion]) -> Bool {
+  swim.race.course != course and any given in conversions {
+    (given.from_course, given.from_event, given.to_course) == (swim.race.course, swim.event, course)
       and not is_in_range(given, swim.time)
   }
 }
 
-pub spec fn has_impossible_time(races: [Race], pool: Course, conversions: [Conversion]) -> Bool {
+pub spec fn has_impossible_time(races: [Race], course: Course, conversions: [Conversion]) -> Bool {
   any swim: Swim {
-    races.has(swim.race) and was_timed(swim) and converts_badly(swim, pool, conversions)
+    races.has(swim.race) and was_timed(swim) and converts_badly(swim, course, conversions)
   }
 }
 
 // Lists what a swim counts as in this length of pool, which may be nothing.
-fn swim_in_pool(swim: Swim, pool: Course, conversions: [Conversion]) -> List<PoolTime> {
-  claim fails == converts_badly(swim, pool, conversions)
+fn swim_in_pool(swim: Swim, course: Course, conversions: [Conversion]) -> List<PoolTime> {
+  claim fails == converts_badly(swim, course, conversions)
   claim if succeeds {
     every found: PoolTime {
-      result.has(found) == (found.swim == swim and holds_in_pool(found, pool, conversions))
+      result.has(found) == (found.swim == swim and holds_in_pool(found, course, conversions))
     }
   }
 
   claim if succeeds {
     every event: Event {
-      if stands_for(swim, event, pool) and not lacks_conversion(swim, event, pool, conversions) {
+      if stands_for(swim, event, course)
+          and not lacks_conversion(swim, event, course, conversions) {
         any found in result { found.swim == swim and found.event == event }
       }
     }
   }
 
-  if swim.race.course == pool { return [as_swum(swim)] }
+  if swim.race.course == course { return [as_swum(swim)] }
 
   var times = List<PoolTime>()
   for conversion in conversions {
-    if conversion.carries(swim, pool) {
+    if conversion.carries(swim, course) {
       time = conversion.apply(swim.time) else fail OutOfRange { conversion, time: swim.time }
-      times.push(PoolTime { course: pool, event: conversion.to_event, time, swim, conversion })
+      times.push(PoolTime { course: course, event: conversion.to_event, time, swim, conversion })
     }
   }
 
@@ -175,11 +176,11 @@ fn swim_in_pool(swim: Swim, pool: Course, conversions: [Conversion]) -> List<Poo
 }
 
 // Lists every time that these races give in one length of pool, whether or not it's usable.
-pub fn times_in_pool(races: [Race], pool: Course, conversions: [Conversion]) -> List<PoolTime> {
-  claim fails == has_impossible_time(races, pool, conversions)
+pub fn times_in_pool(races: [Race], course: Course, conversions: [Conversion]) -> List<PoolTime> {
+  claim fails == has_impossible_time(races, course, conversions)
   claim if succeeds {
     every found: PoolTime {
-      result.has(found) == is_earned(found, races, pool, conversions)
+      result.has(found) == is_earned(found, races, course, conversions)
     }
   }
 
@@ -189,15 +190,15 @@ pub fn times_in_pool(races: [Race], pool: Course, conversions: [Conversion]) -> 
       every event: Event {
         if races.has(swim.race)
             and was_timed(swim)
-            and stands_for(swim, event, pool)
-            and not lacks_conversion(swim, event, pool, conversions) {
+            and stands_for(swim, event, course)
+            and not lacks_conversion(swim, event, course, conversions) {
           any found in result { found.swim == swim and found.event == event }
         }
       }
     }
   }
 
-  swims_in(races).flat_map(swim => swim_in_pool(swim, pool, conversions))
+  swims_in(races).flat_map(swim => swim_in_pool(swim, course, conversions))
 }
 
 // Lists the swims of an event or its paired distance, from other pools, that no conversion brings
@@ -206,18 +207,18 @@ pub fn times_in_pool(races: [Race], pool: Course, conversions: [Conversion]) -> 
 pub fn unconverted_swims(
   swims: [Swim],
   event: Event,
-  pool: Course,
+  course: Course,
   conversions: [Conversion],
 ) -> List<Swim> {
   claim every swim: Swim {
-    result.has(swim) == (swims.has(swim) and lacks_conversion(swim, event, pool, conversions))
+    result.has(swim) == (swims.has(swim) and lacks_conversion(swim, event, course, conversions))
   }
 
   swims.filter(swim => {
-    swim.race.course != pool
-      and (swim.event == event or swim.event.paired(swim.race.course, pool) == event)
+    swim.race.course != course
+      and (swim.event == event or swim.event.paired(swim.race.course, course) == event)
       and not conversions.any(conversion => {
-        conversion.carries(swim, pool) and conversion.to_event == event
+        conversion.carries(swim, course) and conversion.to_event == event
       })
   })
 }

@@ -29,8 +29,8 @@ test "500 yards can count as 400 metres" {
 
 test "a time is for the pool that it's converted to, or else the one that it was swum in" {
   race = Race { ..swum("100 free", "1:10.00"), course: :lcm }
-  pool = each(Course.scm, Course.lcm)
-  expect times_in_pool([race], pool, [long_to_short()]).map(found => found.course) == [pool]
+  course = each(Course.scm, Course.lcm)
+  expect times_in_pool([race], course, [long_to_short()]).map(found => found.course) == [course]
 }
 
 test "a split is converted as its own event" {

@@ -38,6 +38,7 @@ pub type Dispute = untimed(UntimedKey) | time(TimeKey)
 pub Dispute is Shown {
   fn text(self) -> Text {
     match self {
+      // In this message alone, "legal" means no more than that a row isn't disqualified.
       :untimed(key) => "{key.swimmer}'s {key.event} at {key.meet} on {key.date} "
         + "has both a legal result and a disqualified row with no time: mark the result itself, or "
         + "name heats and finals as different meets"

@@ -11,9 +11,9 @@ pub fn Meet.from_json(text: Str) -> Meet fails json.Error {
     every standard in result.standards {
       is_believable(standard.qualifying, standard.event)
         and is_believable(standard.upper, standard.event)
-        and every pool in standard.other_pools {
-          swum = standard.event_in(pool.course, result.course)
-          is_believable(pool.qualifying, swum) and is_believable(pool.upper, swum)
+        and every limits in standard.other_pools {
+          swum = standard.event_in(limits.course, result.course)
+          is_believable(limits.qualifying, swum) and is_believable(limits.upper, swum)
         }
     }
   }
@@ -62,9 +62,9 @@ fn Standard.pace_fault(self, meet_course: Course) -> LogLine? {
   claim if result is none and has_sound_pools(self, meet_course) {
     is_believable(@qualifying, @event)
       and is_believable(@upper, @event)
-      and every pool in @other_pools {
-        swum = @event_in(pool.course, meet_course)
-        is_believable(pool.qualifying, swum) and is_believable(pool.upper, swum)
+      and every limits in @other_pools {
+        swum = @event_in(limits.course, meet_course)
+        is_believable(limits.qualifying, swum) and is_believable(limits.upper, swum)
       }
   }
 

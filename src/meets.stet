@@ -82,31 +82,31 @@ pub fn Standard.event_in(self, course: Course, meet_course: Course) -> Event {
 // The limits for a time that counts in this length of pool, which is the meet's or a listed one.
 internal fn Standard.limits_in(self, course: Course) -> Limits {
   claim result.course == course
-  claim if any pool in @other_pools { pool.course == course } {
+  claim if any limits in @other_pools { limits.course == course } {
     @other_pools.has(result)
   } else {
     (result.qualifying, result.upper) == (@qualifying, @upper)
   }
 
-  listed = @other_pools.first_where(pool => pool.course == course)
+  listed = @other_pools.first_where(limits => limits.course == course)
   listed else Limits { course, qualifying: @qualifying, upper: @upper }
 }
 
 // A pool's place in the order of preference: 0 for the meet's own, and from 1 for those listed.
 internal fn Standard.rank(self, course: Course) -> Int {
-  claim if any pool in @other_pools { pool.course == course } {
+  claim if any limits in @other_pools { limits.course == course } {
     1 <= result <= @other_pools.size and @other_pools[result - 1].course == course
   } else {
     result == 0
   }
 
-  if @other_pools.find_where(pool => pool.course == course) is some(at) { at + 1 } else { 0 }
+  if @other_pools.find_where(limits => limits.course == course) is some(at) { at + 1 } else { 0 }
 }
 
 // One of the standard's other pools has limits for this swim's pool and event.
 pub spec fn is_listed(swim: Swim, standard: Standard, meet_course: Course) -> Bool {
-  any pool in standard.other_pools {
-    (swim.race.course, swim.event) == (pool.course, standard.event_in(pool.course, meet_course))
+  any limits in standard.other_pools {
+    (swim.race.course, swim.event) == (limits.course, standard.event_in(limits.course, meet_course))
   }
 }
 
@@ -114,7 +114,8 @@ internal fn Standard.lists(self, swim: Swim, meet_course: Course) -> Bool {
   claim result == is_listed(swim, self, meet_course)
 
   course = swim.race.course
-  @other_pools.any(pool => pool.course == course) and swim.event == @event_in(course, meet_course)
+  @other_pools.any(limits => limits.course == course)
+    and swim.event == @event_in(course, meet_course)
 }
 
 // What's wrong with one of a standard's other pools.
@@ -131,12 +132,12 @@ fn PoolFault.reason(self, event: Event) -> LogLine {
 }
 
 pub spec fn has_sound_pools(standard: Standard, meet_course: Course) -> Bool {
-  every at, pool in standard.other_pools {
-    pool.course != meet_course
-      and (every earlier in 0..at { standard.other_pools[earlier].course != pool.course })
-      and (pool.qualifying is none) == (standard.qualifying is none)
-      and (pool.upper is none) == (standard.upper is none)
-      and if pool.upper is some(fastest) and pool.qualifying is some(slowest) {
+  every at, limits in standard.other_pools {
+    limits.course != meet_course
+      and (every earlier in 0..at { standard.other_pools[earlier].course != limits.course })
+      and (limits.qualifying is none) == (standard.qualifying is none)
+      and (limits.upper is none) == (standard.upper is none)
+      and if limits.upper is some(fastest) and limits.qualifying is some(slowest) {
         fastest.hundredths <= slowest.hundredths
       }
   }
@@ -145,15 +146,15 @@ pub spec fn has_sound_pools(standard: Standard, meet_course: Course) -> Bool {
 fn Standard.pool_fault(self, meet_course: Course) -> PoolFault? {
   claim (result is none) == has_sound_pools(self, meet_course)
 
-  for at, pool in @other_pools {
-    course = pool.course
+  for at, limits in @other_pools {
+    course = limits.course
     if course == meet_course { return :own_course(course) }
     if @other_pools[..at].any(earlier => earlier.course == course) { return :repeated(course) }
-    if (pool.qualifying is none, pool.upper is none) != (@qualifying is none, @upper is none) {
+    if (limits.qualifying is none, limits.upper is none) != (@qualifying is none, @upper is none) {
       return :other_kinds(course)
     }
 
-    if is_upper_slower(pool.upper, pool.qualifying) { return :upper_slower(course) }
+    if is_upper_slower(limits.upper, limits.qualifying) { return :upper_slower(course) }
   }
 
   none

@@ -133,8 +133,8 @@ test "a standard with no limits may list pools, and a misspelled limit is refuse
 }
 
 // A standard for 100 free, with these limits in the meet's pool and in each that it lists.
-fn grade(own: Str, pools: [(Str, Str)]) -> Text {
-  listed = pools.map(((course, limits)) => "\{\"course\": \"{course}\", {limits}}").join(", ")
+fn grade(own: Str, others: [(Str, Str)]) -> Text {
+  listed = others.map(((course, limits)) => "\{\"course\": \"{course}\", {limits}}").join(", ")
   "\{\"event\": \"100 free\", {own}, \"other_pools\": [{listed}]}"
 }
 

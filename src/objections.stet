@@ -17,7 +17,7 @@ pub table Objection | reason: Str {
 
 pub spec fn is_usable(time: PoolTime, meet: Meet) -> Bool {
   race = time.swim.race
-  races.counts(race)
+  races.is_legal(race)
     and meet.times_from <= race.date <= meet.times_until
     and (race.relay_leg is none or meet.accepts.opening_legs)
     and (time.swim.event == race.event or meet.accepts.splits)
@@ -28,7 +28,7 @@ pub spec fn is_usable(time: PoolTime, meet: Meet) -> Bool {
 pub spec fn is_usable_once_converted(swim: Swim, meet: Meet) -> Bool {
   race = swim.race
   meet.accepts.conversions
-    and races.counts(race)
+    and races.is_legal(race)
     and meet.times_from <= race.date <= meet.times_until
     and (race.relay_leg is none or meet.accepts.opening_legs)
     and (swim.event == race.event or meet.accepts.splits)

@@ -121,13 +121,14 @@ pub fn Swim.is_split(self) -> Bool { @event != @race.event }
 // Every leg but the first begins with a flying takeover, which is quicker than a start.
 pub fn Race.has_flying_start(self) -> Bool { @relay_leg is some(leg) and leg > 1 }
 
-// Whether the race shows what the swimmer can do, whatever a given meet accepts.
+// A legal race wasn't disqualified and had a standing start. It shows what the swimmer can do,
+// whatever a given meet accepts.
 pub fn Race.is_legal(self) -> Bool {
-  claim result == counts(self)
+  claim result == is_legal(self)
 
   not @is_disqualified and not @has_flying_start()
 }
 
-pub spec fn counts(race: Race) -> Bool {
+pub spec fn is_legal(race: Race) -> Bool {
   not race.is_disqualified and (race.relay_leg is none or race.relay_leg == 1)
 }

@@ -13,10 +13,10 @@ table Member | full_name: Str | born: Str    | category: Str {
   adam       | "Adam"         | "2016-02-29" | "male"
 }
 
-table Pool | code: Str {
-  scm      | "SCM"
-  lcm      | "LCM"
-  scy      | "SCY"
+table Course | code: Str {
+  scm        | "SCM"
+  lcm        | "LCM"
+  scy        | "SCY"
 }
 
 table When  | date: Str {
@@ -51,7 +51,7 @@ table split_event(race: Event, distance: Int) -> Event? {
 }
 
 // Whether a swim is of the distance that's paired with an event at a meet.
-table is_paired(swum: Event, from: Pool, event: Event, to: Pool) -> Bool {
+table is_paired(swum: Event, from: Course, event: Event, to: Course) -> Bool {
   :free_400 | :scm or :lcm | :free_500 | :scy         => true
   :free_500 | :scy         | :free_400 | :scm or :lcm => true
   _         | _            | _         | _            => false
@@ -59,16 +59,17 @@ table is_paired(swum: Event, from: Pool, event: Event, to: Pool) -> Bool {
 
 // Some of these could be chained or reversed. Some change the distance, and two apply to the same
 // swim.
-table Route | from: Pool | swum: Event | to: Pool | gives: Event | millionths: Int | offset: Int {
-  long_50   | :lcm       | :fly_50     | :scm     | :fly_50      | 1_000_000       | -1
-  long_100  | :lcm       | :fly_100    | :scm     | :fly_100     | 999_900         | -2
-  halved    | :lcm       | :fly_200    | :scm     | :fly_100     | 500_000         | 0
-  long_200  | :lcm       | :fly_200    | :scm     | :fly_200     | 1_000_000       | 0
-  yards_100 | :scy       | :fly_100    | :lcm     | :fly_100     | 1_000_001       | 0
-  short_50  | :scm       | :fly_50     | :lcm     | :fly_50      | 1_000_000       | 1
-  to_yards  | :scm       | :free_400   | :scy     | :free_500    | 1_250_000       | 0
-  to_metres | :scy       | :free_500   | :scm     | :free_400    | 800_000         | 0
-  long_400  | :lcm       | :free_400   | :scy     | :free_400    | 1_000_000       | 0
+table Route | from: Course | swum: Event | to: Course | gives: Event | millionths: Int
+    | offset: Int {
+  long_50   | :lcm | :fly_50   | :scm | :fly_50   | 1_000_000 | -1
+  long_100  | :lcm | :fly_100  | :scm | :fly_100  | 999_900   | -2
+  halved    | :lcm | :fly_200  | :scm | :fly_100  | 500_000   | 0
+  long_200  | :lcm | :fly_200  | :scm | :fly_200  | 1_000_000 | 0
+  yards_100 | :scy | :fly_100  | :lcm | :fly_100  | 1_000_001 | 0
+  short_50  | :scm | :fly_50   | :lcm | :fly_50   | 1_000_000 | 1
+  to_yards  | :scm | :free_400 | :scy | :free_500 | 1_250_000 | 0
+  to_metres | :scy | :free_500 | :scm | :free_400 | 800_000   | 0
+  long_400  | :lcm | :free_400 | :scy | :free_400 | 1_000_000 | 0
 }
 
 // Every time is within a few hundredths of a minute for each 100, so that many of them tie.
@@ -78,7 +79,7 @@ fn hundredths(distance: Int, ticks: Ticks) -> Int { 60 * distance + ticks }
 
 table Kind     | leg: Str | dq_cell: Str {
   individual   | ""       | ""
-  marked_legal | ""       | "no"
+  marked_no    | ""       | "no"
   opening_leg  | "1"      | ""
   later_leg    | "2"      | ""
   disqualified | ""       | "yes"
@@ -87,7 +88,7 @@ table Kind     | leg: Str | dq_cell: Str {
 data Result {
   member: Member,
   when: When,
-  pool: Pool,
+  course: Course,
   event: Event,
   kind: Kind,
   finish: Ticks,
@@ -129,7 +130,7 @@ table includes(group: Group, member: Member, age: Int) -> Bool {
 }
 
 // Another pool for a standard, which takes just the kinds of limit that it has itself.
-data Offer { pool: Pool, qualifying: Ticks, upper: Ticks } where upper <= qualifying
+data Offer { course: Course, qualifying: Ticks, upper: Ticks } where upper <= qualifying
 
 type Offers = List<Offer> where it.size <= 3
 
@@ -140,7 +141,7 @@ data Item { event: Event, group: Group, qualifying: Ticks?, upper: Ticks?, offer
 type Programme = List<Item> where it.size <= 8
 
 data Gala {
-  pool: Pool,
+  course: Course,
   age_date: AgeDate,
   opening_legs: Bool,
   splits: Bool,
@@ -181,7 +182,7 @@ fn Season.club(self) -> Club {
   for at, one in @results {
     splits = one.splits().map(((distance, time)) => "{distance}={clock(time)}").join(" ")
     results += "{one.kind.dq_cell},{one.kind.leg},{one.member.full_name},Meet {at},"
-    results += "{one.when.date},{one.pool.code},{one.event.label},{splits},"
+    results += "{one.when.date},{one.course.code},{one.event.label},{splits},"
     results += "{clock(hundredths(one.event.distance, one.finish))}\n"
   }
 
@@ -204,7 +205,7 @@ fn Result.is_belied_by(self, other: Result) -> Bool {
     + @splits().filter_map(((distance, time)) => (try split_event(@event, distance), time))
   @kind is :disqualified
     and other.kind is not :disqualified
-    and (@member, @when, @pool) == (other.member, other.when, other.pool)
+    and (@member, @when, @course) == (other.member, other.when, other.course)
     and times.has((other.event, hundredths(other.event.distance, other.finish)))
 }
 
@@ -225,12 +226,12 @@ fn Season.corrected(self) -> Season {
 }
 
 // What a standard asks in one pool.
-data Terms { pool: Pool, is_listed: Bool, event: Event, slowest: Int?, fastest: Int? }
+data Terms { course: Course, is_listed: Bool, event: Event, slowest: Int?, fastest: Int? }
 
 // The meet's pool, and then the standard's list, which has neither that nor any pool twice.
 fn Gala.terms(self, item: Item) -> List<Terms> {
   own = Terms {
-    pool: @pool,
+    course: @course,
     is_listed: false,
     event: item.event,
     slowest: item.qualifying.map(ticks => hundredths(item.event.distance, ticks)),
@@ -239,11 +240,11 @@ fn Gala.terms(self, item: Item) -> List<Terms> {
 
   var all: List<Terms> = [own]
   for offer in item.offers {
-    if all.any(terms => terms.pool == offer.pool) { continue }
-    paired = Event.all.first_where(swum => is_paired(swum, offer.pool, item.event, @pool))
+    if all.any(terms => terms.course == offer.course) { continue }
+    paired = Event.all.first_where(swum => is_paired(swum, offer.course, item.event, @course))
     event = paired else item.event
     all.push(Terms {
-      pool: offer.pool,
+      course: offer.course,
       is_listed: true,
       event,
       slowest: item.qualifying.map(_ => hundredths(event.distance, offer.qualifying)),
@@ -264,7 +265,7 @@ fn Terms.fields(self) -> Text {
 fn Gala.json(self, item: Item) -> Text {
   all = @terms(item)
   var fields = "\"event\": \"{item.event.label}\"{item.group.fields}{all[0].fields()}"
-  listed = all[1..].map(terms => "\{\"course\": \"{terms.pool.code}\"{terms.fields()}}")
+  listed = all[1..].map(terms => "\{\"course\": \"{terms.course.code}\"{terms.fields()}}")
   if not listed.is_empty() { fields += ", \"other_pools\": [{listed.join(", ")}]" }
   "\{{fields}}"
 }
@@ -272,7 +273,7 @@ fn Gala.json(self, item: Item) -> Text {
 fn Gala.meet(self) -> Meet {
   standards = @programme.map(item => @json(item)).join(", ")
   Meet.from_json("""
-    \{"name": "Gala", "course": "{@pool.code}", "age_on": "{@age_date.date}",
+    \{"name": "Gala", "course": "{@course.code}", "age_on": "{@age_date.date}",
     "times_from": "2026-01-01", "times_until": "2026-12-31", "standards": [{standards}],
     "accepts": \{"opening_legs": {@opening_legs}, "splits": {@splits},
     "conversions": {@conversions}}}
@@ -280,9 +281,9 @@ fn Gala.meet(self) -> Meet {
 }
 
 fn Gala.is_slower_grade(self, one: Item, other: Item) -> Bool {
-  Pool.all.all(pool => {
-    ours = @terms(one).filter(terms => terms.pool == pool)
-    theirs = @terms(other).filter(terms => terms.pool == pool)
+  Course.all.all(course => {
+    ours = @terms(one).filter(terms => terms.course == course)
+    theirs = @terms(other).filter(terms => terms.course == course)
     match (ours.first(), theirs.first()) {
       (some(slow), some(fast)) =>
         slow.fastest is some(upper) and fast.slowest is some(qualifying) and upper >= qualifying
@@ -354,12 +355,12 @@ fn Season.swims(self, member: Member) -> List<Mark> {
 }
 
 // A member's times in one pool, best first. What NOTES.md leaves tied stays in the sheet's order.
-fn Season.marks(self, member: Member, pool: Pool) -> List<Mark> {
+fn Season.marks(self, member: Member, course: Course) -> List<Mark> {
   var marks = List<Mark>()
   for swim in @swims(member) {
-    if swim.result.pool == pool { marks.push(swim) }
+    if swim.result.course == course { marks.push(swim) }
     for route in @routes() {
-      if (route.from, route.swum, route.to) != (swim.result.pool, swim.event, pool) { continue }
+      if (route.from, route.swum, route.to) != (swim.result.course, swim.event, course) { continue }
       time = (swim.time * route.millionths + 999_999) / 1_000_000 + route.offset
       source = "{clock(swim.time)} for {swim.event.label} {route.from.code}"
       origin = "{swim.origin}, converted from {source}"
@@ -372,15 +373,15 @@ fn Season.marks(self, member: Member, pool: Pool) -> List<Mark> {
 }
 
 fn Terms.lists(self, swim: Mark) -> Bool {
-  @is_listed and (swim.result.pool, swim.swum) == (@pool, @event)
+  @is_listed and (swim.result.course, swim.swum) == (@course, @event)
 }
 
 // A member's times as they were swum in a listed pool, best first, worded for a row's event.
 fn Season.listed_marks(self, member: Member, terms: Terms, row: Event) -> List<Mark> {
   distance: Text = if terms.event == row { "" } else { "for {terms.event.label} " }
-  @marks(member, terms.pool)
+  @marks(member, terms.course)
     .filter(mark => not mark.is_converted and mark.event == terms.event)
-    .map(mark => Mark { ..mark, origin: "{distance}{terms.pool.code} {mark.origin}" })
+    .map(mark => Mark { ..mark, origin: "{distance}{terms.course.code} {mark.origin}" })
 }
 
 fn Gala.objection(self, mark: Mark) -> Text? {
@@ -405,13 +406,13 @@ fn rows_of(printed: Str) -> List<Text> {
 fn names() -> List<Text> { Member.all.map(member => "{member.full_name}") }
 
 fn expected_bests(season: Season, gala: Gala, member: Member) -> List<Text> {
-  usable = season.marks(member, gala.pool).filter(mark => gala.objection(mark) is none)
+  usable = season.marks(member, gala.course).filter(mark => gala.objection(mark) is none)
   listed = gala.programme.flat_map(item => gala.terms(item)).filter(terms => terms.is_listed)
   var bests = List<Mark>()
   for event in Event.all {
     if usable.first_where(mark => mark.event == event) is some(best) { bests.push(best) }
-    for pool in [Pool.scy, Pool.scm, Pool.lcm] {
-      terms = listed.first_where(one => (one.pool, one.event) == (pool, event)) else continue
+    for course in [Course.scy, Course.scm, Course.lcm] {
+      terms = listed.first_where(one => (one.course, one.event) == (course, event)) else continue
       marks = season.listed_marks(member, terms, event)
       if marks.first_where(mark => gala.objection(mark) is none) is some(best) { bests.push(best) }
     }
@@ -438,39 +439,39 @@ fn Item.row(self, status: Str, terms: Terms, detail: Str) -> Text {
     (none, none) => "any time"
   }
 
-  if terms.is_listed { limits += " in {terms.pool.code}" }
+  if terms.is_listed { limits += " in {terms.course.code}" }
   "{status} | {@event.label}{@group.label} | {limits} | {detail}"
 }
 
 fn Mark.is_legal(self) -> Bool { @result.kind is not :later_leg | :disqualified }
 
 // A member's swims of an event or its paired distance that can't be brought to it in this pool.
-fn Season.unconverted(self, member: Member, event: Event, pool: Pool) -> List<Mark> {
-  routes = @routes().filter(route => (route.to, route.gives) == (pool, event))
+fn Season.unconverted(self, member: Member, event: Event, course: Course) -> List<Mark> {
+  routes = @routes().filter(route => (route.to, route.gives) == (course, event))
   @swims(member)
-    .filter(swim => swim.event == event or is_paired(swim.event, swim.result.pool, event, pool))
-    .filter(swim => swim.result.pool != pool)
+    .filter(swim => swim.event == event or is_paired(swim.event, swim.result.course, event, course))
+    .filter(swim => swim.result.course != course)
     .filter(
-      swim => not routes.any(route => (route.from, route.swum) == (swim.result.pool, swim.event))
+      swim => not routes.any(route => (route.from, route.swum) == (swim.result.course, swim.event))
     )
 }
 
 fn Mark.doubt(self, item: Item) -> Text {
   distance: Text = if @event == item.event { "" } else { "for {@event.label} " }
-  "no conversion for {clock(@time)} {distance}{@result.pool.code} {@origin}"
+  "no conversion for {clock(@time)} {distance}{@result.course.code} {@origin}"
 }
 
 // The row for one standard, and any notes under it.
 fn expected_verdict(season: Season, gala: Gala, member: Member, item: Item) -> List<Text> {
   all = gala.terms(item)
   own = all[0]
-  own_marks = season.marks(member, gala.pool)
+  own_marks = season.marks(member, gala.course)
     .filter(mark => mark.event == item.event and not all.any(terms => terms.lists(mark)))
-  pools = [(own, own_marks)]
+  by_course = [(own, own_marks)]
     + all[1..].map(terms => (terms, season.listed_marks(member, terms, item.event)))
-  unconverted = season.unconverted(member, item.event, gala.pool)
+  unconverted = season.unconverted(member, item.event, gala.course)
     .filter(swim => not all.any(terms => terms.lists(swim)))
-  for (terms, marks) in pools {
+  for (terms, marks) in by_course {
     upper = terms.fastest else continue
     if marks.first_where(mark => mark.is_legal() and mark.time < upper) is some(mark) {
       return [item.row("barred", terms, mark.proof())]
@@ -482,7 +483,7 @@ fn expected_verdict(season: Season, gala: Gala, member: Member, item: Item) -> L
   }
 
   var gaps = List<(Int, Terms, Mark)>()
-  for (terms, marks) in pools {
+  for (terms, marks) in by_course {
     best = marks.first_where(mark => gala.objection(mark) is none) else continue
     gap = best.time - (terms.slowest else best.time)
     if gap <= 0 { return [item.row("open", terms, best.proof())] }
@@ -498,7 +499,7 @@ fn expected_verdict(season: Season, gala: Gala, member: Member, item: Item) -> L
   }
 
   for (gap, _, best) in gaps { rows.push("(or needs {clock(gap)}: {best.proof()})") }
-  for (terms, marks) in pools {
+  for (terms, marks) in by_course {
     if marks.first() is some(best) and terms.slowest is some(limit) and best.time <= limit {
       rows.push("({gala.objection(best) else panic("it would have qualified")}: {best.proof()})")
       break

@@ -35,7 +35,7 @@ test "a disqualification counts however yes is written" {
     is [Race { is_disqualified: true, .. }]
 }
 
-test "any other mark for a disqualification is refused, and not taken for a legal swim" {
+test "any other mark for a disqualification is refused, and not taken for a result" {
   cell = each("DQ", "x", "-", "null", "NA")
   expect races_in("{results_header}\n{row_before_dq},{cell}") fails BadSheet {
     message: "disqualified: must be true or false, on line 2",
@@ -149,11 +149,11 @@ fn Occasion.without_meet_or_leg(self) -> Occasion {
 }
 
 table Outcome     | distance: Int | time: Str | splits: Str   | dq_cell: Str {
-  legal           | 100           | "1:10.00" | "50=33.00"    | ""
-  marked_legal    | 100           | "1:11.00" | ""            | "no"
+  result          | 100           | "1:10.00" | "50=33.00"    | ""
+  marked_no       | 100           | "1:11.00" | ""            | "no"
   overturned      | 100           | "1:10.00" | ""            | "yes"
   untimed         | 100           | ""        | ""            | "yes"
-  long_legal      | 200           | "2:30.00" | "100=1:10.00" | ""
+  long_result     | 200           | "2:30.00" | "100=1:10.00" | ""
   long_overturned | 200           | "2:31.00" | "100=1:10.00" | "yes"
   long_untimed    | 200           | ""        | "100=1:11.00" | "yes"
 }
@@ -166,7 +166,7 @@ fn Line.cells(self) -> Text {
     + "{@outcome.splits},{@outcome.dq_cell}"
 }
 
-// The sheet calls a race disqualified, and gives a legal result that could be the same race's.
+// The sheet calls a race disqualified, and gives a result that could be the same race's.
 fn Line.is_belied_by(self, other: Line) -> Bool {
   if @outcome.dq_cell != "yes" or other.outcome.dq_cell == "yes" { return false }
   is_same_start = @occasion == other.occasion and @outcome.distance == other.outcome.distance

@@ -5,7 +5,7 @@ import ./meets {
   Limits, Meet, Objection, Standard, has_sound_pools, is_listed, is_usable,
   is_usable_once_converted,
 }
-import ./races { Swim, counts }
+import ./races { Swim, is_legal }
 import ./swim_time { SwimTime }
 
 // A time's `course` says which pool's limits it was compared with.
@@ -43,7 +43,7 @@ pub spec fn is_usable_best(best: PoolTime?, times: [PoolTime], course: Course, m
 }
 
 pub spec fn bars(found: PoolTime, standard: Standard) -> Bool {
-  counts(found.swim.race)
+  is_legal(found.swim.race)
     and standard.limits_in(found.course).upper is some(upper)
     and found.time.hundredths < upper.hundredths
 }
@@ -77,12 +77,13 @@ pub spec fn is_as_near(one: PoolTime, gap: SwimTime, other: PoolTime, standard: 
 
 // The standard has limits for the pool that the time counts in.
 pub spec fn has_limits(found: PoolTime, standard: Standard, meet: Meet) -> Bool {
-  found.course == meet.course or any pool in standard.other_pools { pool.course == found.course }
+  found.course == meet.course
+    or any limits in standard.other_pools { limits.course == found.course }
 }
 
 // The swim would bar a novice if it converted to a time that's fast enough.
 pub spec fn could_bar(swim: Swim, standard: Standard) -> Bool {
-  counts(swim.race) and standard.upper is not none
+  is_legal(swim.race) and standard.upper is not none
 }
 
 // Lists the times that a standard judges, from a swimmer's swims and their times in the meet's
@@ -182,7 +183,7 @@ fn improvements(standard: Standard, meet: Meet, times: [PoolTime]) -> List<Impro
     }
   }
 
-  courses = [meet.course] + standard.other_pools.map(pool => pool.course)
+  courses = [meet.course] + standard.other_pools.map(limits => limits.course)
 
   // No pool is listed twice, so each one's position here is its rank.
   prove if has_sound_pools(standard, meet.course) {

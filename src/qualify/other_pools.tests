@@ -5,20 +5,21 @@ import ./helpers {
   race_row, takes_conversions,
 }
 
-// A standard as a meet's file gives it. `limits` and each of `pools` are the insides of an object.
-fn standard(event: Str, limits: Str, pools: [Str]) -> Text {
-  listed = pools.map(pool => "\{{pool}}").join(", ")
-  "\{\"event\": \"{event}\", {limits}, \"other_pools\": [{listed}]}"
+// A standard as a meet's file gives it. Its own limits, and each of the others, are the insides of
+// an object.
+fn standard(event: Str, own: Str, others: [Str]) -> Text {
+  listed = others.map(limits => "\{{limits}}").join(", ")
+  "\{\"event\": \"{event}\", {own}, \"other_pools\": [{listed}]}"
 }
 
 const in_scm = `"course": "SCM", "qualifying": "1:13.00"`
 const in_scy = `"course": "SCY", "qualifying": "1:06.00"`
 
-fn free_100(pools: [Str]) -> Text { standard("100 free", `"qualifying": "1:15.00"`, pools) }
+fn free_100(others: [Str]) -> Text { standard("100 free", `"qualifying": "1:15.00"`, others) }
 
 fn free_400(in_yards: Str = "5:35.00") -> Text {
-  pool = "\"course\": \"SCY\", \"qualifying\": \"{in_yards}\""
-  standard("400 free", `"qualifying": "5:00.00"`, [pool])
+  limits = "\"course\": \"SCY\", \"qualifying\": \"{in_yards}\""
+  standard("400 free", `"qualifying": "5:00.00"`, [limits])
 }
 
 // A long course meet, whose 100 free lists SCM and then SCY unless it's given other standards.
@@ -29,7 +30,7 @@ fn long_course(races: [Text], standards: Str = free_100([in_scm, in_scy])) -> Se
 test "a standard's wrong pool is refused, naming the event" with scenarios {
   other_kinds =
     `the standard for "100 free" has to have the same kinds of limit in SCM as it has itself`
-  (pool, message) = each(
+  (limits, message) = each(
     (
       `"course": "LCM", "qualifying": "1:15.00"`,
       `the standard for "100 free" lists LCM, which is the meet's own course`,
@@ -44,7 +45,7 @@ test "a standard's wrong pool is refused, naming the event" with scenarios {
         + "or yards",
     ),
   )
-  long_course([], free_100([in_scy, pool]))
+  long_course([], free_100([in_scy, limits]))
     .set_up(() => { expect_refusal("meet.json: \"standards[0]\": {message}") })
 }
 
