@@ -203,7 +203,7 @@ pub data Entry {
 }
 
 // The swimmer's recorded races give this time in the meet's length of pool.
-spec fn Club.has_time(self, name: Str, meet: Meet, found: PoolTime) -> Bool {
+spec fn Club.has_time_in_meet_course(self, name: Str, meet: Meet, found: PoolTime) -> Bool {
   @swimmers.get(name) is some(swimmer)
     and is_earned(found, swimmer.races, meet.course, @conversions)
 }
@@ -215,7 +215,7 @@ spec fn Club.has_swim(self, name: Str, swim: Swim) -> Bool {
 
 // The swimmer's recorded races give this time for the standard: as swum if it lists the swim's pool
 // and event, and otherwise for its event in the meet's length of pool.
-spec fn Club.has_time_for(
+spec fn Club.has_time_for_standard(
   self,
   name: Str,
   meet: Meet,
@@ -226,7 +226,7 @@ spec fn Club.has_time_for(
   if is_listed(found.swim, standard, meet.course) {
     @has_swim(name, found.swim) and is_as_swum(found)
   } else {
-    @has_time(name, meet, found) and found.event == standard.event
+    @has_time_in_meet_course(name, meet, found) and found.event == standard.event
   }
 }
 
@@ -260,11 +260,18 @@ spec fn are_limits_for(limits: Limits, found: PoolTime, standard: Standard, meet
   }
 }
 
+// Judges a swimmer by each of a meet's standards that's for them.
+//
+// The claims go by subject. Each "Rule" is a general promise, in the words of the spec functions.
+// Each "Cross-check" restates part of the rules in plain terms, as a harm that must never happen,
+// so that it would catch a slip in those spec functions.
 pub fn Club.assess(self, name: Str, meet: Meet) -> Assessment fails Refusal | OutOfRange {
   claim never panics
   claim succeeds == (@can_list_times(name, meet) and @swimmers[name].born <= meet.age_on)
 
-  // The swimmer is judged by every standard for their age and category, and by no other.
+  // --- Which standards and limits apply ---
+
+  // Rule: the swimmer is judged by every standard for their age and category, and by no other.
   claim if succeeds {
     @swimmers.get(name) is some(swimmer)
       and meets.age_on(swimmer.born, meet.age_on) == result.age
@@ -272,19 +279,20 @@ pub fn Club.assess(self, name: Str, meet: Meet) -> Assessment fails Refusal | Ou
         == meet.standards.filter(standard => standard.is_for(swimmer.category, result.age))
   }
 
-  // Every entry time is from a swim of their own that wasn't disqualified and that the meet
-  // accepts, whether or not the event has a qualifying time.
+  // Rule: yards are never held to a limit in metres, nor a short course time to a long course one,
+  // and a conversion never overrules a pool's own limits.
   claim if succeeds {
     every entry in result.entries {
-      if entry.verdict is :open(some(found)) {
-        @has_time_for(name, meet, entry.standard, found)
-          and not found.swim.race.is_disqualified
-          and is_usable(found, meet)
+      match entry.verdict {
+        :open(some(found)) | :too_slow(found, _) | :barred(found) => entry.limits
+            == entry.standard.limits_in(found.course)
+          and are_limits_for(entry.limits, found, entry.standard, meet)
+        :open(none) | :no_time | :undecided(_) => are_own(entry.limits, entry.standard, meet)
       }
     }
   }
 
-  // Nobody is entered, turned away or barred on a swim of another stroke.
+  // Cross-check: nobody is entered, turned away or barred on a swim of another stroke.
   claim if succeeds {
     every entry in result.entries {
       if entry.verdict is :open(some(found)) | :too_slow(found, _) | :barred(found) {
@@ -293,20 +301,21 @@ pub fn Club.assess(self, name: Str, meet: Meet) -> Assessment fails Refusal | Ou
     }
   }
 
-  // A meet that takes neither splits nor conversions only gets a race's own finishing time.
-  claim if succeeds and not meet.accepts.splits and not meet.accepts.conversions {
+  // --- Entry times ---
+
+  // Rule: every entry time is from a swim of their own that wasn't disqualified and that the meet
+  // accepts, whether or not the event has a qualifying time.
+  claim if succeeds {
     every entry in result.entries {
       if entry.verdict is :open(some(found)) {
-        race = found.swim.race
-        event = entry.standard.event_in(race.course, meet.course)
-        (race.course, race.event, race.time) == (found.course, event, found.time)
-          and (race.course == meet.course
-            or any limits in entry.standard.other_pools { limits.course == race.course })
+        @has_time_for_standard(name, meet, entry.standard, found)
+          and not found.swim.race.is_disqualified
+          and is_usable(found, meet)
       }
     }
   }
 
-  // Nobody qualifies without an entry time that's fast enough, and nobody is asked for a time
+  // Rule: nobody qualifies without an entry time that's fast enough, and nobody is asked for a time
   // unless the event has a qualifying time.
   claim if succeeds {
     every entry in result.entries {
@@ -319,36 +328,76 @@ pub fn Club.assess(self, name: Str, meet: Meet) -> Assessment fails Refusal | Ou
     }
   }
 
-  // The improvement is exactly what takes a usable time of theirs to its pool's qualifying time.
+  // Rule: nobody who has made the time is turned away, unless the upper standard stands in their
+  // way.
   claim if succeeds {
     every entry in result.entries {
-      if entry.verdict is :too_slow(best, improvement) {
-        @has_time_for(name, meet, entry.standard, best)
-          and is_usable(best, meet)
-          and is_short_by(best, improvement, entry.standard)
-      }
-    }
-  }
-
-  // One fast swim bars a novice, whatever else they've swum, and nobody is barred without one.
-  claim if succeeds {
-    every entry in result.entries {
-      if entry.verdict is :barred(found) {
-        @has_time_for(name, meet, entry.standard, found) and bars(found, entry.standard)
-      } else {
-        every found: PoolTime {
-          not (@has_time_for(name, meet, entry.standard, found) and bars(found, entry.standard))
+      every found: PoolTime {
+        if @has_time_for_standard(name, meet, entry.standard, found)
+            and is_usable(found, meet)
+            and is_fast_enough(found, entry.standard) {
+          entry.verdict is :open(some(_)) | :barred(_) | :undecided(_)
         }
       }
     }
   }
 
-  // The swim that's named is the fastest from the first pool that has one.
+  // Rule: no usable time is overlooked. An entry is on the best that qualifies from the first pool
+  // that has one.
+  claim if succeeds {
+    every entry in result.entries {
+      every found: PoolTime {
+        if @has_time_for_standard(name, meet, entry.standard, found) and is_usable(found, meet) {
+          match entry.verdict {
+            :open(some(best)) => if qualifies(found, entry.standard, meet) {
+              is_preferred(best, found, entry.standard)
+            }
+            :too_slow(_, _) => true
+            :open(none) | :no_time => false
+            :barred(_) | :undecided(_) => entry.standard.upper is not none
+          }
+        }
+      }
+    }
+  }
+
+  // Cross-check: a meet that takes neither splits nor conversions only gets a race's own finishing
+  // time.
+  claim if succeeds and not meet.accepts.splits and not meet.accepts.conversions {
+    every entry in result.entries {
+      if entry.verdict is :open(some(found)) {
+        race = found.swim.race
+        event = entry.standard.event_in(race.course, meet.course)
+        (race.course, race.event, race.time) == (found.course, event, found.time)
+          and (race.course == meet.course
+            or any limits in entry.standard.other_pools { limits.course == race.course })
+      }
+    }
+  }
+
+  // --- Bars and undecided events ---
+
+  // Rule: one fast swim bars a novice, whatever else they've swum, and nobody is barred without
+  // one.
+  claim if succeeds {
+    every entry in result.entries {
+      if entry.verdict is :barred(found) {
+        @has_time_for_standard(name, meet, entry.standard, found) and bars(found, entry.standard)
+      } else {
+        every found: PoolTime {
+          not (@has_time_for_standard(name, meet, entry.standard, found)
+            and bars(found, entry.standard))
+        }
+      }
+    }
+  }
+
+  // Rule: the swim that's named is the fastest from the first pool that has one.
   claim if succeeds {
     every entry in result.entries {
       every found: PoolTime {
         if entry.verdict is :barred(named)
-            and @has_time_for(name, meet, entry.standard, found)
+            and @has_time_for_standard(name, meet, entry.standard, found)
             and bars(found, entry.standard) {
           is_preferred(named, found, entry.standard)
         }
@@ -356,7 +405,24 @@ pub fn Club.assess(self, name: Str, meet: Meet) -> Assessment fails Refusal | Ou
     }
   }
 
-  // A swimmer who has beaten the upper standard in a listed pool never gets in by another pool.
+  // Rule: short of a bar, an event is undecided exactly when a swim that could bar has no
+  // conversion.
+  claim if succeeds {
+    every entry in result.entries {
+      match entry.verdict {
+        :barred(_) => true
+        :undecided(swim) =>
+          @has_unconverted(name, meet, entry.standard, swim) and could_bar(swim, entry.standard)
+        :open(_) | :too_slow(_, _) | :no_time => every swim: Swim {
+          not (@has_unconverted(name, meet, entry.standard, swim)
+            and could_bar(swim, entry.standard))
+        }
+      }
+    }
+  }
+
+  // Cross-check: a swimmer who has beaten the upper standard in a listed pool never gets in by
+  // another pool.
   claim if succeeds {
     every entry in result.entries {
       every limits in entry.standard.other_pools {
@@ -374,37 +440,9 @@ pub fn Club.assess(self, name: Str, meet: Meet) -> Assessment fails Refusal | Ou
     }
   }
 
-  // Yards are never held to a limit in metres, nor a short course time to a long course one, and a
-  // conversion never overrules a pool's own limits.
-  claim if succeeds {
-    every entry in result.entries {
-      match entry.verdict {
-        :open(some(found)) | :too_slow(found, _) | :barred(found) => entry.limits
-            == entry.standard.limits_in(found.course)
-          and are_limits_for(entry.limits, found, entry.standard, meet)
-        :open(none) | :no_time | :undecided(_) => are_own(entry.limits, entry.standard, meet)
-      }
-    }
-  }
-
-  // Short of a bar, an event is undecided exactly when a swim that could bar has no conversion.
-  claim if succeeds {
-    every entry in result.entries {
-      match entry.verdict {
-        :barred(_) => true
-        :undecided(swim) =>
-          @has_unconverted(name, meet, entry.standard, swim) and could_bar(swim, entry.standard)
-        :open(_) | :too_slow(_, _) | :no_time => every swim: Swim {
-          not (@has_unconverted(name, meet, entry.standard, swim)
-            and could_bar(swim, entry.standard))
-        }
-      }
-    }
-  }
-
-  // A fast swimmer never slips into a novice event: before it's open, each of their legal swims of
-  // it or of its paired distance, from any length of pool, has been compared with an upper
-  // standard.
+  // Cross-check: a fast swimmer never slips into a novice event. Before it's open, each of their
+  // legal swims of it or of its paired distance, from any length of pool, has been compared with an
+  // upper standard.
   claim if succeeds {
     every entry in result.entries {
       every swim: Swim {
@@ -416,7 +454,7 @@ pub fn Club.assess(self, name: Str, meet: Meet) -> Assessment fails Refusal | Ou
             and (swim.event == entry.standard.event
               or are_paired(swim.event, swim.race.course, entry.standard.event, meet.course)) {
           any found: PoolTime {
-            @has_time_for(name, meet, entry.standard, found)
+            @has_time_for_standard(name, meet, entry.standard, found)
               and found.swim == swim
               and entry.standard.limits_in(found.course).upper is some(upper)
               and found.time.hundredths >= upper.hundredths
@@ -426,8 +464,8 @@ pub fn Club.assess(self, name: Str, meet: Meet) -> Assessment fails Refusal | Ou
     }
   }
 
-  // Nobody is both let into a race and barred from it. For one event, category and ages, a bar only
-  // stands beside an entry if it's from a grade that's slower in every pool.
+  // Cross-check: nobody is both let into a race and barred from it. For one event, category and
+  // ages, a bar only stands beside an entry if it's from a grade that's slower in every pool.
   claim if succeeds {
     every entry in result.entries {
       every other in result.entries {
@@ -442,45 +480,41 @@ pub fn Club.assess(self, name: Str, meet: Meet) -> Assessment fails Refusal | Ou
     }
   }
 
-  // Nobody who has made the time is turned away, unless the upper standard stands in their way.
+  // --- Improvements ---
+
+  // Rule: the improvement is exactly what takes a usable time of theirs to its pool's qualifying
+  // time.
+  claim if succeeds {
+    every entry in result.entries {
+      if entry.verdict is :too_slow(best, improvement) {
+        @has_time_for_standard(name, meet, entry.standard, best)
+          and is_usable(best, meet)
+          and is_short_by(best, improvement, entry.standard)
+      }
+    }
+  }
+
+  // Rule: it's on the best usable time in its pool.
   claim if succeeds {
     every entry in result.entries {
       every found: PoolTime {
-        if @has_time_for(name, meet, entry.standard, found)
+        if entry.verdict is :too_slow(best, _)
+            and @has_time_for_standard(name, meet, entry.standard, found)
             and is_usable(found, meet)
-            and is_fast_enough(found, entry.standard) {
-          entry.verdict is :open(some(_)) | :barred(_) | :undecided(_)
+            and best.course == found.course {
+          is_as_good(best, found)
         }
       }
     }
   }
 
-  // No usable time is overlooked. An entry is on the best that qualifies from the first pool that
-  // has one, and an improvement is on the best in its pool.
-  claim if succeeds {
-    every entry in result.entries {
-      every found: PoolTime {
-        if @has_time_for(name, meet, entry.standard, found) and is_usable(found, meet) {
-          match entry.verdict {
-            :open(some(best)) => if qualifies(found, entry.standard, meet) {
-              is_preferred(best, found, entry.standard)
-            }
-            :too_slow(best, _) => if best.course == found.course { is_as_good(best, found) }
-            :open(none) | :no_time => false
-            :barred(_) | :undecided(_) => entry.standard.upper is not none
-          }
-        }
-      }
-    }
-  }
-
-  // No smaller improvement would do in any pool, and none as small in an earlier one. Every other
-  // pool with a usable time is given its own.
+  // Rule: no smaller improvement would do in any pool, and none as small in an earlier one. Every
+  // other pool with a usable time is given its own.
   claim if succeeds {
     every entry in result.entries {
       every found: PoolTime {
         if entry.verdict is :too_slow(best, improvement)
-            and @has_time_for(name, meet, entry.standard, found)
+            and @has_time_for_standard(name, meet, entry.standard, found)
             and is_usable(found, meet) {
           verdicts.is_as_near(best, improvement, found, entry.standard)
             and (found.course == best.course or any other in entry.other_improvements {
@@ -491,45 +525,47 @@ pub fn Club.assess(self, name: Str, meet: Meet) -> Assessment fails Refusal | Ou
     }
   }
 
-  // Those are exact too, and in order, and only go with an improvement.
+  // Rule: those are exact too, and in order, and only go with an improvement.
   claim if succeeds {
     every entry in result.entries {
       verdicts.are_in_order(entry.other_improvements, entry.standard)
         and every other in entry.other_improvements {
           entry.verdict is :too_slow(best, _)
             and other.best.course != best.course
-            and @has_time_for(name, meet, entry.standard, other.best)
+            and @has_time_for_standard(name, meet, entry.standard, other.best)
             and is_usable(other.best, meet)
             and is_short_by(other.best, other.needed, entry.standard)
         }
     }
   }
 
-  // A swimmer who misses an entry though they've been fast enough is given a true reason, and
+  // --- Why a swim that was fast enough is passed over ---
+
+  // Rule: a swimmer who misses an entry though they've been fast enough is given a true reason, and
   // nobody else is given one.
   claim if succeeds {
     every entry in result.entries {
       is_missed = entry.verdict is :too_slow(_, _) | :no_time
       match entry.passed_over {
         some(unusable) => is_missed
-          and @has_time_for(name, meet, entry.standard, unusable.time)
+          and @has_time_for_standard(name, meet, entry.standard, unusable.time)
           and is_fast_enough(unusable.time, entry.standard)
           and meets.applies(unusable.objection, unusable.time, meet)
         none => every found: PoolTime {
           not (is_missed
-            and @has_time_for(name, meet, entry.standard, found)
+            and @has_time_for_standard(name, meet, entry.standard, found)
             and is_fast_enough(found, entry.standard))
         }
       }
     }
   }
 
-  // The reason is for the fastest such swim from the first pool that has one.
+  // Rule: the reason is for the fastest such swim from the first pool that has one.
   claim if succeeds {
     every entry in result.entries {
       every found: PoolTime {
         if entry.passed_over is some(unusable)
-            and @has_time_for(name, meet, entry.standard, found)
+            and @has_time_for_standard(name, meet, entry.standard, found)
             and is_fast_enough(found, entry.standard) {
           is_preferred(unusable.time, found, entry.standard)
         }
@@ -537,8 +573,10 @@ pub fn Club.assess(self, name: Str, meet: Meet) -> Assessment fails Refusal | Ou
     }
   }
 
-  // A missing conversion never costs an entry silently: a swimmer who misses one is given their
-  // latest swim that the meet would take once converted, and nobody else is given one.
+  // --- Missing conversions ---
+
+  // Rule: a missing conversion never costs an entry silently. A swimmer who misses one is given
+  // their latest swim that the meet would take once converted, and nobody else is given one.
   claim if succeeds {
     every entry in result.entries {
       if entry.awaiting_conversion is some(named) {
@@ -549,6 +587,7 @@ pub fn Club.assess(self, name: Str, meet: Meet) -> Assessment fails Refusal | Ou
     }
   }
 
+  // Rule: that swim is the latest, and then the fastest, and it's given whenever there is one.
   claim if succeeds {
     every entry in result.entries {
       every swim: Swim {
@@ -560,6 +599,8 @@ pub fn Club.assess(self, name: Str, meet: Meet) -> Assessment fails Refusal | Ou
       }
     }
   }
+
+  // --- The work itself ---
 
   swimmer = @swimmers.get(name) else fail Refusal.unknown_swimmer(name)
   age = meets.age_on(swimmer.born, meet.age_on) else fail Refusal.not_born(name, meet.age_on)
@@ -574,7 +615,7 @@ pub fn Club.assess(self, name: Str, meet: Meet) -> Assessment fails Refusal | Ou
     // These steps turn the claims on those two lists into claims on the club's races.
     prove has_sound_pools(standard, meet.course)
     prove every found: PoolTime {
-      times.has(found) == @has_time_for(name, meet, standard, found)
+      times.has(found) == @has_time_for_standard(name, meet, standard, found)
     }
 
     prove every swim: Swim {
@@ -592,7 +633,31 @@ pub fn Club.assess(self, name: Str, meet: Meet) -> Assessment fails Refusal | Ou
       }
     }
 
-    // Without this step, the claim on strokes takes a long search.
+    // No swim is lost between the two lists. Without this step and the next, the cross-check that
+    // nobody slips into a novice event takes a long search.
+    prove every swim: Swim {
+      if @has_swim(name, swim)
+          and (swim.event == standard.event
+            or are_paired(swim.event, swim.race.course, standard.event, meet.course)) {
+        unconverted.has(swim) or any found in times { found.swim == swim }
+      }
+    }
+
+    // Each pool has an upper standard if the standard has one.
+    prove every found in times {
+      (standard.limits_in(found.course).upper is none) == (standard.upper is none)
+    }
+
+    // Without this step, the cross-check on finishing times takes a long search.
+    prove every found in times {
+      race = found.swim.race
+      if found.conversion is none and found.swim.event == race.event {
+        (race.course, race.time) == (found.course, found.time)
+          and race.event == standard.event_in(race.course, meet.course)
+      }
+    }
+
+    // Without this step, the cross-check on strokes takes a long search.
     prove every found in times { found.swim.event.stroke == standard.event.stroke }
     verdict = verdicts.judge(standard, meet, times, unconverted)
     Entry {
@@ -618,9 +683,9 @@ proof fn bars_slower_grades(club: Club, name: Str, meet: Meet) {
       every found: PoolTime {
         if slower.event == faster.event
             and meets.is_slower_grade(slower, faster)
-            and club.has_time_for(name, meet, faster, found)
+            and club.has_time_for_standard(name, meet, faster, found)
             and bars(found, faster) {
-          club.has_time_for(name, meet, slower, found) and bars(found, slower)
+          club.has_time_for_standard(name, meet, slower, found) and bars(found, slower)
         }
       }
     }
@@ -629,8 +694,8 @@ proof fn bars_slower_grades(club: Club, name: Str, meet: Meet) {
 
 // The swimmer's recorded races give this time in the meet's length of pool, or as swum in a pool
 // and event that one of its standards lists.
-spec fn Club.has_time_at(self, name: Str, meet: Meet, found: PoolTime) -> Bool {
-  @has_time(name, meet, found)
+spec fn Club.has_time_for_bests(self, name: Str, meet: Meet, found: PoolTime) -> Bool {
+  @has_time_in_meet_course(name, meet, found)
     or (@has_swim(name, found.swim)
       and is_as_swum(found)
       and any standard in meet.standards { is_listed(found.swim, standard, meet.course) })
@@ -654,13 +719,15 @@ pub fn Club.usable_bests(self, name: Str, meet: Meet) -> List<PoolTime> fails Re
 
   // Each is a time of their own that the meet accepts.
   claim if succeeds {
-    every best in result { @has_time_at(name, meet, best) and is_usable(best, meet) }
+    every best in result {
+      @has_time_for_bests(name, meet, best) and is_usable(best, meet)
+    }
   }
 
   // No event or pool is left out, and no better time is overlooked.
   claim if succeeds {
     every found: PoolTime {
-      if @has_time_at(name, meet, found) and is_usable(found, meet) {
+      if @has_time_for_bests(name, meet, found) and is_usable(found, meet) {
         any best in result {
           (best.event, best.course) == (found.event, found.course) and is_as_good(best, found)
         }
@@ -677,11 +744,13 @@ pub fn Club.usable_bests(self, name: Str, meet: Meet) -> List<PoolTime> fails Re
 
   swimmer = @swimmers.get(name) else fail Refusal.unknown_swimmer(name)
   var times = times_in_pool(swimmer.races, meet.course, @conversions)
+
+  // This test is only for speed. With no pool listed, going through the swims again would add none.
   if meet.standards.any(standard => not standard.other_pools.is_empty()) {
     times.append(swims_in(swimmer.races).filter(swim => meet.lists(swim)).map(as_swum))
   }
 
-  prove every found: PoolTime { times.has(found) == @has_time_at(name, meet, found) }
+  prove every found: PoolTime { times.has(found) == @has_time_for_bests(name, meet, found) }
   list_bests(times, meet)
 }
 

@@ -111,6 +111,7 @@ pub fn times_for(
     found.event == standard.event and not standard.lists(found.swim, meet_course)
   })
 
+  // This test is only for speed. With no pool listed, going through the swims would add none.
   if standard.other_pools.is_empty() { return own }
   own + swims.filter(swim => standard.lists(swim, meet_course)).map(as_swum)
 }
