@@ -1,42 +1,111 @@
 # Swimmers' Qualifying Times
 
-A library, with a small command, that works out who can enter what at a swim meet. For each swimmer
-it lists the open events, the swim that proves each entry, and the improvement needed for the rest.
+Before every meet, a swim coach has to work out who can enter what. This program does that from the
+club's race results and the meet's time standards. For each swimmer it lists the events that are
+open, the swim that proves each entry, and the improvement needed for the rest. It's a library,
+with a small command that drives it.
 
-    stet build src/qualify/main.stet -o tmp/qualify
-    tmp/qualify entries demo/club demo/county.json
-    tmp/qualify bests demo/club demo/county.json
-    tmp/qualify entries demo/club demo/regional.json
-    tmp/qualify entries demo/club demo/novice.json --swimmer "Bea Lindqvist"
+## Your first report
 
-The last of those prints:
+Run these commands from this folder. The first builds the program, and the second makes a folder for
+a small club.
 
-    Novice Gala (SCM): ages on 2027-01-30, times from 2026-01-01 to 2027-01-15
+```sh
+stet build src/qualify/main.stet -o tmp/qualify
+mkdir -p tmp/club
+```
 
-    Bea Lindqvist, age 11
-      open    50 back 11 & under   44.00 or slower    enter with no time
-      barred  100 free 11 & under  1:22.00 or slower  1:14.62 at League Round 1 on 2026-10-03, relay leg 1
-      barred  50 fly 11 & under    40.00 or slower    38.45 at Autumn Gala on 2025-11-15
+A club needs two sheets, which you can also write in a spreadsheet and save as CSV. One lists the
+swimmers, and the other has a row for each race. Keep all of the headings, even over a column that
+you leave blank.
 
-An event is `open`, `needs 2.30` (seconds off the usable best), `needs a time`, `barred` or
-`undecided`. The last is a novice event that the swimmer has swum in another length of pool, over
-the same distance or its paired one, and adding a conversion to the meet's pool and event settles
-it. In freestyle, 400 metres is paired with 500 yards, 800 with 1000, and 1500 with 1650.
+```sh
+cat > tmp/club/swimmers.csv <<'END'
+name,born,category
+Ada,2015-05-01,female
+Bo,2016-03-12,male
+END
+cat > tmp/club/results.csv <<'END'
+swimmer,date,meet,course,event,time,relay_leg,official_splits,disqualified
+Ada,2026-11-14,Autumn Gala,SCM,100 free,1:14.00,,,
+Ada,2025-11-15,Old Gala,SCM,50 fly,38.45,,,
+Bo,2026-11-14,Autumn Gala,SCM,100 free,1:17.30,,,
+Bo,2026-12-05,Winter Gala,SCM,100 free,1:14.80,,,yes
+END
+```
+
+Next, describe the meet. This one is in a 25 metre pool, which is written `SCM`. Its 100 free asks
+for 1:15.00 or faster. Its 50 fly is for novices, so it's closed to anyone who has beaten 40.00.
+
+```sh
+cat > tmp/meet.json <<'END'
+{
+  "name": "County", "course": "SCM", "age_on": "2027-02-01",
+  "times_from": "2026-01-01", "times_until": "2027-01-15",
+  "standards": [
+    {"event": "100 free", "qualifying": "1:15.00"},
+    {"event": "50 fly", "upper": "40.00"}
+  ]
+}
+END
+```
+
+Now ask who can enter what.
+
+```sh
+tmp/qualify entries tmp/club tmp/meet.json
+```
+
+```text
+County (SCM): ages on 2027-02-01, times from 2026-01-01 to 2027-01-15
+
+Ada, age 11
+  open    100 free  1:15.00 or faster  1:14.00 at Autumn Gala on 2026-11-14
+  barred  50 fly    40.00 or slower    38.45 at Old Gala on 2025-11-15
+
+Bo, age 10
+  open        50 fly    40.00 or slower    enter with no time
+  needs 2.30  100 free  1:15.00 or faster  1:17.30 at Autumn Gala on 2026-11-14
+                                           (disqualified: 1:14.80 at Winter Gala on 2026-12-05)
+```
+
+Ada can enter the 100 free on her 1:14.00. Her 38.45 is too old to be an entry time, but it still
+bars her from the novice race. Bo's 1:14.80 was disqualified, so he needs to take 2.30 seconds off
+his 1:17.30.
+
+## Reading a report
+
+Each row begins with one of five verdicts:
+
+- `open` means that the swimmer may enter, on the swim that's shown.
+- `needs 2.30` gives the seconds that they have to take off their best usable time.
+- `needs a time` means that they have no usable time for the event.
+- `barred` means that they've beaten a novice event's upper standard.
+- `undecided` is a novice event that they've swum in another length of pool, over the same distance
+  or its paired one. Adding a conversion to the meet's pool and event settles it. In freestyle, 400
+  metres is paired with 500 yards, 800 with 1000, and 1500 with 1650.
+
+A *swim* is a whole race or an official split. It's *legal* if it wasn't disqualified and had a
+standing start, which a relay leg after the first doesn't. Any legal swim can bar a novice. A time
+is *usable* as an entry time if its swim is legal, in date and of a kind that the meet accepts.
 
 Under an event that needs a time or an improvement, a line in brackets says why a swim that was fast
 enough can't be used. If the meet accepts conversions, another names a swim that lacks one, as in
 `(no conversion for 1:06.00 LCM at Gala on 2026-11-14)`.
 
-`bests` lists the best times that the meet accepts. A mistake in the input prints no report, and
-exits with 1.
+To list the best times that the meet accepts, write `bests` in place of `entries`. Both list the
+swimmers in the order of swimmers.csv. To choose your own, add `--swimmer Ada` for each, in the
+order that you want. A mistake in the input prints no report, and the command exits with 1.
 
 ## The files
 
-demo/ has a sample of each, with made-up standards and conversions. Times have two decimals, as in
-`31.20` or `1:05.32`. An event is a distance and `free`, `back`, `breast`, `fly` or `IM`. A course is
-`SCY` (25 yd), `SCM` (25 m) or `LCM` (50 m).
+demo/ has a fuller club and three meets, with made-up standards and conversions. You can try them
+with `tmp/qualify entries demo/club demo/county.json`.
 
-A club is a folder of CSV sheets, each with all of its sample's columns:
+Times have two decimals, as in `31.20` or `1:05.32`. An event is a distance and `free`, `back`,
+`breast`, `fly` or `IM`. A course is a length of pool: `SCY` (25 yd), `SCM` (25 m) or `LCM` (50 m).
+
+A club is a folder of CSV sheets, each with all of its columns:
 
 - **swimmers.csv** has each `name`, the date they were `born`, and a `category` of `female` or `male`.
 - **results.csv** has one row for each race, in any order.
@@ -65,7 +134,8 @@ A club is a folder of CSV sheets, each with all of its sample's columns:
     another. So when a result is overturned, mark it in the sheet that has it.
   - If any sheet has a mistake or can't be read, there's no report. The first mistake is named, as
     in `results/winter.csv: no swimmer is named "Bo", on line 3`.
-- **conversions.csv** is optional. A time is multiplied by `factor` and rounded up to a hundredth,
+- **conversions.csv** is optional. Its headings are `from_course`, `from_event`, `to_course`,
+  `to_event`, `factor` and `offset`. A time is multiplied by `factor` and rounded up to a hundredth,
   and then `offset` seconds are added (0 for none). A row converts one way, and rows aren't chained.
 
 A club is refused if its folder holds anything named `results.csv`, `results` or `conversions.csv`
@@ -97,9 +167,10 @@ Each of these gives a report with no warning:
   disqualified.
 - A corrected sheet doesn't replace the old one, and copies of a race needn't agree on their splits.
   Every time counts, so correct a row where it stands.
-- A row with a blank `relay_leg` counts, though another gives the same time as a legal later leg.
+- A row with a blank `relay_leg` counts, though another gives the same time as a later leg that
+  isn't disqualified.
 - A sheet under another name, or in a folder inside `results`, is skipped, and a report doesn't say
-  which sheets were read. One that's cut off just before its last `yes` is read as a legal swim.
+  which sheets were read. One that's cut off just before its last `yes` loses that mark.
 - A conversions.csv that links to a missing file counts as no conversions. A novice event that needs
   one is then undecided, but a swim of an unpaired distance that would have converted doesn't bar.
 - Lap times that are typed as splits, a wrong factor and a wrong distance, such as `10 free` or a
@@ -166,10 +237,10 @@ pub fn open_events(born: Date, season: [Race], meet: Meet) -> List<Text> {
 }
 ```
 
-A Club also has `add_conversion`, `usable_bests`, and `disqualify` for a result that's overturned.
-An Entry has its row's `limits`, and its bracketed lines as `other_improvements`, `passed_over` and
-`awaiting_conversion`. Each PoolTime has the `course` that it counts in, which is also the pool that
-an improvement on it is for.
+A Club also has `add_conversion`, `usable_bests`, and `disqualify`, which marks an overturned race
+and each copy of it. An Entry has its row's `limits`, and its bracketed lines as
+`other_improvements`, `passed_over` and `awaiting_conversion`. Each PoolTime has the `course` that
+it counts in, which is also the pool that an improvement on it is for.
 
 Read a meet with `Meet.from_json`, which makes all of the checks above. `json.decode<Meet>` ignores
 a misspelled name and doesn't check pace, so it can open a novice event to a swimmer who's barred.
@@ -180,96 +251,68 @@ disqualifying it.
 
 ## What's proved, and what's tested
 
-Most of the proofs are about the library. They begin at the values that a Club is given, and end at
-the values that it returns. That a club holds just what your sheets say, down to each time and each
-`yes` under `disqualified`, is only tested. So is the printing of the reports.
+The three rules of the brief are proved for every club and meet:
 
-Here a *swim* is a whole race or an official split. It's *legal* if it wasn't disqualified and isn't
-from a relay leg after the first. A time is *usable* if its swim is legal, in date and of a kind
-that the meet accepts. A swim is *listed* if the standard's `other_pools` has limits for its pool
-and event. Pools go in order: the meet's own is *first*, and then those that the standard lists.
+- **Times are compared in whole hundredths of a second.** The improvement that a swimmer needs is
+  exact, and a converted time is rounded up, so rounding never earns an entry.
+- **A disqualified swim never qualifies anyone,** and nor does a split or a copy of it.
+- **A swimmer who has beaten a novice event's upper standard is barred from it,** however long ago,
+  and whatever they've swum since. The swim has to be legal, and nobody is barred without one. If a
+  swim of the event or its paired distance can't be compared for want of a conversion, the event
+  isn't open. A swim of any other distance counts only if it converts to the event.
 
-Proved of a club:
+Those proofs begin at the races that the library is given, and end at the answers that it returns.
+That a club holds just what your sheets say, down to each time and each `yes` under `disqualified`,
+is only tested. So is the printing of the reports.
 
-- Adding a swimmer, a race or a conversion adds just that, and a race goes to that swimmer alone.
-  Disqualifying marks that race and its copies, and no other.
-- A disqualified race never has a copy that isn't disqualified.
-- A change is refused only for a repeated or unknown swimmer, an unknown race, a race before birth,
-  splits out of order, copies that disagree on a disqualification, or a conversion that's repeated,
-  changes the stroke or stays in one length of pool. Those are always refused, and a refusal changes
-  nothing.
+This much more is proved of the answers:
 
-Proved of every assessment, in terms of the races that the club holds:
+- A swimmer is judged by the standards for their category and age, and each time by the limits for
+  its own pool, or for the pool that it's converted to. Nothing checks that a conversion's factor
+  and offset are believable.
+- Every entry time is the swimmer's own, usable and fast enough. Anyone who has such a time gets the
+  entry unless the event is barred or undecided, and it's their best from the first pool where they
+  have one.
+- A swimmer who is too slow is shown the smallest improvement that would do. The lines in brackets
+  are true, and are there whenever they should be.
+- Nobody is both let into a race and barred from it, unless the bar is from a slower grade. That
+  holds for standards with exactly the same event, category and ages, and not for ones that overlap.
+- The list of bests has the best usable time for each event and pool that it covers, in order, and
+  nothing else.
+- Neither answer can panic. They fail only for an unknown swimmer, a conversion that takes one of
+  their times to zero or less or overflows, or, for entries, an age date before their birth.
+- A change to a club does just what was asked, to that swimmer alone. It's refused exactly when it
+  has one of the mistakes that the library looks for, and then it changes nothing.
 
-- The standards that are applied are those for the swimmer's category and age.
-- A listed swim is judged as swum, by its pool's limits alone. Any other is judged by the standard's
-  own, and only if it was swum in the meet's length of pool or is converted to it. An entry's
-  `limits` are those that judged its time, or else the standard's own.
-- Every entry time is a usable time of the swimmer's own. An event with a qualifying time is open
-  only on one that's fast enough for its pool, and an event without one never needs a time.
-- A swimmer is barred exactly when a legal swim of theirs beats the upper standard that judges it,
-  however old it is. The fastest from the first pool that has one is named.
-- If they aren't barred, a novice event is undecided exactly when a legal swim of theirs lacks a
-  conversion. That means a swim of the event or its paired distance, in another length of pool, that
-  isn't listed and has no conversion to the meet's pool and event. So before a novice event is open,
-  each legal swim of it or its paired distance has been compared with an upper standard. A swim of
-  any other distance counts only if it converts to the event.
-- Under standards for exactly the same event, category and ages, a swimmer is both open and barred
-  only if the bar is from a grade that's slower in every pool. Where the category or ages only
-  overlap, they can be open under one standard and barred under the other.
-- Unless an event is barred or undecided, it's open if any usable time qualifies, on the best from
-  the first pool that has one. Of equal times, that's one with no conversion, and then the most
-  recent. If none qualifies, each pool with a usable time has the exact improvement on its best. The
-  verdict has the smallest, or the first on a tie, and the rest are in order.
-- A swimmer who needs a time or an improvement, though a swim of theirs met the limit that judges
-  it, is given a true reason why it can't be used. That's for the fastest such swim from the first
-  pool that has one.
-- A swimmer who needs a time or an improvement is told of a swim that lacks a conversion exactly
-  when they have one that the meet would take once converted. It's the most recent, and then the
-  fastest. No other verdict has that bracketed line.
-- A converted time is the exact one, rounded up to a hundredth, and is for the stroke that was swum.
-  Nothing checks that its factor and offset are believable.
+A few things are proved of reading the files, once their text has been parsed:
 
-Proved of the list of bests: it has the best usable time in each event that has one, in the meet's
-pool and in each pool that a standard lists for it, and nothing else, in order of stroke, distance
-and pool.
+- No recorded time or split, and no limit in a meet that `Meet.from_json` returns, is under 0.30
+  seconds for each metre or yard.
+- However many sheets there are, no result stands with the same swimmer, date, course, event and
+  time as a disqualified race or one of its splits.
+- A disqualified row with no time, and its splits, are remembered to the end of their sheet, and no
+  result that matches the row can stand. Which results match the row or its splits is only tested,
+  and so is carrying them from sheet to sheet.
+- No report is printed until every results sheet that was found has been read whole with no mistake,
+  and there's at least one. Finding the sheets is only tested, and so is refusing a name with the
+  wrong capitals or a broken link. So is their order, that each row comes from one line, and that
+  every row counts in the report.
 
-Neither an assessment nor a list of bests can panic. They fail exactly when the swimmer is unknown,
-a conversion to the meet's pool takes one of their times to zero or less or overflows, or, for an
-assessment, the age date is before their birth.
+Some rules are checked as the program runs. Times, distances, relay legs and factors have to be
+positive, and ages, limits and dates have to be in order. A meet's other pools and grades have to
+follow the rules above. A file that breaks one of those is refused, and a caller that builds such a
+value panics.
 
-Proved of reading files, once their text has been parsed:
-
-- A meet that `Meet.from_json` returns has no limit under 0.30 seconds for each metre or yard, in
-  any pool, and nor has a race or a split that a row of results records.
-- Once a disqualified row with no time has been read, it's never forgotten within that sheet, and
-  every result that matches it is disqualified too, or else the sheet is refused. Which cells make
-  two rows match is only tested, and so is carrying such a row from sheet to sheet.
-- In the club that the command reads, from however many sheets, no result that isn't disqualified
-  has the same swimmer, date, course, event and time as a disqualified race or one of its splits.
-  The splits of a row with no finishing time are proved to be kept through its sheet, but which
-  results match them is only tested, and so is carrying them from sheet to sheet.
-
-Proved of the command: no report is printed until every results sheet that was found has been read
-whole and parsed with no mistake, and there's at least one. Finding results.csv and the folder's
-sheets is only tested, and so is refusing a name with the wrong capitals or a broken link. So is
-their order, that each row comes from one line, and that every row counts in the report.
-
-Checked at run time: a time, a distance, a relay leg and a factor are positive, a standard's ages
-and times are in order, and so are a meet's dates. A standard's other pools differ from the meet's
-and from each other, and have its kinds of limit, in order. Any two of a meet's standards for one
-event, category and ages are grades in every pool. A file that breaks one of those is refused, and a
-caller that builds such a value panics.
-
-Also only tested: the rest of reading times, sheets and meets, including that a good file isn't
-refused, which reason a refusal gives, and which swim is named when several leave an event
+The rest is only tested. That includes the rest of reading times, sheets and meets, that a good file
+isn't refused, which reason a refusal gives, and which swim is named when several leave an event
 undecided, or tie on date and time.
 
 - src/report_model.tests writes generated clubs and meets as CSV and JSON, and compares the rows of
   both reports with a plain model. src/model.tests does so for one event's verdict, race by race.
 - src/sheets.tests generates sheets in which disqualified rows and results overlap, and checks at
   which line each is refused, in one sheet and across several. It does so for stray quote marks too.
-- src/qualify/main.tests runs the command on the demo, on bad and misnamed files and on a failing
+- The tests in src/qualify/ run the command on the demo, on bad and misnamed files and on a failing
   disk. test/links.sh tries links and pipes among the sheets, and test/run.sh runs 300,000 races
   through the built command, in one sheet and in 3,000.
-- test/caller.sh calls the library from another project.
+- test/caller.sh calls the library from another project, and test/readme.sh runs the example at the
+  top of this page.
