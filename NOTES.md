@@ -34,9 +34,9 @@ Verdicts:
 - Of several swims that leave an event undecided, the first that was recorded is named. Races are
   recorded in the order in which their sheets are read.
 - Under an event that needs a time or an improvement, the swim that's named as lacking a conversion
-  may be however slow, and changes no verdict. Of several, it's the most recent, then the fastest,
-  then the first recorded. The fastest is the lowest time as it was swum, even if their pools or
-  distances differ.
+  is one of that event or its paired distance that the meet would take once converted, however slow.
+  It changes no verdict. Of several, it's the most recent, then the fastest, then the first
+  recorded. The fastest is the lowest time as it was swum, even if their pools or distances differ.
 - A swim from a listed pool that isn't of that pool's event counts only by a conversion, and its row
   shows the standard's own limits.
 - The 400 split of a 500 free in yards needs a conversion of its own, even for a 400 free that lists
@@ -73,6 +73,7 @@ Files:
 Also refused:
 
 - Two swimmers with one name, and a race or an age date before the swimmer's birth.
+- A race whose splits don't rise in distance and time, or don't stop short of the finish.
 - A conversion that's given twice, changes the stroke or stays in one length of pool.
 - A conversion that leaves a time at zero or less, even if the standards take that swim as it was
   swum.

@@ -277,8 +277,8 @@ This much more is proved of the answers:
   are true, and are there whenever they should be.
 - Nobody is both let into a race and barred from it, unless the bar is from a slower grade. That
   holds for standards with exactly the same event, category and ages, and not for ones that overlap.
-- The list of bests has the best usable time for each event and pool that it covers, in order, and
-  nothing else.
+- The list of bests has the best usable time for each event and pool that it covers, and nothing
+  else, in order of stroke, distance and pool.
 - Neither answer can panic. They fail only for an unknown swimmer, a conversion that takes one of
   their times to zero or less or overflows, or, for entries, an age date before their birth.
 - A change to a club does just what was asked, to that swimmer alone. It's refused exactly when it
