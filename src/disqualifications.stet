@@ -94,7 +94,7 @@ pub spec fn heeds_untimed(club: Club, untimed: Set<UntimedKey>) -> Bool {
 pub fn compare_untimed(edit untimed: Set<UntimedKey>, row: ResultRow, at_stake: [Race]) {
   if row.time is none {
     key = untimed_key(row)
-    if at_stake.any(race => key.fits(race) and not race.is_disqualified) {
+    if at_stake.any(race => not race.is_disqualified and key.fits(race)) {
       fail Dispute.untimed(key)
     }
 
@@ -176,9 +176,9 @@ pub fn compare_times(edit times: Set<TimeKey>, row: ResultRow, splits: [Split], 
   if row.is_disqualified() {
     keys = time_keys(row, splits)
     for race in at_stake {
-      if not race.is_disqualified and keys.first_where(key => key.fits(race)) is some(found) {
-        fail Dispute.time(found)
-      }
+      // Every key has the row's date, so testing that first is only for speed.
+      if race.is_disqualified or race.date != row.date { continue }
+      if keys.first_where(key => key.fits(race)) is some(found) { fail Dispute.time(found) }
     }
 
     times.extend(keys)
